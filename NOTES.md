@@ -1,0 +1,27 @@
+# Notes
+
+## Open questions about the spec
+Each was settled toward rejection, as the spec asks. The owner may want another answer.
+
+1. **When was a batch laid?** Its label only says when it was collected. A batch is taken to hold
+   eggs from that day and the day before, since hens lay after a day's collection too. That assumes
+   that each house is collected daily. If eggs lay longer, the manager has to say so in `laid_from`.
+   It isn't guessed from the other batches, since the file may list only some of them.
+2. **What if a restricted flock's whereabouts aren't recorded?** It could be in any house, so every
+   batch from those days is rejected. A flock that's sold or culled while it's restricted therefore
+   needs a stay that says so. A gap in an unrestricted flock's stays doesn't affect other houses.
+3. **What if a flock is recorded in two houses at once,** other than on a moving day? That's taken
+   as a mistake and not as a split flock, so neither house's batches are cleared for those days.
+4. **Can a batch be cleared ahead of time?** No. The records can't show who will lay it, and a
+   mistyped year would otherwise put a batch past every withdrawal period.
+
+## Rules that must always hold
+1. No batch is cleared if a hen may have laid into it between her first dose and the end of that
+   medicine's withdrawal period. A later, shorter treatment never ends an earlier one.
+2. Moving a treated flock never clears its eggs, even if half of the move wasn't written down.
+3. One restricted flock in a shared house rules out the whole batch.
+4. If the records can't show which birds laid a batch, it's never cleared.
+5. A rejection names every flock and treatment behind it, and none that isn't.
+6. Good eggs aren't thrown away: a batch that none of these rules touches is cleared.
+7. A record that can't be understood is never skipped or guessed at. Nothing is cleared until it's
+   mended.
