@@ -1,0 +1,42 @@
+// What the farm's records say. Every range of days includes both of its ends.
+import time
+
+pub type Day = time.DayNumber
+pub type WithdrawalDays = Int where it >= 0
+
+// Two spellings mean the same thing if their keys are equal.
+pub data Name { written: Text, key: Text }
+
+// `last_dose` is none while the course is still being given. `line` is its place in its file.
+pub data Treatment {
+  medicine: Text,
+  first_dose: Day,
+  last_dose: Day?,
+  withdrawal_days: WithdrawalDays,
+  line: Int,
+}
+
+// `moved_out` is none while the flock still lives there.
+pub data Stay { house: Name, moved_in: Day, moved_out: Day?, line: Int }
+
+// Treatments belong to the birds and not to a house. Neither list is in any order.
+pub data Flock { name: Text, stays: List<Stay>, treatments: List<Treatment> }
+
+// Its eggs may have been laid on any day from `laid_from` to `collected`.
+pub data Batch { house: Name, laid_from: Day, collected: Day } where laid_from <= collected
+
+// The withdrawal days are counted from the day after the last dose, and the final one is included.
+pub fn Treatment.restricts(self, day: Day) -> Bool {
+  if day < @first_dose { return false }
+  last_dose = @last_dose else return true
+  day - last_dose <= @withdrawal_days
+}
+
+// On a moving day, a flock is in both houses.
+pub fn Stay.covers(self, day: Day) -> Bool {
+  if day < @moved_in { return false }
+  moved_out = @moved_out else return true
+  day <= moved_out
+}
+
+pub fn Stay.is_in(self, house: Name) -> Bool { @house.key == house.key }

@@ -1,0 +1,71 @@
+import ./farm { Name, WithdrawalDays }
+
+fn named(name: Str) -> Name { Name { written: name, key: name } }
+
+fn stay(house: Str, moved_in: Day, moved_out: Day? = none) -> Stay {
+  Stay { house: named(house), moved_in, moved_out, line: 0 }
+}
+
+fn dosed(first_dose: Day, last_dose: Day?, withdrawal_days: WithdrawalDays) -> Treatment {
+  Treatment { medicine: "wormer", first_dose, last_dose, withdrawal_days, line: 0 }
+}
+
+fn flock(name: Str, take stays: List<Stay>, take treatments: List<Treatment> = []) -> Flock {
+  Flock { name, stays, treatments }
+}
+
+// Judges a batch whose eggs were all laid on one day.
+fn reasons_on(flocks: [Flock], house: Str, day: Day) -> List<Reason> {
+  reasons_to_reject(flocks, Batch { house: named(house), laid_from: day, collected: day })
+}
+
+// Draws days 0 to 19, with an x for each one whose eggs are rejected.
+fn calendar(flocks: [Flock], house: Str) -> Text {
+  var marks = ""
+  for day in 0..20 {
+    marks.add(if reasons_on(flocks, house, day).is_empty() { "." } else { "x" })
+  }
+
+  marks
+}
+
+test "eggs are rejected from the first dose through the final withdrawal day" {
+  expect calendar([flock("reds", [stay("a", 0)], [dosed(3, 5, 4)])], "a") == "...xxxxxxx.........."
+}
+
+test "a medicine with no withdrawal days still restricts the days of its doses" {
+  expect calendar([flock("reds", [stay("a", 0)], [dosed(3, 4, 0)])], "a") == "...xx..............."
+}
+
+test "an unfinished course or an enormous period never runs out" {
+  treatment = each(dosed(3, none, 0), dosed(3, 3, Int.max_value()))
+  expect calendar([flock("reds", [stay("a", 0)], [treatment])], "a") == "...xxxxxxxxxxxxxxxxx"
+}
+
+test "a later treatment that ends sooner doesn't shorten an earlier one" {
+  long = dosed(2, 3, 12)
+  short = dosed(6, 6, 2)
+  flocks = [
+    flock("reds", [stay("a", 0)], if each(true, false) { [long, short] } else { [short, long] }),
+  ]
+  expect calendar(flocks, "a") == "..xxxxxxxxxxxxxx...."
+  expect reasons_on(flocks, "a", 7).size == 2
+  expect reasons_on(flocks, "a", 9) == [Reason.restricted("reds", long)]
+}
+
+test "the restriction moves with the birds, and spoils a shared house" {
+  flocks = [
+    flock("reds", [stay("a", 0, 6), stay("b", 6)], [dosed(3, 4, 8)]),
+    flock("whites", [stay("a", 0)]),
+    flock("browns", [stay("b", 0)]),
+  ]
+  expect calendar(flocks, "a") == "...xxxx............."
+  expect calendar(flocks, "b") == "......xxxxxxx......."
+  expect reasons_on(flocks, "b", 6) == [Reason.restricted("reds", dosed(3, 4, 8))]
+}
+
+test "a restriction in the middle of a batch's laying days rejects it" {
+  flocks = [flock("reds", [stay("a", 0)], [dosed(5, 5, 1)])]
+  batch = Batch { house: named("a"), laid_from: 2, collected: 9 }
+  expect reasons_to_reject(flocks, batch) == [Reason.restricted("reds", dosed(5, 5, 1))]
+}
