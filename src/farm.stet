@@ -40,3 +40,9 @@ pub fn Stay.covers(self, day: Day) -> Bool {
 }
 
 pub fn Stay.is_in(self, house: Name) -> Bool { @house.key == house.key }
+
+pub fn Stay.ends_by(self, day: Day) -> Bool { @moved_out is some(moved_out) and moved_out <= day }
+
+pub fn Flock.lives_in(self, house: Name, day: Day) -> Bool {
+  @stays.any(stay => stay.covers(day) and stay.is_in(house))
+}

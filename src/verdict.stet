@@ -2,15 +2,22 @@
 // time, and deliberately call none of the code that they check.
 import ./farm { Batch, Day, Flock, Stay, Treatment }
 
-pub type Reason = restricted(flock: Text, treatment: Treatment)
+pub type Reason =
+  | restricted(flock: Text, treatment: Treatment)
+  | in_two_houses(flock: Text, here: Stay, there: Stay)
+  | no_flock(day: Day)
+  | not_collected_yet
 
 // Returns every reason to reject the batch. It's cleared if there are none.
-pub fn reasons_to_reject(flocks: [Flock], batch: Batch) -> List<Reason> {
-  claim result.is_empty() == every flock in flocks {
-    every treatment in flock.treatments { not taints(flock, treatment, batch) }
-  }
+pub fn reasons_to_reject(flocks: [Flock], batch: Batch, today: Day) -> List<Reason> {
+  claim result.is_empty() == may_be_sold(flocks, batch, today)
 
-  flocks.flat_map(flock => restrictions(flock, batch))
+  var reasons = List<Reason>()
+  reasons += flocks.flat_map(flock => restrictions(flock, batch))
+  reasons += flocks.flat_map(flock => contradictions(flock, batch))
+  if first_empty_day(flocks, batch) is some(day) { reasons.push(:no_flock(day)) }
+  if batch.collected > today { reasons.push(:not_collected_yet) }
+  reasons
 }
 
 fn restrictions(flock: Flock, batch: Batch) -> List<Reason> {
@@ -38,6 +45,51 @@ fn laid_while_restricted(flock: Flock, treatment: Treatment, batch: Batch) -> Bo
   false
 }
 
+fn contradictions(flock: Flock, batch: Batch) -> List<Reason> {
+  claim result.is_empty() == is_consistent(flock, batch)
+
+  var reasons = List<Reason>()
+  for here in flock.stays {
+    first = max(batch.laid_from, here.moved_in)
+    if first > batch.collected or not here.covers(first) or not here.is_in(batch.house) { continue }
+
+    for there in flock.stays {
+      if contradicts(here, there, batch) { reasons.push(:in_two_houses(flock.name, here, there)) }
+    }
+  }
+
+  reasons
+}
+
+fn contradicts(here: Stay, there: Stay, batch: Batch) -> Bool {
+  claim result == clash(here, there, batch)
+
+  if here.ends_by(there.moved_in) or there.ends_by(here.moved_in) { return false }
+  day = max(batch.laid_from, max(here.moved_in, there.moved_in))
+  prove if day <= batch.collected and is_during(here, day) and is_during(there, day) {
+    overlap(here, there, batch)
+  }
+
+  day <= batch.collected and here.covers(day) and there.covers(day) and not there.is_in(here.house)
+}
+
+fn first_empty_day(flocks: [Flock], batch: Batch) -> Day? {
+  claim (result is none) == is_occupied(flocks, batch)
+
+  for day in batch.laid_from..=batch.collected {
+    if not flocks.any(flock => flock.lives_in(batch.house, day)) { return day }
+  }
+
+  none
+}
+
+spec fn may_be_sold(flocks: [Flock], batch: Batch, today: Day) -> Bool {
+  batch.collected <= today and is_occupied(flocks, batch) and every flock in flocks {
+    is_consistent(flock, batch)
+      and every treatment in flock.treatments { not taints(flock, treatment, batch) }
+  }
+}
+
 spec fn is_restricted(treatment: Treatment, day: Int) -> Bool {
   treatment.first_dose <= day
     and if treatment.last_dose is some(last) {
@@ -58,5 +110,30 @@ spec fn is_in_house(flock: Flock, batch: Batch, day: Int) -> Bool {
 spec fn taints(flock: Flock, treatment: Treatment, batch: Batch) -> Bool {
   any day in batch.laid_from..=batch.collected {
     is_restricted(treatment, day) and is_in_house(flock, batch, day)
+  }
+}
+
+spec fn is_occupied(flocks: [Flock], batch: Batch) -> Bool {
+  every day in batch.laid_from..=batch.collected {
+    any flock in flocks { is_in_house(flock, batch, day) }
+  }
+}
+
+spec fn overlap(a: Stay, b: Stay, batch: Batch) -> Bool {
+  any day in batch.laid_from..=batch.collected { is_during(a, day) and is_during(b, day) }
+}
+
+// Stays in two houses may share a day only if the flock moves from one to the other on it.
+spec fn clash(a: Stay, b: Stay, batch: Batch) -> Bool {
+  a.house.key != b.house.key
+    and overlap(a, b, batch)
+    and a.moved_out != b.moved_in
+    and b.moved_out != a.moved_in
+}
+
+spec fn is_consistent(flock: Flock, batch: Batch) -> Bool {
+  every here in flock.stays {
+    here.house.key != batch.house.key
+      or every there in flock.stays { not clash(here, there, batch) }
   }
 }

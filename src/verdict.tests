@@ -1,5 +1,7 @@
 import ./farm { Name, WithdrawalDays }
 
+const today = 100
+
 fn named(name: Str) -> Name { Name { written: name, key: name } }
 
 fn stay(house: Str, moved_in: Day, moved_out: Day? = none) -> Stay {
@@ -16,7 +18,7 @@ fn flock(name: Str, take stays: List<Stay>, take treatments: List<Treatment> = [
 
 // Judges a batch whose eggs were all laid on one day.
 fn reasons_on(flocks: [Flock], house: Str, day: Day) -> List<Reason> {
-  reasons_to_reject(flocks, Batch { house: named(house), laid_from: day, collected: day })
+  reasons_to_reject(flocks, Batch { house: named(house), laid_from: day, collected: day }, today)
 }
 
 // Draws days 0 to 19, with an x for each one whose eggs are rejected.
@@ -67,5 +69,33 @@ test "the restriction moves with the birds, and spoils a shared house" {
 test "a restriction in the middle of a batch's laying days rejects it" {
   flocks = [flock("reds", [stay("a", 0)], [dosed(5, 5, 1)])]
   batch = Batch { house: named("a"), laid_from: 2, collected: 9 }
-  expect reasons_to_reject(flocks, batch) == [Reason.restricted("reds", dosed(5, 5, 1))]
+  expect reasons_to_reject(flocks, batch, today) == [Reason.restricted("reds", dosed(5, 5, 1))]
+}
+
+test "eggs from a house with no flock on record are rejected" {
+  flocks = [flock("reds", [stay("a", 2, 5)]), flock("whites", [stay("a", 9, 15)])]
+  expect calendar(flocks, "a") == "xx....xxx.......xxxx"
+  expect reasons_on(flocks, "b", 3) == [Reason.no_flock(3)]
+  expect reasons_on([], "a", 3) == [Reason.no_flock(3)]
+
+  batch = Batch { house: named("a"), laid_from: 4, collected: 10 }
+  expect reasons_to_reject(flocks, batch, today) == [Reason.no_flock(6)]
+}
+
+test "a flock that's recorded in two houses at once vouches for neither" {
+  flocks = [flock("reds", [stay("a", 0), stay("b", 6, 9)]), flock("whites", [stay("b", 0)])]
+  expect calendar(flocks, each("a", "b")) == "......xxxx.........."
+  expect reasons_on(flocks, "a", 7) == [Reason.in_two_houses("reds", stay("a", 0), stay("b", 6, 9))]
+}
+
+test "two moves in a day, or a stay that's written twice, contradict nothing" {
+  flocks = [flock("reds", [stay("a", 0, 5), stay("b", 5, 5), stay("a", 5), stay("a", 5)])]
+  expect calendar(flocks, "a") == "...................."
+  expect calendar(flocks, "b") == "xxxxx.xxxxxxxxxxxxxx"
+}
+
+test "a batch isn't cleared before it's collected" {
+  flocks = [flock("reds", [stay("a", 0)])]
+  expect reasons_on(flocks, "a", today).is_empty()
+  expect reasons_on(flocks, "a", today + 1) == [Reason.not_collected_yet]
 }
