@@ -33,7 +33,7 @@ pub fn Treatment.restricts(self, day: Day) -> Bool {
 }
 
 // On a moving day, a flock is in both houses.
-pub fn Stay.covers(self, day: Day) -> Bool {
+pub fn Stay.covers(self, day: Int) -> Bool {
   if day < @moved_in { return false }
   moved_out = @moved_out else return true
   day <= moved_out
@@ -45,4 +45,14 @@ pub fn Stay.ends_by(self, day: Day) -> Bool { @moved_out is some(moved_out) and 
 
 pub fn Flock.lives_in(self, house: Name, day: Day) -> Bool {
   @stays.any(stay => stay.covers(day) and stay.is_in(house))
+}
+
+pub fn Flock.is_housed(self, day: Int) -> Bool { @stays.any(stay => stay.covers(day)) }
+
+// False in a gap between stays, and on the moving days at its ends, since the flock spent part of
+// those somewhere unknown too. The day that a flock first arrives isn't the end of a gap.
+pub fn Flock.is_accounted_for(self, day: Day) -> Bool {
+  @is_housed(day)
+    and @is_housed(day + 1)
+    and (@is_housed(day - 1) or @stays.all(stay => stay.moved_in >= day))
 }

@@ -4,6 +4,7 @@ import ./farm { Batch, Day, Flock, Stay, Treatment }
 
 pub type Reason =
   | restricted(flock: Text, treatment: Treatment)
+  | unaccounted_for(flock: Text, treatment: Treatment, day: Day)
   | in_two_houses(flock: Text, here: Stay, there: Stay)
   | no_flock(day: Day)
   | not_collected_yet
@@ -14,6 +15,7 @@ pub fn reasons_to_reject(flocks: [Flock], batch: Batch, today: Day) -> List<Reas
 
   var reasons = List<Reason>()
   reasons += flocks.flat_map(flock => restrictions(flock, batch))
+  reasons += flocks.flat_map(flock => disappearances(flock, batch))
   reasons += flocks.flat_map(flock => contradictions(flock, batch))
   if first_empty_day(flocks, batch) is some(day) { reasons.push(:no_flock(day)) }
   if batch.collected > today { reasons.push(:not_collected_yet) }
@@ -43,6 +45,24 @@ fn laid_while_restricted(flock: Flock, treatment: Treatment, batch: Batch) -> Bo
   }
 
   false
+}
+
+// A restricted flock that the records have lost track of could be in any house.
+fn disappearances(flock: Flock, batch: Batch) -> List<Reason> {
+  flock.treatments.filter_map(treatment => {
+    day = try first_unaccounted_day(flock, treatment, batch)
+    Reason.unaccounted_for(flock.name, treatment, day)
+  })
+}
+
+fn first_unaccounted_day(flock: Flock, treatment: Treatment, batch: Batch) -> Day? {
+  claim (result is none) == is_tracked(flock, treatment, batch)
+
+  for day in batch.laid_from..=batch.collected {
+    if treatment.restricts(day) and not flock.is_accounted_for(day) { return day }
+  }
+
+  none
 }
 
 fn contradictions(flock: Flock, batch: Batch) -> List<Reason> {
@@ -85,8 +105,9 @@ fn first_empty_day(flocks: [Flock], batch: Batch) -> Day? {
 
 spec fn may_be_sold(flocks: [Flock], batch: Batch, today: Day) -> Bool {
   batch.collected <= today and is_occupied(flocks, batch) and every flock in flocks {
-    is_consistent(flock, batch)
-      and every treatment in flock.treatments { not taints(flock, treatment, batch) }
+    is_consistent(flock, batch) and every treatment in flock.treatments {
+      is_tracked(flock, treatment, batch) and not taints(flock, treatment, batch)
+    }
   }
 }
 
@@ -110,6 +131,23 @@ spec fn is_in_house(flock: Flock, batch: Batch, day: Int) -> Bool {
 spec fn taints(flock: Flock, treatment: Treatment, batch: Batch) -> Bool {
   any day in batch.laid_from..=batch.collected {
     is_restricted(treatment, day) and is_in_house(flock, batch, day)
+  }
+}
+
+spec fn is_somewhere(flock: Flock, day: Int) -> Bool {
+  any stay in flock.stays { is_during(stay, day) }
+}
+
+spec fn is_lost(flock: Flock, day: Int) -> Bool {
+  has_been_here = any stay in flock.stays { stay.moved_in < day }
+  not is_somewhere(flock, day)
+    or not is_somewhere(flock, day + 1)
+    or (has_been_here and not is_somewhere(flock, day - 1))
+}
+
+spec fn is_tracked(flock: Flock, treatment: Treatment, batch: Batch) -> Bool {
+  every day in batch.laid_from..=batch.collected {
+    not (is_restricted(treatment, day) and is_lost(flock, day))
   }
 }
 

@@ -99,3 +99,26 @@ test "a batch isn't cleared before it's collected" {
   expect reasons_on(flocks, "a", today).is_empty()
   expect reasons_on(flocks, "a", today + 1) == [Reason.not_collected_yet]
 }
+
+// Draws house b's calendar. Its own birds are untreated, and the reds are restricted on days 3
+// to 14.
+fn neighbors_calendar(take stays: List<Stay>) -> Text {
+  calendar([flock("reds", stays, [dosed(3, 4, 10)]), flock("whites", [stay("b", 0)])], "b")
+}
+
+test "a restricted flock that the records lose track of could be in any house" {
+  expect neighbors_calendar([]) == "...xxxxxxxxxxxx....."
+  expect neighbors_calendar([stay("a", 0, 6)]) == "......xxxxxxxxx....."
+  expect neighbors_calendar([stay("a", 0, 6), stay("c", 9)]) == "......xxxx.........."
+  expect neighbors_calendar([stay("a", 6)]) == "...xxx.............."
+}
+
+test "a restricted flock that's accounted for doesn't affect other houses" {
+  stays: List<Stay> = each(
+    [stay("a", 3)],
+    [stay("a", 0, 6), stay("sold", 6)],
+    [stay("c", 7), stay("a", 0, 6)],
+    [stay("a", 0, 15)],
+  )
+  expect neighbors_calendar(stays) == "...................."
+}
