@@ -13,19 +13,51 @@ pub type Reason =
 pub fn reasons_to_reject(flocks: [Flock], batch: Batch, today: Day) -> List<Reason> {
   claim result.is_empty() == may_be_sold(flocks, batch, today)
 
+  // Every flock and treatment behind a rejection is named, and nothing is blamed falsely.
+  claim every flock in flocks {
+    every treatment in flock.treatments { is_reported(result, flock, treatment, batch) }
+  }
+
+  claim every reason in result { is_true(reason, flocks, batch, today) }
+
   var reasons = List<Reason>()
-  reasons += flocks.flat_map(flock => restrictions(flock, batch))
-  reasons += flocks.flat_map(flock => disappearances(flock, batch))
-  reasons += flocks.flat_map(flock => contradictions(flock, batch))
+  for at, flock in flocks {
+    invariant reasons.is_empty() == every done in flocks[..at] { is_harmless(done, batch) }
+    invariant every done in flocks[..at] {
+      every treatment in done.treatments { is_reported(reasons, done, treatment, batch) }
+    }
+
+    invariant every reason in reasons { is_true(reason, flocks, batch, today) }
+
+    reasons += restrictions(flock, batch)
+    reasons += contradictions(flock, batch)
+  }
+
   if first_empty_day(flocks, batch) is some(day) { reasons.push(:no_flock(day)) }
   if batch.collected > today { reasons.push(:not_collected_yet) }
   reasons
 }
 
 fn restrictions(flock: Flock, batch: Batch) -> List<Reason> {
-  flock.treatments
-    .filter(treatment => laid_while_restricted(flock, treatment, batch))
-    .map(treatment => Reason.restricted(flock.name, treatment))
+  claim result.is_empty() == every treatment in flock.treatments {
+    is_tracked(flock, treatment, batch) and not taints(flock, treatment, batch)
+  }
+
+  claim every treatment in flock.treatments { is_reported(result, flock, treatment, batch) }
+  claim every reason in result { is_true_of(flock, reason, batch) }
+
+  var reasons = List<Reason>()
+  for treatment in flock.treatments {
+    if laid_while_restricted(flock, treatment, batch) {
+      reasons.push(:restricted(flock.name, treatment))
+    }
+
+    if first_unaccounted_day(flock, treatment, batch) is some(day) {
+      reasons.push(:unaccounted_for(flock.name, treatment, day))
+    }
+  }
+
+  reasons
 }
 
 fn laid_while_restricted(flock: Flock, treatment: Treatment, batch: Batch) -> Bool {
@@ -48,15 +80,9 @@ fn laid_while_restricted(flock: Flock, treatment: Treatment, batch: Batch) -> Bo
 }
 
 // A restricted flock that the records have lost track of could be in any house.
-fn disappearances(flock: Flock, batch: Batch) -> List<Reason> {
-  flock.treatments.filter_map(treatment => {
-    day = try first_unaccounted_day(flock, treatment, batch)
-    Reason.unaccounted_for(flock.name, treatment, day)
-  })
-}
-
 fn first_unaccounted_day(flock: Flock, treatment: Treatment, batch: Batch) -> Day? {
   claim (result is none) == is_tracked(flock, treatment, batch)
+  claim if result is some(day) { is_lost_while_restricted(flock, treatment, batch, day) }
 
   for day in batch.laid_from..=batch.collected {
     if treatment.restricts(day) and not flock.is_accounted_for(day) { return day }
@@ -67,6 +93,7 @@ fn first_unaccounted_day(flock: Flock, treatment: Treatment, batch: Batch) -> Da
 
 fn contradictions(flock: Flock, batch: Batch) -> List<Reason> {
   claim result.is_empty() == is_consistent(flock, batch)
+  claim every reason in result { is_true_of(flock, reason, batch) }
 
   var reasons = List<Reason>()
   for here in flock.stays {
@@ -95,6 +122,7 @@ fn contradicts(here: Stay, there: Stay, batch: Batch) -> Bool {
 
 fn first_empty_day(flocks: [Flock], batch: Batch) -> Day? {
   claim (result is none) == is_occupied(flocks, batch)
+  claim if result is some(day) { is_vacant(flocks, batch, day) }
 
   for day in batch.laid_from..=batch.collected {
     if not flocks.any(flock => flock.lives_in(batch.house, day)) { return day }
@@ -103,12 +131,109 @@ fn first_empty_day(flocks: [Flock], batch: Batch) -> Day? {
   none
 }
 
-spec fn may_be_sold(flocks: [Flock], batch: Batch, today: Day) -> Bool {
-  batch.collected <= today and is_occupied(flocks, batch) and every flock in flocks {
-    is_consistent(flock, batch) and every treatment in flock.treatments {
-      is_tracked(flock, treatment, batch) and not taints(flock, treatment, batch)
+// The harm that must never happen, in the records' own terms. Take any hen on any day from her
+// first dose to the end of its withdrawal. If a batch from that day is cleared, she's on record as
+// living somewhere, and none of the places is the batch's house. Other treatments make no
+// difference.
+pub proof fn no_medicine_is_sold(
+  flocks: [Flock],
+  batch: Batch,
+  today: Day,
+  flock: Flock,
+  treatment: Treatment,
+  day: Day,
+) {
+  require flocks.has(flock), flock.treatments.has(treatment)
+  require batch.laid_from <= day <= batch.collected
+  require treatment.first_dose <= day <= (treatment.last_dose else day) + treatment.withdrawal_days
+
+  claim if reasons_to_reject(flocks, batch, today).is_empty() {
+    any stay in flock.stays { stay.moved_in <= day <= (stay.moved_out else day) }
+  }
+
+  claim if reasons_to_reject(flocks, batch, today).is_empty() {
+    every stay in flock.stays {
+      if stay.moved_in <= day <= (stay.moved_out else day) { stay.house.key != batch.house.key }
     }
   }
+}
+
+// Nor is an egg sold that no known hen could have laid.
+pub proof fn no_stranger_is_trusted(flocks: [Flock], batch: Batch, today: Day, day: Day) {
+  require batch.laid_from <= day <= batch.collected
+
+  claim if reasons_to_reject(flocks, batch, today).is_empty() {
+    any flock in flocks {
+      any stay in flock.stays {
+        stay.house.key == batch.house.key and stay.moved_in <= day <= (stay.moved_out else day)
+      }
+    }
+  }
+}
+
+spec fn may_be_sold(flocks: [Flock], batch: Batch, today: Day) -> Bool {
+  batch.collected <= today
+    and is_occupied(flocks, batch)
+    and every flock in flocks { is_harmless(flock, batch) }
+}
+
+spec fn is_harmless(flock: Flock, batch: Batch) -> Bool {
+  is_consistent(flock, batch) and every treatment in flock.treatments {
+    is_tracked(flock, treatment, batch) and not taints(flock, treatment, batch)
+  }
+}
+
+spec fn is_reported(reasons: [Reason], flock: Flock, treatment: Treatment, batch: Batch) -> Bool {
+  is_named = any reason in reasons {
+    reason is :restricted(name, named) and name == flock.name and named == treatment
+  }
+
+  is_named_as_lost = any reason in reasons {
+    reason is :unaccounted_for(name, named, _) and name == flock.name and named == treatment
+  }
+
+  (is_named or not taints(flock, treatment, batch))
+    and (is_named_as_lost or is_tracked(flock, treatment, batch))
+}
+
+spec fn is_true(reason: Reason, flocks: [Flock], batch: Batch, today: Day) -> Bool {
+  match reason {
+    :no_flock(day) => is_vacant(flocks, batch, day)
+    :not_collected_yet => batch.collected > today
+    else => any flock in flocks { is_true_of(flock, reason, batch) }
+  }
+}
+
+spec fn is_true_of(flock: Flock, reason: Reason, batch: Batch) -> Bool {
+  match reason {
+    :restricted(name, treatment) =>
+      name == flock.name and flock.treatments.has(treatment) and taints(flock, treatment, batch)
+    :unaccounted_for(name, treatment, day) => name == flock.name
+      and flock.treatments.has(treatment)
+      and is_lost_while_restricted(flock, treatment, batch, day)
+    :in_two_houses(name, here, there) => name == flock.name
+      and flock.stays.has(here)
+      and flock.stays.has(there)
+      and here.house.key == batch.house.key
+      and clash(here, there, batch)
+    :no_flock(_) | :not_collected_yet => false
+  }
+}
+
+spec fn is_lost_while_restricted(
+  flock: Flock,
+  treatment: Treatment,
+  batch: Batch,
+  day: Int,
+) -> Bool {
+  batch.laid_from <= day <= batch.collected
+    and is_restricted(treatment, day)
+    and is_lost(flock, day)
+}
+
+spec fn is_vacant(flocks: [Flock], batch: Batch, day: Int) -> Bool {
+  batch.laid_from <= day <= batch.collected
+    and every flock in flocks { not is_in_house(flock, batch, day) }
 }
 
 spec fn is_restricted(treatment: Treatment, day: Int) -> Bool {
