@@ -1,0 +1,66 @@
+fn sheet(text: Str) -> Sheet { Sheet { source: "f.csv", text } }
+
+fn row(cell: Str) -> Row { Row { line: 2, cells: Map.of_pairs([("c", copy cell)]) } }
+
+fn problems_in(text: Str) -> List<Text> {
+  sheet(text).each_row(["house", "moved_in"], row => {
+    _ = row.name("house")
+    _ = row.day("moved_in")
+  })
+}
+
+test "a spreadsheet's export is read, whatever its spacing, capitals and extra columns" {
+  text = "\u{feff}Note, Moved In ,HOUSE\r\n\"a, b\", 1970-01-03 , Big \u{a0} BARN \r\n,,\r\n\r\n"
+  var seen = List<(Int, Name, Day)>()
+  problems = sheet(text).each_row(["house", "moved_in"], row => {
+    seen.push((row.line, row.name("house"), row.day("moved_in")))
+  })
+
+  expect problems.is_empty()
+  expect seen == [(2, Name { written: "Big BARN", key: "big barn" }, 2)]
+}
+
+test "every bad row is reported with its line" {
+  expect problems_in("house,moved_in\n,2026-01-01\na,2026-01-01\na,\na\u{1b}[2K,2026-01-01\n") == [
+    "f.csv, line 2: house is blank",
+    "f.csv, line 4: moved_in is blank",
+    "f.csv, line 5: house has a control character in it",
+  ]
+}
+
+test "a missing heading is reported, even in an empty file" {
+  expect problems_in("house,moved\n") == ["f.csv: the first line lacks these headings: moved_in"]
+  expect problems_in("") == ["f.csv: the first line lacks these headings: house, moved_in"]
+}
+
+test "broken CSV is reported" {
+  (text, line) = each(
+    ("house,moved_in\na\n", 2),
+    ("house,moved_in\na,2026-01-01,b\n", 2),
+    ("house,moved_in\n\"a,2026-01-01\n", 2),
+    ("house,moved_in,House\n", 1),
+  )
+  problems = problems_in(text)
+  expect problems.size == 1 and problems[0].starts_with("f.csv, line {line}: ")
+}
+
+test "ditto marks can't hide a row" {
+  expect problems_in("house,moved_in,note\na,2026-01-01,\"\nb,2026-01-02,\"\n")
+    == ["f.csv, line 2: a quoted cell runs on to the next line"]
+  expect problems_in("house,moved_in,\"\nb,2026-01-02,\"\n")
+    == ["f.csv, line 1: a quoted cell runs on to the next line"]
+}
+
+test "an impossible or ambiguous date is refused, and isn't taken for a blank" {
+  cell = each("2026-02-29", "03/04/2026", "26-03-04", "2026-3-4", "2026-03-04 10:00", "?")
+  expect row(cell).day_or_blank("c") fails BadRow { .. }
+}
+
+expect row("").day_or_blank("c") is none
+expect row("0").day_count("c") == 0
+
+test "withdrawal days are never guessed" {
+  expect row(each("", "-1", "1.5", "7 days", "99999999999999999999")).day_count("c") fails BadRow {
+    ..,
+  }
+}
