@@ -1,0 +1,78 @@
+// Day 0 is 1970-01-01.
+fn read_rows(
+  medicines: Str = "Wormer,7\n",
+  treatments: Str = "",
+  stays: Str = "",
+  batches: Str = "",
+) -> Records {
+  read_records(Sheets {
+    medicines: Sheet { source: "m", text: "medicine,withdrawal_days\n{medicines}" },
+    treatments: Sheet { source: "t", text: "flock,medicine,first_dose,last_dose\n{treatments}" },
+    stays: Sheet { source: "s", text: "flock,house,moved_in,moved_out\n{stays}" },
+    batches: Sheet { source: "b", text: "house,collected,laid_from\n{batches}" },
+  })
+}
+
+fn problems_of(reading: fn() -> Records fails BadRecords) -> List<Text> {
+  _ = reading() catch e { return e.problems }
+  []
+}
+
+test "a flock's treatments and stays come together, however its name is capitalized" {
+  records = read_rows(
+    treatments: "Reds,WORMER,1970-01-03,1970-01-05\nreds,wormer,1970-01-09,\n",
+    stays: "REDS,North,1970-01-01,1970-01-04\n",
+  )
+  north = Name { written: "North", key: "north" }
+  expect records.flocks == [
+    Flock {
+      name: "Reds",
+      stays: [Stay { house: north, moved_in: 0, moved_out: 3, line: 2 }],
+      treatments: [
+        Treatment { medicine: "WORMER", first_dose: 2, last_dose: 4, withdrawal_days: 7, line: 2 },
+        Treatment {
+          medicine: "wormer",
+          first_dose: 8,
+          last_dose: none,
+          withdrawal_days: 7,
+          line: 3,
+        },
+      ],
+    },
+  ]
+}
+
+test "a batch was laid from the day before its collection, unless its row says otherwise" {
+  records = read_rows(batches: "a,1970-01-10,\nb,1970-01-10,1970-01-07\nc,1970-01-10,1970-01-10\n")
+  expect records.batches.map(batch => (batch.laid_from, batch.collected))
+    == [(8, 9), (6, 9), (9, 9)]
+}
+
+test "a medicine with no withdrawal days, or with two, is refused" {
+  expect problems_of(() => read_rows(treatments: "reds,tonic,1970-01-03,\n"))
+    == ["t, line 2: tonic isn't in the medicines file"]
+  expect problems_of(() => read_rows(medicines: "Wormer,7\nwormer,7\nWORMER,2\n"))
+    == ["m, line 4: WORMER is listed above with different withdrawal_days"]
+}
+
+test "dates that run backward are refused, and each file's mistakes are listed" {
+  expect problems_of(
+    () => read_rows(
+      treatments: "reds,wormer,1970-01-03,1970-01-02\n",
+      stays: "reds,a,1970-01-03,1970-01-02\n",
+      batches: "a,1970-01-02,1970-01-03\na,0000-01-01,\n",
+    )
+  )
+    == [
+      "t, line 2: last_dose is before first_dose",
+      "s, line 2: moved_out is before moved_in",
+      "b, line 2: collected is before laid_from",
+      "b, line 3: collected has no day before it",
+    ]
+}
+
+test "a label may be repeated, but only for the same laying days" {
+  expect read_rows(batches: "a,1970-01-10,\nA,1970-01-10,1970-01-09\n").batches.size == 2
+  expect problems_of(() => read_rows(batches: "a,1970-01-10,\nA,1970-01-10,1970-01-05\n"))
+    == ["b, line 3: this house and date are listed above with a different laid_from"]
+}
