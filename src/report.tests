@@ -1,0 +1,48 @@
+import ./farm { Name }
+
+// Day 0 is 1970-01-01.
+fn named(name: Str) -> Name { Name { written: name, key: name } }
+
+fn wormer() -> Treatment {
+  Treatment { medicine: "Wormer", first_dose: 2, last_dose: 3, withdrawal_days: 5, line: 4 }
+}
+
+test "each batch gets a line, in order, and each reason gets one below it" {
+  stays = [
+    Stay { house: named("North"), moved_in: 0, moved_out: none, line: 2 },
+    Stay { house: named("South"), moved_in: 12, moved_out: 14, line: 3 },
+  ]
+  flocks = [Flock { name: "Reds", stays: copy stays[..], treatments: [wormer()] }]
+  batches = [
+    Batch { house: named("North"), laid_from: 9, collected: 10 },
+    Batch { house: named("North"), laid_from: 8, collected: 9 },
+    Batch { house: named("South"), laid_from: 14, collected: 15 },
+    Batch { house: named("North"), laid_from: 21, collected: 21 },
+  ]
+  report = check_batches(flocks, batches, 20)
+  expect report.rejected == 3
+  expect report.text == """
+    cleared   1970-01-11  North
+    REJECTED  1970-01-10  North (laid 1970-01-09 to 1970-01-10)
+        flock Reds was in this house while restricted by Wormer (treatments line 4) from 1970-01-03 through 1970-01-09
+    REJECTED  1970-01-16  South (laid 1970-01-15 to 1970-01-16)
+        flock Reds is recorded in two houses at once: South (stays line 3) and North (stays line 2)
+        no flock is recorded in this house on 1970-01-16
+    REJECTED  1970-01-22  North (laid 1970-01-22)
+        the collection date is after today
+    4 batches: 1 cleared, 3 rejected
+
+    """
+}
+
+expect check_batches([], [], 0)
+  == Report { text: "0 batches: 0 cleared, 0 rejected\n", rejected: 0 }
+
+expect explain(:unaccounted_for("Reds", wormer(), 4))
+  == "flock Reds could have been in any house on 1970-01-05, since its stays don't account for it, "
+    + "while restricted by Wormer (treatments line 4) from 1970-01-03 through 1970-01-09"
+
+expect period_end(Treatment { ..wormer(), last_dose: none }) == "with no last dose yet"
+
+expect period_end(Treatment { ..wormer(), withdrawal_days: Int.max_value() })
+  == "until after the year 9999"
