@@ -1,6 +1,6 @@
 // These tests run the real main on a simulated machine.
 import time
-import server/scenarios { CommandResult, run_command, start_command, write_file }
+import server/scenarios { CommandResult, read_file_bytes, run_command, start_command, write_file }
 
 const command = "--medicines m --treatments t --stays s --batches b"
 const nothing_checked = "eggcheck: nothing was checked, so no batch is cleared\n"
@@ -85,5 +85,113 @@ test "it exits with 3 if the report can't be written" with scenarios {
     process = start_command(command)
     process.close_output()
     expect process.wait_for_exit(1m) == 3
+  })
+}
+
+// A small world, in which flocks, houses and dates often coincide. Days are in March 2020.
+type Hen = reds | whites | browns
+type House = north | south
+type March = Int where 2 <= it <= 12
+type Few = Int where 0 <= it <= 4
+
+table Drug   | withdrawal_days: Int {
+  tonic      | 0
+  wormer     | 2
+  antibiotic | 6
+}
+
+// A length of none is a blank last day.
+data Course { hen: Hen, drug: Drug, start: March, length: Few? }
+data Visit { hen: Hen, house: House, start: March, length: Few? }
+
+fn march(day: Int) -> Text { "2020-03-{day.zero_pad(2)}" }
+
+fn date_cells(start: Int, length: Few?) -> Text {
+  if length is some(days) { "{march(start)},{march(start + days)}" } else { "{march(start)}," }
+}
+
+fn Visit.end(self) -> Int { @start + (@length else 99) }
+
+// The model, written from README.md's rules. It asks where each flock is on one day.
+fn is_good_day(courses: [Course], visits: [Visit], house: House, day: Int) -> Bool {
+  current = visits.filter(visit => visit.start <= day <= visit.end())
+  here = current.filter(visit => visit.house == house)
+  if here.is_empty() { return false }
+
+  for visit in here {
+    for other in current {
+      is_move = (visit.end(), other.start) == (day, day) or (other.end(), visit.start) == (day, day)
+      if other.hen == visit.hen and other.house != house and not is_move { return false }
+    }
+  }
+
+  for course in courses {
+    final_day = course.start + (course.length else 99) + course.drug.withdrawal_days
+    if day < course.start or day > final_day { continue }
+    if here.any(visit => visit.hen == course.hen) { return false }
+
+    own = visits.filter(visit => visit.hen == course.hen)
+    arrival = own.map(visit => visit.start).min() else return false
+    for near in (if day == arrival { day } else { day - 1 })..=day + 1 {
+      if not own.any(visit => visit.start <= near <= visit.end()) { return false }
+    }
+  }
+
+  true
+}
+
+test "every house's every day matches a simple model" (
+  courses: List<Course>,
+  visits: List<Visit>,
+  days_uncollected: Few?,
+) with scenarios {
+  var batches = "", expected = List<Text>()
+  for house in House.all {
+    for day in 5..=24 {
+      laid_from = day - (days_uncollected else 1)
+      batches += "{house.name},{march(day)},{if days_uncollected is none { "" } else { march(laid_from) }}\n"
+      var is_good = true
+      for laid in laid_from..=day {
+        if not is_good_day(courses, visits, house, laid) { is_good = false }
+      }
+
+      if is_good { expected.push("cleared   {march(day)}  {house.name}") }
+    }
+  }
+
+  with_farm(
+    Drug.all.map(drug => "{drug.name},{drug.withdrawal_days}\n").join(""),
+    courses.map(c => "{c.hen.name},{c.drug.name},{date_cells(c.start, c.length)}\n").join(""),
+    visits
+      .map(v => "{v.hen.name.upper_ascii()},{v.house.name},{date_cells(v.start, v.length)}\n")
+      .join(""),
+    batches,
+    () => {
+      result = run_command(command)
+      lines = result.stdout.lines()
+      expect lines.filter(line => line.starts_with("cleared")).join("\n") == expected.join("\n")
+      expect lines.count(line => line.starts_with("REJECTED")) == 40 - expected.size
+      expect result.exit_code == if expected.size == 40 { 0 } else { 1 }
+    },
+  )
+}
+
+// Whatever happens to one byte of a file, the answer is a whole report or a refusal.
+test "damaged files don't crash the command" (file: u8, position: u16, new_byte: u8?)
+    with scenarios {
+  with_reds("North,2020-03-04,2020-03-01\n", () => {
+    path = ["m", "t", "s", "b"][Int(file) % 4]
+    var bytes = read_file_bytes(path) else panic("with_reds wrote it")
+    at = Int(position) % bytes.size
+    if new_byte is some(byte) { bytes[at] = byte } else { bytes.truncate(at) }
+    write_file(path, bytes)
+
+    result = run_command(command)
+    if result.exit_code == 2 {
+      expect result.stdout == "" and result.stderr.ends_with(nothing_checked)
+    } else {
+      expect result.stdout.ends_with(" rejected\n")
+      expect result.exit_code == if result.stdout.contains("REJECTED") { 1 } else { 0 }
+    }
   })
 }
