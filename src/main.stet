@@ -7,6 +7,7 @@ import ./farm { Day }
 import ./records { BadRecords, Sheets }
 import ./report
 import ./sheet { Sheet }
+import ./warnings
 
 // Marks each egg batch cleared or rejected, by the flocks' medicine withdrawal periods.
 // Each file is a CSV with the headings below, and dates are written YYYY-MM-DD.
@@ -61,6 +62,11 @@ fn run(options: Options) -> Outcome {
   io.write_stdout(checked.text) catch e {
     tell("the report is incomplete: {e}")
     return :output_lost
+  }
+
+  // These come last, so that a long report doesn't scroll them away.
+  for typo in warnings.possible_typos(known.flocks, known.batches, today) {
+    tell("warning: {typo}")
   }
 
   if checked.rejected == 0 { :all_cleared } else { :some_rejected }

@@ -73,6 +73,21 @@ test "one bad row or unreadable file means that no batch is cleared" with scenar
   })
 }
 
+test "a warning goes to standard error, and changes no verdict" with scenarios {
+  with_farm(
+    "Wormer,2\n",
+    "Reds,Wormer,9020-03-02,\n",
+    "Reds,North,2020-01-01,\n",
+    "North,2020-03-03,\n",
+    () => {
+      expect run_command(command) == CommandResult {
+        stdout: "cleared   2020-03-03  North\n1 batch: 1 cleared, 0 rejected\n",
+        stderr: "eggcheck: warning: treatments line 2: first_dose is after today. Check the date\n",
+      }
+    },
+  )
+}
+
 test "each file has to be named exactly once" with scenarios {
   with_reds("North,2020-03-01,\n", () => {
     result = run_command(each("{command} --treatments t", command.replace("--treatments t ", "")))
