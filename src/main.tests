@@ -155,11 +155,8 @@ fn is_good_day(courses: [Course], visits: [Visit], house: House, day: Int) -> Bo
   true
 }
 
-test "every house's every day matches a simple model" (
-  courses: List<Course>,
-  visits: List<Visit>,
-  days_uncollected: Few?,
-) with scenarios {
+// Runs the command on a batch from each house for each day, and compares its verdicts.
+fn expect_models_verdicts(courses: [Course], visits: [Visit], days_uncollected: Few?) {
   var batches = "", expected = List<Text>()
   for house in House.all {
     for day in 5..=24 {
@@ -189,6 +186,30 @@ test "every house's every day matches a simple model" (
       expect result.exit_code == if expected.size == 40 { 0 } else { 1 }
     },
   )
+}
+
+test "every house's every day matches a simple model" (
+  courses: List<Course>,
+  visits: List<Visit>,
+  days_uncollected: Few?,
+) with scenarios {
+  expect_models_verdicts(courses, visits, days_uncollected)
+}
+
+// Random farms are so crowded that one reason to reject tends to hide another.
+test "each way to move one treated flock matches the model" with scenarios {
+  course = Course { hen: :reds, drug: :wormer, start: each(4, 7, 9), length: 1 }
+  visits = [
+    Visit { hen: :whites, house: :south, start: 2, length: none },
+    Visit { hen: :reds, house: :north, start: each(2, 7), length: each(0, 4) },
+    Visit {
+      hen: :reds,
+      house: each(House.all),
+      start: each(6, 7, 8, 9, 11),
+      length: each(1, none),
+    },
+  ]
+  expect_models_verdicts([course], visits, none)
 }
 
 // Whatever happens to one byte of a file, the answer is a whole report or a refusal.
