@@ -25,3 +25,17 @@ Each was settled toward rejection, as the spec asks. The owner may want another 
 6. Good eggs aren't thrown away: a batch that none of these rules touches is cleared.
 7. A record that can't be understood is never skipped or guessed at. Nothing is cleared until it's
    mended.
+
+## Other rules that a user would notice
+- Every heading has to be there, even over a column of blanks. Its capitals don't matter, and a space
+  may stand for an underscore.
+- Blank rows are skipped. A file with only its headings is accepted, and an empty file isn't.
+- A cell with a line break is refused, even in an ignored column, since stray quotes could hide rows.
+- A name with a control character is refused. Punctuation counts, so `Barn-2` isn't `Barn 2`.
+- A medicine may be listed twice only with the same withdrawal days, and a house and collection date
+  only with the same laying days. Each batch row gets a verdict, in the file's order.
+- A medicine with 0 withdrawal days still restricts the days of its doses.
+- Sharing a house doesn't restrict the other flocks once the treated one has gone.
+- Naming a file option twice is refused. Today is the date in the machine's time zone.
+- Warnings change no verdict and no exit code. A house with no batches is only warned of if the flock
+  was restricted there within the dates that the batches span.

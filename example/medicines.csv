@@ -1,0 +1,3 @@
+medicine,withdrawal_days
+Wormer,10
+Tonic,2
