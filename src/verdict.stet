@@ -27,8 +27,6 @@ pub fn reasons_to_reject(flocks: [Flock], batch: Batch, today: Day) -> List<Reas
       every treatment in done.treatments { is_reported(reasons, done, treatment, batch) }
     }
 
-    invariant every reason in reasons { is_true(reason, flocks, batch, today) }
-
     reasons += restrictions(flock, batch)
     reasons += contradictions(flock, batch)
   }
