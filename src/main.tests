@@ -1,13 +1,22 @@
 // These tests run the real main on a simulated machine.
 import time
-import server/scenarios { CommandResult, read_file_bytes, run_command, start_command, write_file }
+import server/scenarios {
+  CommandResult, move_clock, read_file_bytes, run_command, start_command, write_file,
+}
 
 const command = "--medicines m --treatments t --stays s --batches b"
 const nothing_checked = "eggcheck: nothing was checked, so no batch is cleared\n"
 
 // Runs a scene on a farm with these rows in its files.
-fn with_farm(medicines: Str, treatments: Str, stays: Str, batches: Str, scene: fn()) {
-  scenarios.run(main, autostart: false, () => {
+fn with_farm(
+  medicines: Str,
+  treatments: Str,
+  stays: Str,
+  batches: Str,
+  scene: fn(),
+  time_zone: Str = "UTC",
+) {
+  scenarios.run(main, autostart: false, settings: ["TZ={time_zone}"], () => {
     write_file("m", "medicine,withdrawal_days\n{medicines}")
     write_file("t", "flock,medicine,first_dose,last_dose\n{treatments}")
     write_file("s", "flock,house,moved_in,moved_out\n{stays}")
@@ -17,13 +26,14 @@ fn with_farm(medicines: Str, treatments: Str, stays: Str, batches: Str, scene: f
 }
 
 // The reds' eggs are restricted from March 2 through March 5.
-fn with_reds(batches: Str, scene: fn()) {
+fn with_reds(batches: Str, scene: fn(), time_zone: Str = "UTC") {
   with_farm(
     "Wormer,2\n",
     "Reds,Wormer,2020-03-02,2020-03-03\n",
     "Reds,North,2020-01-01,\n",
     batches,
     scene,
+    time_zone,
   )
 }
 
@@ -57,6 +67,32 @@ test "today's batch can be cleared, and tomorrow's can't" with scenarios {
         + "REJECTED  {tomorrow}  North (laid {today} to {tomorrow})\n"
         + "    the collection date is after today\n2 batches: 1 cleared, 1 rejected\n"
   })
+}
+
+test "today is the date in the machine's time zone" with scenarios {
+  // The last batch is always in the future. Each pair of times is around a local midnight.
+  (time_zone, now, cleared) = each(
+    ("HST10", "2027-07-02T09:59:00Z", 1),
+    ("HST10", "2027-07-02T10:00:00Z", 2),
+    ("JST-9", "2027-07-01T14:59:00Z", 1),
+    ("JST-9", "2027-07-01T15:00:00Z", 2),
+    ("EST5EDT,M3.2.0,M11.1.0", "2027-07-02T03:59:00Z", 1),
+    ("EST5EDT,M3.2.0,M11.1.0", "2027-07-02T04:00:00Z", 2),
+  )
+  with_reds("North,2027-07-01,\nNorth,2027-07-02,\nNorth,2027-07-03,\n", () => {
+    move_clock((time.parse(now) else panic("it's a valid time")) - Clock.now())
+    expect run_command(command).stdout.lines().last()
+      == "3 batches: {cleared} cleared, {3 - cleared} rejected"
+  }, time_zone)
+}
+
+test "an unknown time zone isn't taken for UTC" with scenarios {
+  with_reds("North,2020-03-01,\n", () => {
+    result = run_command(command)
+    expect result.exit_code == 2 and result.stdout == ""
+    expect result.stderr.starts_with("eggcheck: can't tell today's date: TZ is Nowhere/Land")
+    expect result.stderr.ends_with(nothing_checked)
+  }, time_zone: "Nowhere/Land")
 }
 
 test "one bad row or unreadable file means that no batch is cleared" with scenarios {

@@ -33,6 +33,16 @@ expect_exit 1 check
 expect_text out 'REJECTED  2026-03-11  South'
 expect_text out 'flock Reds was in this house while restricted by Wormer'
 
+# These zones are 25 hours apart, so Kiritimati's date is always still to come in Pago Pago.
+if [ -f /usr/share/zoneinfo/Pacific/Kiritimati ]; then
+  printf 'house,collected,laid_from\nSouth,%s,\n' "$(TZ=Pacific/Kiritimati date +%F)" > b.csv
+  export TZ=Pacific/Pago_Pago
+  expect_exit 1 check
+  expect_text out 'the collection date is after today'
+  export TZ=Pacific/Kiritimati
+  expect_exit 0 check
+fi
+
 printf 'Reds,Worm\351r,2026-03-02,\n' >> t.csv
 expect_exit 2 check
 expect_text err 'UTF-8'
