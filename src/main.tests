@@ -191,9 +191,115 @@ fn is_good_day(courses: [Course], visits: [Visit], house: House, day: Int) -> Bo
   true
 }
 
-// Runs the command on a batch from each house for each day, and compares its verdicts.
-fn expect_models_verdicts(courses: [Course], visits: [Visit], days_uncollected: Few?) {
-  var batches = "", expected = List<Text>()
+fn Visit.covers(self, day: Int) -> Bool { @start <= day <= @end() }
+
+fn Course.final_day(self) -> Int { @start + (@length else 99) + @drug.withdrawal_days }
+
+// A flock goes by its first spelling, and the stays file is in capitals.
+fn flock_name(courses: [Course], hen: Hen) -> Text {
+  if courses.any(course => course.hen == hen) { copy hen.name } else { hen.name.upper_ascii() }
+}
+
+fn is_unaccounted_for(visits: [Visit], hen: Hen, day: Int) -> Bool {
+  own = visits.filter(visit => visit.hen == hen)
+  is_arrival = own.map(visit => visit.start).min() == day
+  needed = [if is_arrival { day } else { day - 1 }, day, day + 1]
+  not needed.all(near => own.any(visit => visit.covers(near)))
+}
+
+// The model's reasons that name a treatment. The first row of a file is on line 2.
+fn treatment_reasons(courses: [Course], visits: [Visit], house: House, days: [Int]) -> List<Text> {
+  var reasons = List<Text>()
+  for at, course in courses {
+    flock = "flock {course.hen.name}"
+    end = if course.length is none {
+      "with no last dose yet"
+    } else {
+      "through {march(course.final_day())}"
+    }
+
+    cause =
+      "restricted by {course.drug.name} (treatments line {at + 2}) from {march(course.start)} {end}"
+    restricted_days = days.filter(day => course.start <= day <= course.final_day())
+
+    here = visits.filter(visit => visit.hen == course.hen and visit.house == house)
+    if restricted_days.any(day => here.any(visit => visit.covers(day))) {
+      reasons.push("{flock} was in this house while {cause}")
+    }
+
+    if restricted_days.first_where(day => is_unaccounted_for(visits, course.hen, day))
+        is some(day) {
+      reasons.push(
+        "{flock} could have been in any house on {march(day)}, "
+          + "since its stays don't account for it, while {cause}"
+      )
+    }
+  }
+
+  reasons
+}
+
+// The model's reasons that only concern who lived in the house.
+fn stay_reasons(courses: [Course], visits: [Visit], house: House, days: [Int]) -> List<Text> {
+  var reasons = List<Text>()
+  for here_at, here in visits {
+    for there_at, there in visits {
+      if here.house != house or there.house == house or here.hen != there.hen { continue }
+      if here.end() == there.start or there.end() == here.start { continue }
+      if not days.any(day => here.covers(day) and there.covers(day)) { continue }
+      reasons.push(
+        "flock {flock_name(courses, here.hen)} is recorded in two houses at once: "
+          + "{house.name} (stays line {here_at + 2}) and {there.house.name} (stays line {there_at + 2})"
+      )
+    }
+  }
+
+  residents = visits.filter(visit => visit.house == house)
+  if days.first_where(day => not residents.any(visit => visit.covers(day))) is some(day) {
+    reasons.push("no flock is recorded in this house on {march(day)}")
+  }
+
+  reasons
+}
+
+// A line at the report's margin, and the reasons below it. They're sorted, since no rule orders
+// them.
+data Entry { heading: Text, reasons: List<Text> = [] }
+
+fn models_entry(
+  courses: [Course],
+  visits: [Visit],
+  house: House,
+  laid_from: Int,
+  collected: Int,
+) -> Entry {
+  days = List.filled_by(collected - laid_from + 1, n => laid_from + n)
+  reasons =
+    treatment_reasons(courses, visits, house, days) + stay_reasons(courses, visits, house, days)
+  label = "{march(collected)}  {house.name}"
+  if reasons.is_empty() { return Entry { heading: "cleared   {label}" } }
+
+  laid = if days.size == 1 { march(collected) } else { "{march(laid_from)} to {march(collected)}" }
+  Entry { heading: "REJECTED  {label} (laid {laid})", reasons: reasons.sorted() }
+}
+
+fn entries_in(report: Str) -> List<Entry> {
+  var entries = List<Entry>()
+  for line in report.lines() {
+    if line.strip_prefix("    ") is some(reason) {
+      entries[entries.size - 1].reasons.push(reason)
+    } else {
+      entries.push(Entry { heading: line })
+    }
+  }
+
+  for edit entry in entries { entry.reasons.sort() }
+  entries
+}
+
+// Runs the command on a batch from each house for each day, and compares its whole report.
+fn expect_models_report(courses: [Course], visits: [Visit], days_uncollected: Few?) {
+  var batches = "", expected = List<Text>(), entries = List<Entry>()
   for house in House.all {
     for day in 5..=24 {
       laid_from = day - (days_uncollected else 1)
@@ -204,8 +310,13 @@ fn expect_models_verdicts(courses: [Course], visits: [Visit], days_uncollected: 
       }
 
       if is_good { expected.push("cleared   {march(day)}  {house.name}") }
+      entries.push(models_entry(courses, visits, house, laid_from, day))
     }
   }
+
+  entries.push(Entry {
+    heading: "40 batches: {expected.size} cleared, {40 - expected.size} rejected",
+  })
 
   with_farm(
     Drug.all.map(drug => "{drug.name},{drug.withdrawal_days}\n").join(""),
@@ -220,6 +331,7 @@ fn expect_models_verdicts(courses: [Course], visits: [Visit], days_uncollected: 
       expect lines.filter(line => line.starts_with("cleared")).join("\n") == expected.join("\n")
       expect lines.count(line => line.starts_with("REJECTED")) == 40 - expected.size
       expect result.exit_code == if expected.size == 40 { 0 } else { 1 }
+      expect entries_in(result.stdout) == entries
     },
   )
 }
@@ -229,7 +341,7 @@ test "every house's every day matches a simple model" (
   visits: List<Visit>,
   days_uncollected: Few?,
 ) with scenarios {
-  expect_models_verdicts(courses, visits, days_uncollected)
+  expect_models_report(courses, visits, days_uncollected)
 }
 
 // Random farms are so crowded that one reason to reject tends to hide another.
@@ -245,7 +357,7 @@ test "each way to move one treated flock matches the model" with scenarios {
       length: each(1, none),
     },
   ]
-  expect_models_verdicts([course], visits, none)
+  expect_models_report([course], visits, none)
 }
 
 // Whatever happens to one byte of a file, the answer is a whole report or a refusal.
