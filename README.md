@@ -54,8 +54,9 @@ the command says where and clears nothing.
 A batch is rejected if, on any of its laying days:
 - a restricted flock was in its house.
 - a restricted flock was unaccounted for, and so could have been in any house. That's any day that
-  none of its stays covers, and the moving days at the ends of such a gap, apart from its first
-  arrival. If it was sold, culled or still at the supplier, add a stay in a house such as `off farm`.
+  none of its stays covers, and the moving days at the ends of such a gap. Its first arrival counts
+  only if it was dosed before that day. If it was sold, culled or still at the supplier, add a stay
+  in a house such as `off farm`.
 - no flock is recorded in its house.
 - a flock in its house is also recorded in another, and wasn't moving between them that day.
 

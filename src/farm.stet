@@ -50,9 +50,12 @@ pub fn Flock.lives_in(self, house: Name, day: Day) -> Bool {
 pub fn Flock.is_housed(self, day: Int) -> Bool { @stays.any(stay => stay.covers(day)) }
 
 // False in a gap between stays, and on the moving days at its ends, since the flock spent part of
-// those somewhere unknown too. The day that a flock first arrives isn't the end of a gap.
+// those somewhere unknown too. A flock's first arrival only ends a gap if it was dosed earlier.
 pub fn Flock.is_accounted_for(self, day: Day) -> Bool {
-  @is_housed(day)
-    and @is_housed(day + 1)
-    and (@is_housed(day - 1) or @stays.all(stay => stay.moved_in >= day))
+  @is_housed(day) and @is_housed(day + 1) and (@is_housed(day - 1) or not @is_on_record_before(day))
+}
+
+fn Flock.is_on_record_before(self, day: Day) -> Bool {
+  @stays.any(stay => stay.moved_in < day)
+    or @treatments.any(treatment => treatment.first_dose < day)
 }

@@ -163,6 +163,10 @@ fn date_cells(start: Int, length: Few?) -> Text {
 
 fn Visit.end(self) -> Int { @start + (@length else 99) }
 
+fn was_dosed_before(courses: [Course], hen: Hen, day: Int) -> Bool {
+  courses.any(course => course.hen == hen and course.start < day)
+}
+
 // The model, written from README.md's rules. It asks where each flock is on one day.
 fn is_good_day(courses: [Course], visits: [Visit], house: House, day: Int) -> Bool {
   current = visits.filter(visit => visit.start <= day <= visit.end())
@@ -183,7 +187,8 @@ fn is_good_day(courses: [Course], visits: [Visit], house: House, day: Int) -> Bo
 
     own = visits.filter(visit => visit.hen == course.hen)
     arrival = own.map(visit => visit.start).min() else return false
-    for near in (if day == arrival { day } else { day - 1 })..=day + 1 {
+    is_new = day == arrival and not was_dosed_before(courses, course.hen, day)
+    for near in (if is_new { day } else { day - 1 })..=day + 1 {
       if not own.any(visit => visit.start <= near <= visit.end()) { return false }
     }
   }
@@ -200,10 +205,10 @@ fn flock_name(courses: [Course], hen: Hen) -> Text {
   if courses.any(course => course.hen == hen) { copy hen.name } else { hen.name.upper_ascii() }
 }
 
-fn is_unaccounted_for(visits: [Visit], hen: Hen, day: Int) -> Bool {
+fn is_unaccounted_for(courses: [Course], visits: [Visit], hen: Hen, day: Int) -> Bool {
   own = visits.filter(visit => visit.hen == hen)
-  is_arrival = own.map(visit => visit.start).min() == day
-  needed = [if is_arrival { day } else { day - 1 }, day, day + 1]
+  is_new = own.map(visit => visit.start).min() == day and not was_dosed_before(courses, hen, day)
+  needed = [if is_new { day } else { day - 1 }, day, day + 1]
   not needed.all(near => own.any(visit => visit.covers(near)))
 }
 
@@ -227,7 +232,7 @@ fn treatment_reasons(courses: [Course], visits: [Visit], house: House, days: [In
       reasons.push("{flock} was in this house while {cause}")
     }
 
-    if restricted_days.first_where(day => is_unaccounted_for(visits, course.hen, day))
+    if restricted_days.first_where(day => is_unaccounted_for(courses, visits, course.hen, day))
         is some(day) {
       reasons.push(
         "{flock} could have been in any house on {march(day)}, "

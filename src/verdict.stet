@@ -156,6 +156,29 @@ pub proof fn no_medicine_is_sold(
   }
 }
 
+// Half of a move is never enough to clear her eggs. The records also say where she was the next
+// day, and the day before if she'd been dosed by then.
+pub proof fn no_half_move_is_trusted(
+  flocks: [Flock],
+  batch: Batch,
+  today: Day,
+  flock: Flock,
+  treatment: Treatment,
+  day: Day,
+) {
+  require flocks.has(flock), flock.treatments.has(treatment)
+  require batch.laid_from <= day <= batch.collected
+  require treatment.first_dose <= day <= (treatment.last_dose else day) + treatment.withdrawal_days
+
+  claim if reasons_to_reject(flocks, batch, today).is_empty() {
+    any stay in flock.stays { stay.moved_in <= day + 1 <= (stay.moved_out else (day + 1)) }
+  }
+
+  claim if reasons_to_reject(flocks, batch, today).is_empty() and treatment.first_dose < day {
+    any stay in flock.stays { stay.moved_in <= day - 1 <= (stay.moved_out else day) }
+  }
+}
+
 // Nor is an egg sold that no known hen could have laid.
 pub proof fn no_stranger_is_trusted(flocks: [Flock], batch: Batch, today: Day, day: Day) {
   require batch.laid_from <= day <= batch.collected
@@ -263,9 +286,10 @@ spec fn is_somewhere(flock: Flock, day: Int) -> Bool {
 
 spec fn is_lost(flock: Flock, day: Int) -> Bool {
   has_been_here = any stay in flock.stays { stay.moved_in < day }
+  has_been_dosed = any treatment in flock.treatments { treatment.first_dose < day }
   not is_somewhere(flock, day)
     or not is_somewhere(flock, day + 1)
-    or (has_been_here and not is_somewhere(flock, day - 1))
+    or ((has_been_here or has_been_dosed) and not is_somewhere(flock, day - 1))
 }
 
 spec fn is_tracked(flock: Flock, treatment: Treatment, batch: Batch) -> Bool {

@@ -110,7 +110,11 @@ test "a restricted flock that the records lose track of could be in any house" {
   expect neighbors_calendar([]) == "...xxxxxxxxxxxx....."
   expect neighbors_calendar([stay("a", 0, 6)]) == "......xxxxxxxxx....."
   expect neighbors_calendar([stay("a", 0, 6), stay("c", 9)]) == "......xxxx.........."
-  expect neighbors_calendar([stay("a", 6)]) == "...xxx.............."
+}
+
+test "a flock that was dosed before its first stay could have come from any house" {
+  expect neighbors_calendar([stay("a", 6)]) == "...xxxx............."
+  expect neighbors_calendar([stay("a", 4)]) == "...xx..............."
 }
 
 test "a restricted flock that's accounted for doesn't affect other houses" {
