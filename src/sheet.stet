@@ -47,7 +47,7 @@ pub fn Sheet.each_row(self, columns: [Text], handle: fn(Row) fails BadRow) -> Li
 }
 
 // CSV allows these, but two stray quotes, such as ditto marks, would hide the rows between them.
-fn has_line_break(cells: [Text]) -> Bool { cells.any(cell => cell.has('\n')) }
+fn has_line_break(cells: [Text]) -> Bool { cells.any(cell => cell.has('\n') or cell.has('\r')) }
 
 const line_break_message = "a quoted cell runs on to the next line"
 

@@ -45,9 +45,10 @@ test "broken CSV is reported" {
 }
 
 test "ditto marks can't hide a row" {
-  expect problems_in("house,moved_in,note\na,2026-01-01,\"\nb,2026-01-02,\"\n")
+  line_end = each("\n", "\r\n", "\r")
+  expect problems_in("house,moved_in,note\na,2026-01-01,\"{line_end}b,2026-01-02,\"\n")
     == ["f.csv, line 2: a quoted cell runs on to the next line"]
-  expect problems_in("house,moved_in,\"\nb,2026-01-02,\"\n")
+  expect problems_in("house,moved_in,\"{line_end}b,2026-01-02,\"\n")
     == ["f.csv, line 1: a quoted cell runs on to the next line"]
 }
 
