@@ -35,8 +35,8 @@ test "each batch gets a line, in order, and each reason gets one below it" {
     """
 }
 
-expect check_batches([], [], 0)
-  == Report { text: "0 batches: 0 cleared, 0 rejected\n", rejected: 0 }
+expect check_batches([], [], 0).text == "0 batches: 0 cleared, 0 rejected\n"
+expect check_batches([], [], 0).rejected == 0
 
 expect explain(:unaccounted_for("Reds", wormer(), 4))
   == "flock Reds could have been in any house on 1970-01-05, since its stays don't account for it, "

@@ -192,7 +192,7 @@ pub proof fn no_stranger_is_trusted(flocks: [Flock], batch: Batch, today: Day, d
   }
 }
 
-spec fn may_be_sold(flocks: [Flock], batch: Batch, today: Day) -> Bool {
+pub spec fn may_be_sold(flocks: [Flock], batch: Batch, today: Day) -> Bool {
   batch.collected <= today
     and is_occupied(flocks, batch)
     and every flock in flocks { is_harmless(flock, batch) }
@@ -274,7 +274,7 @@ spec fn is_in_house(flock: Flock, batch: Batch, day: Int) -> Bool {
   any stay in flock.stays { stay.house.key == batch.house.key and is_during(stay, day) }
 }
 
-spec fn taints(flock: Flock, treatment: Treatment, batch: Batch) -> Bool {
+pub spec fn taints(flock: Flock, treatment: Treatment, batch: Batch) -> Bool {
   any day in batch.laid_from..=batch.collected {
     is_restricted(treatment, day) and is_in_house(flock, batch, day)
   }
@@ -292,7 +292,7 @@ spec fn is_lost(flock: Flock, day: Int) -> Bool {
     or ((has_been_here or has_been_dosed) and not is_somewhere(flock, day - 1))
 }
 
-spec fn is_tracked(flock: Flock, treatment: Treatment, batch: Batch) -> Bool {
+pub spec fn is_tracked(flock: Flock, treatment: Treatment, batch: Batch) -> Bool {
   every day in batch.laid_from..=batch.collected {
     not (is_restricted(treatment, day) and is_lost(flock, day))
   }
