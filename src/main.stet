@@ -7,6 +7,7 @@ import ./farm { Day }
 import ./records { BadRecords, Sheets }
 import ./report
 import ./sheet { Sheet }
+import ./verdict
 import ./warnings
 
 // Marks each egg batch cleared or rejected, by the flocks' medicine withdrawal periods.
@@ -54,6 +55,37 @@ fn refuse(problems: [Text]) -> Outcome {
 }
 
 fn run(options: Options) -> Outcome {
+  // All that's ever printed is the report on the records that were read, as of today.
+  claim never uses Stdout except [io.write_stdout]
+  claim io.write_stdout.calls.size <= 1
+  claim before io.write_stdout(text) {
+    any report.check_batches(_, _, _) returned checked { text == checked.text }
+  }
+
+  claim before report.check_batches(flocks, batches, today) {
+    local_today returned today and any records.read_records(_) returned known {
+      flocks == known.flocks and batches == known.batches
+    }
+  }
+
+  claim before records.read_records(sheets) {
+    any read_sheets(given) returned loaded { given == options and identical(loaded, sheets) }
+  }
+
+  // The exit code says what happened. Nothing is printed if a file, a row or the date is
+  // unreadable.
+  claim (result.exit_code == 2)
+    == (read_sheets failed _ or records.read_records failed _ or local_today failed _)
+  claim (result.exit_code == 2) == (io.write_stdout never called)
+  claim (result.exit_code == 3) == (io.write_stdout failed _)
+  claim if result.exit_code < 2 {
+    any report.check_batches(flocks, batches, today) returned checked {
+      io.printed() == checked.text.bytes
+        and (result.exit_code == 0)
+          == every batch in batches { verdict.may_be_sold(flocks, batch, today) }
+    }
+  }
+
   sheets = read_sheets(options) catch e { return refuse(["{e}"]) }
   known = records.read_records(sheets) catch BadRecords(bad) { return refuse(bad.problems) }
   today = local_today() catch e { return refuse(["can't tell today's date: {e}"]) }
@@ -73,6 +105,10 @@ fn run(options: Options) -> Outcome {
 }
 
 fn main() -> u8 {
+  claim never uses Stdout except [run, cli.read, cli.report]
+  claim run.calls.size <= 1
+  claim every run(_) returned outcome { result == outcome.exit_code }
+
   // If a second --treatments replaced the first, the first one's treatments would be missed.
   options = cli.read<Options>("eggcheck", reject_repeats: true) catch e { return cli.report(e) }
   run(options).exit_code
