@@ -1,6 +1,6 @@
 // Turns the manager's four files into flocks and batches, or refuses all of them.
 import ./farm { Batch, Day, Flock, Name, Stay, Treatment, WithdrawalDays }
-import ./sheet { BadRow, Row, Sheet }
+import ./sheet { BadRow, Row, Sheet, Table }
 
 pub data Sheets { medicines: Sheet, treatments: Sheet, stays: Sheet, batches: Sheet }
 pub data Records { flocks: List<Flock>, batches: List<Batch> }
@@ -10,24 +10,36 @@ pub data BadRecords { problems: List<Text> }
 type Medicines = Map<Text, WithdrawalDays>
 type Flocks = Map<Text, Flock>
 
+data Tables { medicines: Table, treatments: Table, stays: Table, batches: Table }
+
+fn tables_in(sheets: Sheets) -> Tables {
+  Tables {
+    medicines: sheets.medicines.table(["medicine", "withdrawal_days"]),
+    treatments: sheets.treatments.table(["flock", "medicine", "first_dose", "last_dose"]),
+    stays: sheets.stays.table(["flock", "house", "moved_in", "moved_out"]),
+    batches: sheets.batches.table(["house", "collected", "laid_from"]),
+  }
+}
+
 pub fn read_records(sheets: Sheets) -> Records {
+  tables = tables_in(sheets)
   var medicines: Medicines = Map(), flocks: Flocks = Map(), batches = List<Batch>()
-  var problems = read_medicines(sheets.medicines, edit medicines)
+  var problems = read_medicines(tables.medicines, edit medicines)
 
   // A medicine that couldn't be read would be reported again for each treatment that uses it.
   if problems.is_empty() {
-    problems += read_treatments(sheets.treatments, medicines, edit flocks)
+    problems += read_treatments(tables.treatments, medicines, edit flocks)
   }
 
-  problems += read_stays(sheets.stays, edit flocks)
-  problems += read_batches(sheets.batches, edit batches)
+  problems += read_stays(tables.stays, edit flocks)
+  problems += read_batches(tables.batches, edit batches)
   if not problems.is_empty() { fail BadRecords { problems } }
 
   Records { flocks: flocks.values(), batches }
 }
 
-fn read_medicines(sheet: Sheet, edit medicines: Medicines) -> List<Text> {
-  sheet.each_row(["medicine", "withdrawal_days"], row => {
+fn read_medicines(table: Table, edit medicines: Medicines) -> List<Text> {
+  table.each_row(row => {
     name = row.name("medicine")
     days = row.day_count("withdrawal_days")
     if medicines.get_or_insert(name.key, days) != days {
@@ -36,8 +48,8 @@ fn read_medicines(sheet: Sheet, edit medicines: Medicines) -> List<Text> {
   })
 }
 
-fn read_treatments(sheet: Sheet, medicines: Medicines, edit flocks: Flocks) -> List<Text> {
-  sheet.each_row(["flock", "medicine", "first_dose", "last_dose"], row => {
+fn read_treatments(table: Table, medicines: Medicines, edit flocks: Flocks) -> List<Text> {
+  table.each_row(row => {
     edit flock = flock_named(edit flocks, row.name("flock"))
     medicine = row.name("medicine")
     withdrawal_days = medicines.get(medicine.key)
@@ -53,8 +65,8 @@ fn read_treatments(sheet: Sheet, medicines: Medicines, edit flocks: Flocks) -> L
   })
 }
 
-fn read_stays(sheet: Sheet, edit flocks: Flocks) -> List<Text> {
-  sheet.each_row(["flock", "house", "moved_in", "moved_out"], row => {
+fn read_stays(table: Table, edit flocks: Flocks) -> List<Text> {
+  table.each_row(row => {
     edit flock = flock_named(edit flocks, row.name("flock"))
     house = row.name("house")
     (moved_in, moved_out) = day_range(row, "moved_in", "moved_out")
@@ -62,9 +74,9 @@ fn read_stays(sheet: Sheet, edit flocks: Flocks) -> List<Text> {
   })
 }
 
-fn read_batches(sheet: Sheet, edit batches: List<Batch>) -> List<Text> {
+fn read_batches(table: Table, edit batches: List<Batch>) -> List<Text> {
   var laid_from_by_label = Map<(Text, Day), Day>()
-  sheet.each_row(["house", "collected", "laid_from"], row => {
+  table.each_row(row => {
     batch = batch_in(row)
 
     // Batches with one label can't be told apart, so they mustn't get different verdicts.

@@ -10,41 +10,88 @@ pub data Sheet { source: Text, text: Text }
 // What's wrong with one row.
 pub data BadRow { message: Text }
 
-pub type Row { pub readonly line: Int, cells: Map<Text, Text> }
+// `cells` are as they were written, with one for each heading.
+pub type Row { pub readonly line: Int, headings: Frozen<List<Text>>, cells: List<Text> }
 
-// Calls `handle` with each row that isn't blank, and returns a message for each mistake in the
-// file. Every one of `columns` has to be there, so that a misspelled heading can't pass for blank
-// cells.
-pub fn Sheet.each_row(self, columns: [Text], handle: fn(Row) fails BadRow) -> List<Text> {
-  var problems = List<Text>()
+// A file's rows that aren't blank. If it couldn't be read to its end, `damage` says why.
+pub type Table {
+  source: Text,
+  pub readonly rows: List<Row> = [],
+  pub readonly damage: Text? = none,
+}
+
+// Every one of `columns` has to be there, so that a misspelled heading can't pass for blank cells.
+pub fn Sheet.table(self, columns: [Text]) -> Table {
+  // Unless damage is reported, the file is valid CSV. No row is skipped unless it's blank, and none
+  // is changed, moved or made up.
+  spec contents = csv.without_bom(@text, true)
+  claim if result.damage is none { is_csv(contents) }
+  claim if result.damage is none and csv.rows(@text, ',') returns all and all.size > 0 {
+    result.rows.map(row => row.cells) == all[1..].filter(cells => not is_blank(cells))
+  }
+
+  var table = Table { source: @source }
   {
     var reader = csv.named_reader(@text, ',')
-    if has_line_break(reader.names) { return ["{@source}, line 1: {line_break_message}"] }
+    proof csv.table_splits_at_first_record(reader.names, contents, ',')
+    if has_line_break(reader.names) {
+      return Table { ..table, damage: "{@source}, line 1: {line_break_message}" }
+    }
+
     reader.rename_columns(heading => single_spaced(heading).lower_ascii().replace(" ", "_"))
     missing = columns.filter(column => not reader.names.has(column))
     if not missing.is_empty() {
-      return ["{@source}: the first line lacks these headings: {missing.join(", ")}"]
+      return Table {
+        ..table,
+        damage: "{@source}: the first line lacks these headings: {missing.join(", ")}",
+      }
     }
 
+    headings = Frozen.of(copy reader.names)
+    spec whole = csv.table_of(contents, ',')
+    spec var seen = List<List<Text>>()
     while reader.next() {
-      if reader.row.all(cell => unicode.trim(cell).is_empty()) { continue }
-      if has_line_break(reader.row) {
-        problems.push("{@source}, line {reader.line}: {line_break_message}")
-        continue
+      invariant reader.separator_byte() == ',' and not reader.is_exact()
+      invariant reader.max_cells == Size.largest()
+      invariant if is_csv(reader.remaining()) { is_csv(contents) }
+      invariant whole.size == 0 or seen.size < whole.size
+      invariant if whole.size == 0 { reader.remaining() == "" and seen.size == 0 }
+      invariant if whole.size > 0 {
+        csv.table_of(reader.remaining(), ',') == whole[1 + seen.size..]
       }
 
-      var cells = Map<Text, Text>()
-      for at, column in reader.names { cells[column] = single_spaced(reader.row[at]) }
-      handle(Row { line: reader.line, cells }) catch e {
-        problems.push("{@source}, line {reader.line}: {e.message}")
+      invariant if whole.size > 0 { csv.has_same_cells(seen, whole[1..1 + seen.size]) }
+      invariant table.rows.map(row => row.cells) == seen.filter(cells => not is_blank(cells))
+
+      spec seen += [reader.row]
+      if not is_blank(reader.row) {
+        table.rows.push(Row { line: reader.line, headings, cells: reader.row })
       }
     }
   } catch e {
-    problems.push("{@source}, line {e.line}: {e.kind.message()}")
+    table.damage = "{@source}, line {e.line}: {e.kind.message()}"
   }
 
+  table
+}
+
+// Calls `handle` with each row, and returns a message for each mistake in the file.
+pub fn Table.each_row(self, handle: fn(Row) fails BadRow) -> List<Text> {
+  var problems = List<Text>()
+  for row in @rows {
+    if has_line_break(row.cells) {
+      problems.push("{@source}, line {row.line}: {line_break_message}")
+      continue
+    }
+
+    handle(row) catch e { problems.push("{@source}, line {row.line}: {e.message}") }
+  }
+
+  if @damage is some(damage) { problems.push(damage) }
   problems
 }
+
+fn is_blank(cells: [Text]) -> Bool { cells.all(cell => unicode.trim(cell).is_empty()) }
 
 // CSV allows these, but two stray quotes, such as ditto marks, would hide the rows between them.
 fn has_line_break(cells: [Text]) -> Bool { cells.any(cell => cell.has('\n') or cell.has('\r')) }
@@ -65,11 +112,12 @@ fn single_spaced(text: Str) -> Text {
   spaced
 }
 
-fn Row.cell(self, column: Str) -> Str {
-  @cells.get(column) else panic("only the columns that were given to each_row are read")
+fn Row.cell(self, column: Str) -> Text {
+  at = @headings.find(column) else panic("only the columns that the table was asked for are read")
+  single_spaced(@cells[at])
 }
 
-fn Row.filled_cell(self, column: Str) -> Str {
+fn Row.filled_cell(self, column: Str) -> Text {
   cell = @cell(column)
   if cell.is_empty() { fail BadRow { message: "{column} is blank" } }
   cell
@@ -102,3 +150,5 @@ pub fn Row.day_count(self, column: Str) -> WithdrawalDays {
   if cell.to_int() is some(number) and WithdrawalDays.of(number) is some(days) { return days }
   fail BadRow { message: "{column} has to be a whole number of days, 0 or more, not \"{cell}\"" }
 }
+
+spec fn is_csv(text: [u8]) -> Bool { csv.is_table(text, ',', Size.largest()) }

@@ -1,9 +1,9 @@
 fn sheet(text: Str) -> Sheet { Sheet { source: "f.csv", text } }
 
-fn row(cell: Str) -> Row { Row { line: 2, cells: Map.of_pairs([("c", copy cell)]) } }
+fn row(cell: Str) -> Row { Row { line: 2, headings: Frozen.of(["c"]), cells: [cell] } }
 
 fn problems_in(text: Str) -> List<Text> {
-  sheet(text).each_row(["house", "moved_in"], row => {
+  sheet(text).table(["house", "moved_in"]).each_row(row => {
     _ = row.name("house")
     _ = row.day("moved_in")
   })
@@ -12,7 +12,7 @@ fn problems_in(text: Str) -> List<Text> {
 test "a spreadsheet's export is read, whatever its spacing, capitals and extra columns" {
   text = "\u{feff}Note, Moved In ,HOUSE\r\n\"a, b\", 1970-01-03 , Big \u{a0} BARN \r\n,,\r\n\r\n"
   var seen = List<(Int, Name, Day)>()
-  problems = sheet(text).each_row(["house", "moved_in"], row => {
+  problems = sheet(text).table(["house", "moved_in"]).each_row(row => {
     seen.push((row.line, row.name("house"), row.day("moved_in")))
   })
 
