@@ -113,6 +113,8 @@ fn single_spaced(text: Str) -> Text {
 }
 
 fn Row.cell(self, column: Str) -> Text {
+  claim result == @text(column)
+
   at = @headings.find(column) else panic("only the columns that the table was asked for are read")
   single_spaced(@cells[at])
 }
@@ -124,6 +126,9 @@ fn Row.filled_cell(self, column: Str) -> Text {
 }
 
 pub fn Row.name(self, column: Str) -> Name {
+  claim succeeds == @has_name(column)
+  claim if succeeds { @spells(column, result) }
+
   written = @filled_cell(column)
 
   // Names go in the report, where an escape code could hide a rejection.
@@ -135,6 +140,9 @@ pub fn Row.name(self, column: Str) -> Name {
 }
 
 pub fn Row.day(self, column: Str) -> Day {
+  claim succeeds == (@date(column) is not none)
+  claim if succeeds { @date(column) == result }
+
   cell = @filled_cell(column)
   date = time.Date.parse(cell)
     else fail BadRow { message: "{column} has to be a real date as YYYY-MM-DD, not \"{cell}\"" }
@@ -142,13 +150,53 @@ pub fn Row.day(self, column: Str) -> Day {
 }
 
 pub fn Row.day_or_blank(self, column: Str) -> Day? {
+  claim succeeds == @has_date_or_blank(column)
+  claim if succeeds { @date(column) == result }
+
   if @cell(column).is_empty() { none } else { @day(column) }
 }
 
 pub fn Row.day_count(self, column: Str) -> WithdrawalDays {
+  claim succeeds == (@count(column) is not none)
+  claim if succeeds { @count(column) == result }
+
   cell = @filled_cell(column)
   if cell.to_int() is some(number) and WithdrawalDays.of(number) is some(days) { return days }
   fail BadRow { message: "{column} has to be a whole number of days, 0 or more, not \"{cell}\"" }
+}
+
+// What a row says, for claims to use.
+pub spec fn Row.text(self, column: Str) -> Text {
+  at = @headings.find(column) else return ""
+  cell = @cells.get(at) else return ""
+  single_spaced(cell)
+}
+
+pub spec fn Row.key(self, column: Str) -> Text { unicode.name_key(@text(column)) }
+
+pub spec fn Row.has_name(self, column: Str) -> Bool {
+  @text(column) != "" and not @text(column).chars.any(char => char.is_unsafe_to_print())
+}
+
+pub spec fn Row.spells(self, column: Str, name: Name) -> Bool {
+  name.written == @text(column) and name.key == @key(column)
+}
+
+pub spec fn Row.date(self, column: Str) -> Int? {
+  date = time.parsed_date(@text(column)) else return none
+  time.epoch_day(date)
+}
+
+pub spec fn Row.has_date_or_blank(self, column: Str) -> Bool {
+  @text(column) == "" or @date(column) is not none
+}
+
+pub spec fn Row.count(self, column: Str) -> Int? {
+  if parsed_int(@text(column)) is some(number) and 0 <= number <= Int.max_value() {
+    number
+  } else {
+    none
+  }
 }
 
 spec fn is_csv(text: [u8]) -> Bool { csv.is_table(text, ',', Size.largest()) }

@@ -65,3 +65,19 @@ test "withdrawal days are never guessed" {
     ..,
   }
 }
+
+// The claims take `single_spaced` and the names' keys on trust.
+test "tidying a cell changes nothing but its spaces" (letters: List<u8>) {
+  written = letters.map(n => ["a", "É", "7", " ", "\t", "\u{a0}"][Int(n) % 6]).join("")
+  expect single_spaced(written) == written.replace("\u{a0}", " ").words().list().join(" ")
+}
+
+test "names match across capitals, spaces and ways to type an accent, and nothing else" {
+  key = row("Étable 2").name("c").key
+  expect row(each("étable 2", " ÉTABLE \t 2 ", "E\u{301}table 2")).name("c").key == key
+  expect row(each("Etable 2", "Étable-2", "Étable2", "Étable 02", "Étable 3")).name("c").key != key
+}
+
+test "no name can start a line of its own in the report" {
+  expect row("a{each("\n", "\r", "\u{85}", "\u{2028}")}cleared").name("c").written == "a cleared"
+}
