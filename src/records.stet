@@ -1,4 +1,5 @@
-// Turns the manager's four files into flocks and batches, or refuses all of them.
+// Turns the manager's four files into flocks and batches, or refuses all of them. The spec
+// functions at the end say what the rows mean, and deliberately call none of the code above them.
 import ./farm { Batch, Day, Flock, Name, Stay, Treatment, WithdrawalDays }
 import ./sheet { BadRow, Row, Sheet, Table }
 
@@ -39,6 +40,10 @@ pub fn read_records(sheets: Sheets) -> Records {
 }
 
 fn read_medicines(table: Table, edit medicines: Medicines) -> List<Text> {
+  proved require medicines.is_empty()
+  claim result.is_empty() == (table.is_whole() and are_valid_medicines(table.rows))
+  claim if result.is_empty() { lists_medicines(medicines, table.rows) }
+
   table.each_row(row => {
     name = row.name("medicine")
     days = row.day_count("withdrawal_days")
@@ -75,8 +80,20 @@ fn read_stays(table: Table, edit flocks: Flocks) -> List<Text> {
 }
 
 fn read_batches(table: Table, edit batches: List<Batch>) -> List<Text> {
+  proved require batches.is_empty()
+  claim result.is_empty() == (table.is_whole() and are_valid_batches(table.rows))
+  claim if result.is_empty() { lists_batches(batches, table.rows) }
+
   var laid_from_by_label = Map<(Text, Day), Day>()
-  table.each_row(row => {
+  problems = table.each_row(row => {
+    invariant every label, laid_from in laid_from_by_label {
+      any seen in table.rows {
+        seen.key("house") == label.0
+          and seen.date("collected") == label.1
+          and first_laying_day(seen) == laid_from
+      }
+    }
+
     batch = batch_in(row)
 
     // Batches with one label can't be told apart, so they mustn't get different verdicts.
@@ -87,9 +104,28 @@ fn read_batches(table: Table, edit batches: List<Batch>) -> List<Text> {
 
     batches.push(batch)
   })
+
+  prove if problems.is_empty() { table.is_whole() }
+  prove if problems.is_empty() {
+    every row in table.rows { is_valid_batch(row) }
+  }
+
+  prove if problems.is_empty() {
+    every batch in batches {
+      laid_from_by_label.get((batch.house.key, batch.collected)) == batch.laid_from
+    }
+  }
+
+  prove if problems.is_empty() { lists_batches(batches, table.rows) }
+  prove if problems.is_empty() { are_valid_batches(table.rows) }
+  prove if table.is_whole() and are_valid_batches(table.rows) { problems.is_empty() }
+  problems
 }
 
 fn batch_in(row: Row) -> Batch {
+  claim succeeds == is_valid_batch(row)
+  claim if succeeds { spells_batch(row, result) }
+
   house = row.name("house")
   collected = row.day("collected")
 
@@ -115,4 +151,58 @@ fn day_range(row: Row, first_column: Str, last_column: Str) -> (Day, Day?) {
   }
 
   (first, last)
+}
+
+spec fn are_valid_medicines(rows: [Row]) -> Bool {
+  every row in rows {
+    row.has_name("medicine") and row.count("withdrawal_days") is not none and every other in rows {
+      if other.key("medicine") == row.key("medicine") {
+        other.count("withdrawal_days") == row.count("withdrawal_days")
+      }
+    }
+  }
+}
+
+spec fn lists_medicines(medicines: Medicines, rows: [Row]) -> Bool {
+  (every row in rows {
+    medicines.get(row.key("medicine")) is some(days) and row.count("withdrawal_days") == days
+  })
+    and every key, _ in medicines {
+      any row in rows { row.key("medicine") == key }
+    }
+}
+
+spec fn are_valid_batches(rows: [Row]) -> Bool {
+  every row in rows {
+    is_valid_batch(row) and every other in rows {
+      if other.key("house") == row.key("house")
+          and other.date("collected") == row.date("collected") {
+        first_laying_day(other) == first_laying_day(row)
+      }
+    }
+  }
+}
+
+const earliest_day = -719_528  // This is 0000-01-01.
+
+spec fn is_valid_batch(row: Row) -> Bool {
+  opaque
+  row.has_name("house")
+    and row.has_date_or_blank("laid_from")
+    and row.date("collected") is some(collected)
+    and earliest_day <= first_laying_day(row) <= collected
+}
+
+spec fn first_laying_day(row: Row) -> Int {
+  row.date("laid_from") else ((row.date("collected") else 0) - 1)
+}
+
+spec fn lists_batches(batches: [Batch], rows: [Row]) -> Bool {
+  batches.size == rows.size and every at, row in rows { spells_batch(row, batches[at]) }
+}
+
+spec fn spells_batch(row: Row, batch: Batch) -> Bool {
+  row.spells("house", batch.house)
+    and row.date("collected") == batch.collected
+    and first_laying_day(row) == batch.laid_from
 }

@@ -94,7 +94,11 @@ pub fn Table.each_row(self, handle: fn(Row) fails BadRow) -> List<Text> {
 fn is_blank(cells: [Text]) -> Bool { cells.all(cell => unicode.trim(cell).is_empty()) }
 
 // CSV allows these, but two stray quotes, such as ditto marks, would hide the rows between them.
-fn has_line_break(cells: [Text]) -> Bool { cells.any(cell => cell.has('\n') or cell.has('\r')) }
+fn has_line_break(cells: [Text]) -> Bool {
+  claim result == not is_one_line(cells)
+
+  cells.any(cell => cell.has('\n') or cell.has('\r'))
+}
 
 const line_break_message = "a quoted cell runs on to the next line"
 
@@ -172,10 +176,16 @@ pub spec fn Row.text(self, column: Str) -> Text {
   single_spaced(cell)
 }
 
-pub spec fn Row.key(self, column: Str) -> Text { unicode.name_key(@text(column)) }
+pub spec fn Row.key(self, column: Str) -> Text {
+  opaque
+  text = @text(column)
+  if text.size <= Size.max_items() { unicode.name_key(text) } else { "" }
+}
 
 pub spec fn Row.has_name(self, column: Str) -> Bool {
-  @text(column) != "" and not @text(column).chars.any(char => char.is_unsafe_to_print())
+  opaque
+  text = @text(column)
+  0 < text.size <= Size.max_items() and not text.chars.any(char => char.is_unsafe_to_print())
 }
 
 pub spec fn Row.spells(self, column: Str, name: Name) -> Bool {
@@ -183,6 +193,7 @@ pub spec fn Row.spells(self, column: Str, name: Name) -> Bool {
 }
 
 pub spec fn Row.date(self, column: Str) -> Int? {
+  opaque
   date = time.parsed_date(@text(column)) else return none
   time.epoch_day(date)
 }
@@ -192,11 +203,21 @@ pub spec fn Row.has_date_or_blank(self, column: Str) -> Bool {
 }
 
 pub spec fn Row.count(self, column: Str) -> Int? {
+  opaque
   if parsed_int(@text(column)) is some(number) and 0 <= number <= Int.max_value() {
     number
   } else {
     none
   }
+}
+
+pub spec fn Table.is_whole(self) -> Bool {
+  @damage is none and every row in @rows { is_one_line(row.cells) }
+}
+
+spec fn is_one_line(cells: [Text]) -> Bool {
+  opaque
+  every cell in cells { not cell.has('\n') and not cell.has('\r') }
 }
 
 spec fn is_csv(text: [u8]) -> Bool { csv.is_table(text, ',', Size.largest()) }
