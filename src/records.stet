@@ -1,7 +1,7 @@
 // Turns the manager's four files into flocks and batches, or refuses all of them. The spec
 // functions at the end say what the rows mean, and deliberately call none of the code above them.
 import ./farm { Batch, Day, Flock, Name, Stay, Treatment, WithdrawalDays }
-import ./sheet { BadRow, Row, Sheet, Table }
+import ./sheet { BadRow, Row, Sheet, Table, key_of }
 
 pub data Sheets { medicines: Sheet, treatments: Sheet, stays: Sheet, batches: Sheet }
 pub data Records { flocks: List<Flock>, batches: List<Batch> }
@@ -23,19 +23,25 @@ fn tables_in(sheets: Sheets) -> Tables {
 }
 
 pub fn read_records(sheets: Sheets) -> Records {
+  claim succeeds == are_valid(tables_in(sheets))
+  claim if succeeds { is_faithful(result, tables_in(sheets)) }
+
   tables = tables_in(sheets)
   var medicines: Medicines = Map(), flocks: Flocks = Map(), batches = List<Batch>()
   var problems = read_medicines(tables.medicines, edit medicines)
 
   // A medicine that couldn't be read would be reported again for each treatment that uses it.
-  if problems.is_empty() {
-    problems += read_treatments(tables.treatments, medicines, edit flocks)
-  }
+  if problems.is_empty() { problems += read_treatments(tables, medicines, edit flocks) }
 
   problems += read_stays(tables.stays, edit flocks)
   problems += read_batches(tables.batches, edit batches)
   if not problems.is_empty() { fail BadRecords { problems } }
 
+  prove every row in tables.treatments.rows {
+    flocks.get(row.key("flock")) is some(flock) and has_treatment(flock, row, tables)
+  }
+
+  prove every _, flock in flocks { flocks.values().has(flock) }
   Records { flocks: flocks.values(), batches }
 }
 
@@ -44,33 +50,121 @@ fn read_medicines(table: Table, edit medicines: Medicines) -> List<Text> {
   claim result.is_empty() == (table.is_whole() and are_valid_medicines(table.rows))
   claim if result.is_empty() { lists_medicines(medicines, table.rows) }
 
-  table.each_row(row => {
+  problems = table.each_row(row => {
+    invariant every key, days in medicines {
+      any seen in table.rows {
+        seen.key("medicine") == key and seen.count("withdrawal_days") == days
+      }
+    }
+
     name = row.name("medicine")
     days = row.day_count("withdrawal_days")
     if medicines.get_or_insert(name.key, days) != days {
       fail BadRow { message: "{name.written} is listed above with different withdrawal_days" }
     }
   })
+
+  prove if problems.is_empty() { table.is_whole() }
+  prove if problems.is_empty() {
+    every row in table.rows {
+      row.has_name("medicine")
+        and medicines.get(row.key("medicine")) is some(days)
+        and row.count("withdrawal_days") == days
+    }
+  }
+
+  prove if table.is_whole() and are_valid_medicines(table.rows) { problems.is_empty() }
+  prove every key, _ in medicines {
+    any row in table.rows { row.key("medicine") == key }
+  }
+
+  problems
 }
 
-fn read_treatments(table: Table, medicines: Medicines, edit flocks: Flocks) -> List<Text> {
-  table.each_row(row => {
-    edit flock = flock_named(edit flocks, row.name("flock"))
-    medicine = row.name("medicine")
-    withdrawal_days = medicines.get(medicine.key)
-      else fail BadRow { message: "{medicine.written} isn't in the medicines file" }
-    (first_dose, last_dose) = day_range(row, "first_dose", "last_dose")
-    flock.treatments.push(Treatment {
-      medicine: medicine.written,
-      first_dose,
-      last_dose,
-      withdrawal_days,
-      line: row.line,
-    })
+fn read_treatments(tables: Tables, medicines: Medicines, edit flocks: Flocks) -> List<Text> {
+  proved require lists_medicines(medicines, tables.medicines.rows), flocks.is_empty()
+  claim result.is_empty()
+    == (tables.treatments.is_whole()
+      and every row in tables.treatments.rows { is_valid_treatment(row, tables) })
+  claim every key, flock in flocks {
+    key_of(flock.name) == key and flock.stays.is_empty() and has_only_own_treatments(flock, tables)
+  }
+
+  claim if result.is_empty() {
+    every row in tables.treatments.rows {
+      flocks.get(row.key("flock")) is some(flock) and has_treatment(flock, row, tables)
+    }
+  }
+
+  table = tables.treatments
+  problems = table.each_row(row => {
+    invariant every key, flock in flocks { key_of(flock.name) == key and flock.stays.is_empty() }
+    invariant every _, flock in flocks { has_only_own_treatments(flock, tables) }
+
+    name = row.name("flock")
+    treatment = treatment_in(row, medicines)
+    prove listed_days(tables.medicines.rows, row.key("medicine")) == treatment.withdrawal_days
+    prove is_valid_treatment(row, tables)
+    prove spells_treatment(row, treatment, tables)
+    flock_named(edit flocks, name).treatments.push(treatment)
+    prove flocks.get(row.key("flock")) is some(flock) and has_treatment(flock, row, tables)
   })
+
+  prove if problems.is_empty() { table.is_whole() }
+  prove if problems.is_empty() {
+    every row in table.rows { is_valid_treatment(row, tables) }
+  }
+
+  prove if table.is_whole() and every row in table.rows { is_valid_treatment(row, tables) } {
+    problems.is_empty()
+  }
+
+  prove if problems.is_empty() {
+    every row in table.rows {
+      flocks.get(row.key("flock")) is some(flock) and has_treatment(flock, row, tables)
+    }
+  }
+
+  problems
+}
+
+fn treatment_in(row: Row, medicines: Medicines) -> Treatment {
+  claim succeeds
+    == (row.has_name("medicine")
+      and medicines.has(row.key("medicine"))
+      and is_valid_range(row, "first_dose", "last_dose"))
+  claim if succeeds { medicines.get(row.key("medicine")) == result.withdrawal_days }
+
+  medicine = row.name("medicine")
+  withdrawal_days = medicines.get(medicine.key)
+    else fail BadRow { message: "{medicine.written} isn't in the medicines file" }
+  (first_dose, last_dose) = day_range(row, "first_dose", "last_dose")
+  Treatment { medicine: medicine.written, first_dose, last_dose, withdrawal_days, line: row.line }
 }
 
 fn read_stays(table: Table, edit flocks: Flocks) -> List<Text> {
+  proved require every key, flock in flocks { key_of(flock.name) == key and flock.stays.is_empty() }
+  claim result.is_empty() == (table.is_whole() and every row in table.rows { is_valid_stay(row) })
+  claim every key, flock in flocks {
+    key_of(flock.name) == key and has_only_own_stays(flock, table.rows)
+  }
+
+  claim if result.is_empty() {
+    every row in table.rows {
+      flocks.get(row.key("flock")) is some(flock) and has_stay(flock, row)
+    }
+  }
+
+  // The treatments are left alone.
+  claim every key, _ in old flocks { flocks.has(key) }
+  claim every key, flock in flocks {
+    if (old flocks).get(key) is some(before) {
+      flock.treatments == before.treatments
+    } else {
+      flock.treatments.is_empty()
+    }
+  }
+
   table.each_row(row => {
     edit flock = flock_named(edit flocks, row.name("flock"))
     house = row.name("house")
@@ -144,6 +238,11 @@ fn flock_named(edit flocks: Flocks, name: Name) -> edit Flock {
 
 // The last day is none if it hasn't come yet.
 fn day_range(row: Row, first_column: Str, last_column: Str) -> (Day, Day?) {
+  claim succeeds == is_valid_range(row, first_column, last_column)
+  claim if succeeds {
+    row.date(first_column) == result.0 and row.date(last_column) == result.1
+  }
+
   first = row.day(first_column)
   last = row.day_or_blank(last_column)
   if last is some(day) and day < first {
@@ -151,6 +250,43 @@ fn day_range(row: Row, first_column: Str, last_column: Str) -> (Day, Day?) {
   }
 
   (first, last)
+}
+
+spec fn are_valid(tables: Tables) -> Bool {
+  tables.medicines.is_whole()
+    and tables.treatments.is_whole()
+    and tables.stays.is_whole()
+    and tables.batches.is_whole()
+    and are_valid_medicines(tables.medicines.rows)
+    and (every row in tables.treatments.rows { is_valid_treatment(row, tables) })
+    and (every row in tables.stays.rows { is_valid_stay(row) })
+    and are_valid_batches(tables.batches.rows)
+}
+
+// Each row reaches the one flock that has its name, and no flock has anything else.
+spec fn is_faithful(records: Records, tables: Tables) -> Bool {
+  flocks = records.flocks
+  has_unique_names = every at, flock in flocks {
+    every other in flocks[..at] { key_of(other.name) != key_of(flock.name) }
+  }
+
+  has_every_treatment = every row in tables.treatments.rows {
+    any flock in flocks { has_treatment(flock, row, tables) }
+  }
+
+  has_every_stay = every row in tables.stays.rows {
+    any flock in flocks { has_stay(flock, row) }
+  }
+
+  has_nothing_else = every flock in flocks {
+    has_only_own_treatments(flock, tables) and has_only_own_stays(flock, tables.stays.rows)
+  }
+
+  has_unique_names
+    and has_every_treatment
+    and has_every_stay
+    and has_nothing_else
+    and lists_batches(records.batches, tables.batches.rows)
 }
 
 spec fn are_valid_medicines(rows: [Row]) -> Bool {
@@ -164,12 +300,71 @@ spec fn are_valid_medicines(rows: [Row]) -> Bool {
 }
 
 spec fn lists_medicines(medicines: Medicines, rows: [Row]) -> Bool {
-  (every row in rows {
-    medicines.get(row.key("medicine")) is some(days) and row.count("withdrawal_days") == days
-  })
-    and every key, _ in medicines {
-      any row in rows { row.key("medicine") == key }
+  every key: Text { listed_days(rows, key) == medicines.get(key) }
+}
+
+spec fn listed_days(rows: [Row], medicine_key: Text) -> Int? {
+  opaque
+  row = rows.first_where(listed => listed.key("medicine") == medicine_key) else return none
+  row.count("withdrawal_days")
+}
+
+spec fn is_valid_range(row: Row, first_column: Str, last_column: Str) -> Bool {
+  row.date(first_column) is some(first)
+    and row.has_date_or_blank(last_column)
+    and first <= (row.date(last_column) else first)
+}
+
+spec fn is_valid_treatment(row: Row, tables: Tables) -> Bool {
+  row.has_name("flock")
+    and row.has_name("medicine")
+    and is_valid_range(row, "first_dose", "last_dose")
+    and listed_days(tables.medicines.rows, row.key("medicine")) is not none
+}
+
+spec fn has_treatment(flock: Flock, row: Row, tables: Tables) -> Bool {
+  key_of(flock.name) == row.key("flock")
+    and any treatment in flock.treatments { spells_treatment(row, treatment, tables) }
+}
+
+spec fn has_only_own_treatments(flock: Flock, tables: Tables) -> Bool {
+  every treatment in flock.treatments {
+    any row in tables.treatments.rows {
+      row.key("flock") == key_of(flock.name) and spells_treatment(row, treatment, tables)
     }
+  }
+}
+
+spec fn spells_treatment(row: Row, treatment: Treatment, tables: Tables) -> Bool {
+  opaque
+  treatment.line == row.line
+    and treatment.medicine == row.text("medicine")
+    and row.date("first_dose") == treatment.first_dose
+    and row.date("last_dose") == treatment.last_dose
+    and listed_days(tables.medicines.rows, row.key("medicine")) == treatment.withdrawal_days
+}
+
+spec fn is_valid_stay(row: Row) -> Bool {
+  row.has_name("flock") and row.has_name("house") and is_valid_range(row, "moved_in", "moved_out")
+}
+
+spec fn has_stay(flock: Flock, row: Row) -> Bool {
+  key_of(flock.name) == row.key("flock") and any stay in flock.stays { spells_stay(row, stay) }
+}
+
+spec fn has_only_own_stays(flock: Flock, rows: [Row]) -> Bool {
+  every stay in flock.stays {
+    any row in rows {
+      row.key("flock") == key_of(flock.name) and spells_stay(row, stay)
+    }
+  }
+}
+
+spec fn spells_stay(row: Row, stay: Stay) -> Bool {
+  stay.line == row.line
+    and row.spells("house", stay.house)
+    and row.date("moved_in") == stay.moved_in
+    and row.date("moved_out") == stay.moved_out
 }
 
 spec fn are_valid_batches(rows: [Row]) -> Bool {

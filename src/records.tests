@@ -76,3 +76,15 @@ test "a label may be repeated, but only for the same laying days" {
   expect problems_of(() => read_rows(batches: "a,1970-01-10,\nA,1970-01-10,1970-01-05\n"))
     == ["b, line 3: this house and date are listed above with a different laid_from"]
 }
+
+test "each row reaches its own flock, with its own medicine's withdrawal days" {
+  records = read_rows(
+    medicines: "Wormer,7\nTonic,2\n",
+    treatments: "reds,tonic,1970-01-03,\nwhites,wormer,1970-01-03,\nreds,wormer,1970-01-03,\n",
+    stays: "browns,a,1970-01-01,\nwhites,b,1970-01-01,\nreds,c,1970-01-01,\nwhites,d,1970-01-01,\n",
+  )
+  expect records.flocks.map(flock => flock.name) == ["reds", "whites", "browns"]
+  expect records.flocks.map(flock => flock.treatments.map(treatment => treatment.withdrawal_days))
+    == [[2, 7], [7], []]
+  expect records.flocks.map(flock => flock.stays.map(stay => stay.line)) == [[4], [3, 5], [2]]
+}

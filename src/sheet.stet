@@ -176,9 +176,11 @@ pub spec fn Row.text(self, column: Str) -> Text {
   single_spaced(cell)
 }
 
-pub spec fn Row.key(self, column: Str) -> Text {
+pub spec fn Row.key(self, column: Str) -> Text { key_of(@text(column)) }
+
+// A proof's text has no limit on its size, but a real one does.
+pub spec fn key_of(text: Text) -> Text {
   opaque
-  text = @text(column)
   if text.size <= Size.max_items() { unicode.name_key(text) } else { "" }
 }
 
