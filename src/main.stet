@@ -30,10 +30,27 @@ table Outcome   | exit_code: u8 {
 }
 
 fn read_sheet(file: cli.File) -> Sheet {
+  claim if succeeds {
+    any io.read_text(path, _) returned text { path == file.path() and text == result.text }
+  }
+
   Sheet { source: file.text(), text: io.read_text(file.path()) }
 }
 
 fn read_sheets(options: Options) -> Sheets {
+  claim if succeeds {
+    (any read_sheet(file) returned sheet {
+      file == options.medicines and sheet == result.medicines
+    })
+      and (any read_sheet(file) returned sheet {
+        file == options.treatments and sheet == result.treatments
+      })
+      and (any read_sheet(file) returned sheet { file == options.stays and sheet == result.stays })
+      and (any read_sheet(file) returned sheet {
+        file == options.batches and sheet == result.batches
+      })
+  }
+
   Sheets {
     medicines: read_sheet(options.medicines),
     treatments: read_sheet(options.treatments),
@@ -107,6 +124,7 @@ fn run(options: Options) -> Outcome {
 fn main() -> u8 {
   claim never uses Stdout except [run, cli.read, cli.report]
   claim run.calls.size <= 1
+  claim run called or cli.read failed _
   claim every run(_) returned outcome { result == outcome.exit_code }
 
   // If a second --treatments replaced the first, the first one's treatments would be missed.

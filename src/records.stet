@@ -2,6 +2,7 @@
 // functions at the end say what the rows mean, and deliberately call none of the code above them.
 import ./farm { Batch, Day, Flock, Name, Stay, Treatment, WithdrawalDays }
 import ./sheet { BadRow, Row, Sheet, Table, key_of }
+import ./verdict
 
 pub data Sheets { medicines: Sheet, treatments: Sheet, stays: Sheet, batches: Sheet }
 pub data Records { flocks: List<Flock>, batches: List<Batch> }
@@ -11,7 +12,7 @@ pub data BadRecords { problems: List<Text> }
 type Medicines = Map<Text, WithdrawalDays>
 type Flocks = Map<Text, Flock>
 
-data Tables { medicines: Table, treatments: Table, stays: Table, batches: Table }
+pub data Tables { medicines: Table, treatments: Table, stays: Table, batches: Table }
 
 fn tables_in(sheets: Sheets) -> Tables {
   Tables {
@@ -250,6 +251,56 @@ fn day_range(row: Row, first_column: Str, last_column: Str) -> (Day, Day?) {
   }
 
   (first, last)
+}
+
+// The harm that must never happen, in the files' own terms. Take any row from each file, such that
+// a flock was in the batch's house on a day when it was laid, and between a first dose and the end
+// of that medicine's withdrawal. Whatever the other rows say, that batch isn't cleared.
+pub proof fn no_dosed_flock_is_missed(
+  tables: Tables,
+  known: Records,
+  today: Day,
+  medicine: Row,
+  treatment: Row,
+  stay: Row,
+  batch_at: Size,
+  day: Day,
+) {
+  require are_valid(tables), is_faithful(known, tables)  // `read_records` claims both.
+
+  require tables.medicines.rows.has(medicine), tables.treatments.rows.has(treatment)
+  require tables.stays.rows.has(stay), batch_at < tables.batches.rows.size
+
+  spec batch = tables.batches.rows[batch_at]
+
+  require medicine.key("medicine") == treatment.key("medicine")
+  require treatment.key("flock") == stay.key("flock"), stay.key("house") == batch.key("house")
+  require treatment.date("first_dose") is some(first_dose) and first_dose <= day
+  require medicine.count("withdrawal_days") is some(days)
+    and day <= (treatment.date("last_dose") else day) + days
+  require stay.date("moved_in") is some(moved_in)
+    and moved_in <= day <= (stay.date("moved_out") else day)
+  require batch.date("collected") is some(collected)
+    and (batch.date("laid_from") else (collected - 1)) <= day <= collected
+
+  claim not verdict.may_be_sold(known.flocks, known.batches[batch_at], today)
+
+  laid = known.batches[batch_at]
+  prove listed_days(tables.medicines.rows, treatment.key("medicine"))
+    == medicine.count("withdrawal_days")
+  prove laid.laid_from <= day <= laid.collected and laid.house.key == stay.key("house")
+  prove every flock in known.flocks {
+    if has_treatment(flock, treatment, tables) { has_stay(flock, stay) }
+  }
+
+  if known.flocks.first_where(each => has_treatment(each, treatment, tables)) is some(flock) {
+    prove verdict.is_in_house(flock, laid, day)
+    if flock.treatments.first_where(each => spells_treatment(treatment, each, tables))
+        is some(dosed) {
+      prove verdict.is_restricted(dosed, day)
+      prove verdict.taints(flock, dosed, laid)
+    }
+  }
 }
 
 spec fn are_valid(tables: Tables) -> Bool {

@@ -257,7 +257,7 @@ spec fn is_vacant(flocks: [Flock], batch: Batch, day: Int) -> Bool {
     and every flock in flocks { not is_in_house(flock, batch, day) }
 }
 
-spec fn is_restricted(treatment: Treatment, day: Int) -> Bool {
+pub spec fn is_restricted(treatment: Treatment, day: Int) -> Bool {
   treatment.first_dose <= day
     and if treatment.last_dose is some(last) {
       day <= last + treatment.withdrawal_days
@@ -270,7 +270,7 @@ spec fn is_during(stay: Stay, day: Int) -> Bool {
   stay.moved_in <= day and if stay.moved_out is some(last) { day <= last } else { true }
 }
 
-spec fn is_in_house(flock: Flock, batch: Batch, day: Int) -> Bool {
+pub spec fn is_in_house(flock: Flock, batch: Batch, day: Int) -> Bool {
   any stay in flock.stays { stay.house.key == batch.house.key and is_during(stay, day) }
 }
 
