@@ -81,3 +81,25 @@ test "names match across capitals, spaces and ways to type an accent, and nothin
 test "no name can start a line of its own in the report" {
   expect row("a{each("\n", "\r", "\u{85}", "\u{2028}")}cleared").name("c").written == "a cleared"
 }
+
+test "a cell is found under its own heading, and blank rows count as lines" {
+  (headings, cells) = each(
+    ("house,moved_in,,", "a,1970-01-03,b,1970-01-09"),
+    ("moved_in,house,old house,moved", "1970-01-03,a,b,1970-01-09"),
+    ("house 2,moved_in_by,Moved  In,house", "b,1970-01-09,1970-01-03,a"),
+  )
+  table = sheet("{headings}\n\n , ,,\n{cells}").table(["house", "moved_in"])
+  expect table.damage is none and table.rows.size == 1
+
+  found = table.rows[0]
+  expect (found.line, found.name("house").key, found.day("moved_in")) == (4, "a", 2)
+}
+
+test "a file's mistakes are listed in order, up to the point where it's no longer CSV" {
+  expect problems_in("house,moved_in\n,2026-01-01\n\"a\nb\",2026-01-01\na,\n \n,\n") == [
+    "f.csv, line 2: house is blank",
+    "f.csv, line 3: a quoted cell runs on to the next line",
+    "f.csv, line 5: moved_in is blank",
+    "f.csv, line 6: a row has a different number of cells than the header",
+  ]
+}
