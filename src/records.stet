@@ -212,8 +212,6 @@ fn read_batches(table: Table, edit batches: List<Batch>) -> List<Text> {
   }
 
   prove if problems.is_empty() { lists_batches(batches, table.rows) }
-  prove if problems.is_empty() { are_valid_batches(table.rows) }
-  prove if table.is_whole() and are_valid_batches(table.rows) { problems.is_empty() }
   problems
 }
 

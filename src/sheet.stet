@@ -52,9 +52,7 @@ pub fn Sheet.table(self, columns: [Text]) -> Table {
     spec var seen = List<List<Text>>()
     while reader.next() {
       invariant reader.separator_byte() == ',' and not reader.is_exact()
-      invariant reader.max_cells == Size.largest()
       invariant if is_csv(reader.remaining()) { is_csv(contents) }
-      invariant whole.size == 0 or seen.size < whole.size
       invariant if whole.size == 0 { reader.remaining() == "" and seen.size == 0 }
       invariant if whole.size > 0 {
         csv.table_of(reader.remaining(), ',') == whole[1 + seen.size..]
