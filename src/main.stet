@@ -39,16 +39,10 @@ fn read_sheet(file: cli.File) -> Sheet {
 
 fn read_sheets(options: Options) -> Sheets {
   claim if succeeds {
-    (any read_sheet(file) returned sheet {
-      file == options.medicines and sheet == result.medicines
-    })
-      and (any read_sheet(file) returned sheet {
-        file == options.treatments and sheet == result.treatments
-      })
-      and (any read_sheet(file) returned sheet { file == options.stays and sheet == result.stays })
-      and (any read_sheet(file) returned sheet {
-        file == options.batches and sheet == result.batches
-      })
+    was_read(options.medicines, result.medicines)
+      and was_read(options.treatments, result.treatments)
+      and was_read(options.stays, result.stays)
+      and was_read(options.batches, result.batches)
   }
 
   Sheets {
@@ -57,6 +51,10 @@ fn read_sheets(options: Options) -> Sheets {
     stays: read_sheet(options.stays),
     batches: read_sheet(options.batches),
   }
+}
+
+spec fn was_read(file: cli.File, sheet: Sheet) -> Bool {
+  any read_sheet(given) returned loaded { given == file and loaded == sheet }
 }
 
 fn local_today() -> Day {
@@ -89,8 +87,7 @@ fn run(options: Options) -> Outcome {
     any read_sheets(given) returned loaded { given == options and identical(loaded, sheets) }
   }
 
-  // The exit code says what happened. Nothing is printed if a file, a row or the date is
-  // unreadable.
+  // The exit code says what happened, and a refusal prints no verdicts.
   claim (result.exit_code == 2)
     == (read_sheets failed _ or records.read_records failed _ or local_today failed _)
   claim (result.exit_code == 2) == (io.write_stdout never called)

@@ -82,6 +82,7 @@ fn read_medicines(table: Table, edit medicines: Medicines) -> List<Text> {
   problems
 }
 
+// It only reads the treatments. The medicines' table is there for its claims to name.
 fn read_treatments(tables: Tables, medicines: Medicines, edit flocks: Flocks) -> List<Text> {
   proved require lists_medicines(medicines, tables.medicines.rows), flocks.is_empty()
   claim result.is_empty()

@@ -38,8 +38,9 @@ fn entry_for(batch: Batch, reasons: [Reason]) -> Text {
 }
 
 fn summary(total: Size, rejected: Int) -> Text {
+  checked = total.with_noun("batch", "batches")
   cleared = total - rejected
-  "{total.with_noun("batch", "batches")}: {cleared.with_commas()} cleared, {rejected.with_commas()} rejected\n"
+  "{checked}: {cleared.with_commas()} cleared, {rejected.with_commas()} rejected\n"
 }
 
 fn label(batch: Batch) -> Text { "{date(batch.collected)}  {batch.house.written}" }

@@ -89,7 +89,16 @@ pub fn Table.each_row(self, handle: fn(Row) fails BadRow) -> List<Text> {
   problems
 }
 
-fn is_blank(cells: [Text]) -> Bool { cells.all(cell => unicode.trim(cell).is_empty()) }
+fn is_blank(cells: [Text]) -> Bool {
+  // A row with a digit or a letter in any cell is never taken for a blank one.
+  claim if result {
+    every cell in cells {
+      every byte in cell.bytes { not ('!' <= byte <= '~') }
+    }
+  }
+
+  cells.all(cell => unicode.trim(cell).is_empty())
+}
 
 // CSV allows these, but two stray quotes, such as ditto marks, would hide the rows between them.
 fn has_line_break(cells: [Text]) -> Bool {
