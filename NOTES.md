@@ -30,9 +30,12 @@ Each was settled toward rejection, as the spec asks. The owner may want another 
 ## Other rules that a user would notice
 - Every heading has to be there, even over a column of blanks. Its capitals don't matter, and a space
   may stand for an underscore.
-- Blank rows are skipped. A file with only its headings is accepted, and an empty file isn't.
-- A cell with a line break is refused, even in an ignored column, since stray quotes could hide rows.
-- A name with a control character is refused. Punctuation counts, so `Barn-2` isn't `Barn 2`.
+- Blank rows are skipped, but a line of only spaces has too few cells and is refused. A file with
+  only its headings is accepted, and an empty file isn't.
+- A cell with a line break or a lone carriage return is refused, even in an ignored column, since
+  stray quotes could hide rows.
+- A name with a control character is refused, but a tab counts as a space. Punctuation counts, so
+  `Barn-2` isn't `Barn 2`.
 - A medicine may be listed twice only with the same withdrawal days, and a house and collection date
   only with the same laying days. Each batch row gets a verdict, in the file's order.
 - A medicine with 0 withdrawal days still restricts the days of its doses.

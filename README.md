@@ -67,13 +67,45 @@ typos: a first dose after today, and a restricted flock in a house that has no b
 flock's name for life. Birds under a new name need their treatments listed under it too.
 
 ## What's proved
-For any flocks and any batch, once they've been read (src/verdict.stet):
+These hold for any input, on runs that end without a crash.
+
+**Reading the files** (src/sheet.stet, src/records.stet)
+- Each file is the one that its option names. Unless it's refused, it's valid CSV, and all its rows
+  are read, in order, apart from blank ones.
+- Once the files are split into rows, they're accepted exactly when none is damaged and every row is
+  valid. A bad name, date or number, dates that run backward, an unlisted medicine, a line break in
+  a cell or two rows that disagree about a medicine or a batch always stops the check.
+- Every treatment and stay reaches the one flock that has its name, with its own dates and its own
+  medicine's withdrawal days. No flock gets any other. Each batch row becomes one batch, and a blank
+  `laid_from` is the day before.
+- If the rows put a flock in a batch's house on a laying day when it was restricted, that batch isn't
+  cleared, whatever the other rows say.
+
+**Judging a batch** (src/verdict.stet)
 - A batch is cleared exactly when none of the reasons above applies.
 - If it's cleared, every flock that was restricted on one of its laying days is on record somewhere
-  that day, and never in the batch's house. Some flock is on record in that house on each of them.
+  that day, and never in the batch's house. It's also on record the next day, and the day before if
+  that treatment had begun. Some flock is on record in the batch's house on each laying day.
 - Each treatment behind a rejection is among its reasons, with its flock, and every reason is true.
 
-The rest is only tested: reading and refusing the files, matching names, looking up withdrawal days,
-taking a blank `laid_from` as the day before, today's date, the printed report and its dates, the
-warnings and the exit codes. Tests compare the whole command with a simple model. A script checks
-ten years of a 50-house farm, whose 168,000 batches take about four seconds.
+**The report and the exit code** (src/report.stet, src/main.stet)
+- The report has one entry for each batch, in order and with its date and house, and then the right
+  totals. An entry begins with `cleared` exactly when there's no reason to reject the batch, and
+  otherwise with `REJECTED`.
+- A rejection's text names each flock and each treatment behind it.
+- Once the command line is accepted, that report is all that goes to standard output. The exit code
+  is 0 exactly when all of it was printed and every batch is cleared, and 1 when all of it was
+  printed and some batch isn't. If a file or a row is refused, nothing is printed and the code is 2.
+
+## What's only tested
+- **Before the proofs begin:** the command line, matching headings to columns, tidying a cell's
+  spaces, which spellings are the same name, line numbers, and that a sound file isn't called
+  damaged. A row with any ASCII letter, digit or punctuation is proved not to count as blank, and
+  the rest of that rule is tested.
+- **Today's date,** in time zones on both sides of UTC.
+- **The rest of a rejection's text:** its dates, which flock goes with which treatment, the reasons
+  that name no treatment, and that it says nothing more. Tests compare the whole report with a
+  simple model's, on generated farms and on each way to move a treated flock.
+- **Standard error:** the warnings, and the wording of refusals.
+- **That it doesn't crash,** on files with a damaged byte and at full size. A script checks ten years
+  of a 50-house farm, whose 168,000 batches take about six seconds and 60 MB.
