@@ -167,12 +167,41 @@ fn read_stays(table: Table, edit flocks: Flocks) -> List<Text> {
     }
   }
 
-  table.each_row(row => {
-    edit flock = flock_named(edit flocks, row.name("flock"))
-    house = row.name("house")
-    (moved_in, moved_out) = day_range(row, "moved_in", "moved_out")
-    flock.stays.push(Stay { house, moved_in, moved_out, line: row.line })
+  problems = table.each_row(row => {
+    invariant every key, flock in flocks { key_of(flock.name) == key }
+    invariant every _, flock in flocks { has_only_own_stays(flock, table.rows) }
+
+    name = row.name("flock")
+    stay = stay_in(row)
+    flock_named(edit flocks, name).stays.push(stay)
+    prove flocks.get(row.key("flock")) is some(flock) and has_stay(flock, row)
   })
+
+  prove if problems.is_empty() { table.is_whole() }
+  prove if problems.is_empty() {
+    every row in table.rows { is_valid_stay(row) }
+  }
+
+  prove if table.is_whole() and every row in table.rows { is_valid_stay(row) } {
+    problems.is_empty()
+  }
+
+  prove if problems.is_empty() {
+    every row in table.rows {
+      flocks.get(row.key("flock")) is some(flock) and has_stay(flock, row)
+    }
+  }
+
+  problems
+}
+
+fn stay_in(row: Row) -> Stay {
+  claim succeeds == (row.has_name("house") and is_valid_range(row, "moved_in", "moved_out"))
+  claim if succeeds { spells_stay(row, result) }
+
+  house = row.name("house")
+  (moved_in, moved_out) = day_range(row, "moved_in", "moved_out")
+  Stay { house, moved_in, moved_out, line: row.line }
 }
 
 fn read_batches(table: Table, edit batches: List<Batch>) -> List<Text> {
@@ -285,21 +314,35 @@ pub proof fn no_dosed_flock_is_missed(
   claim not verdict.may_be_sold(known.flocks, known.batches[batch_at], today)
 
   laid = known.batches[batch_at]
-  prove listed_days(tables.medicines.rows, treatment.key("medicine"))
-    == medicine.count("withdrawal_days")
+  any_listing_will_do(tables.medicines.rows, medicine)
   prove laid.laid_from <= day <= laid.collected and laid.house.key == stay.key("house")
   prove every flock in known.flocks {
     if has_treatment(flock, treatment, tables) { has_stay(flock, stay) }
   }
 
   if known.flocks.first_where(each => has_treatment(each, treatment, tables)) is some(flock) {
+    // Naming the stay saves a long search.
+    if flock.stays.first_where(each => spells_stay(stay, each)) is some(housed) {
+      prove housed.house.key == laid.house.key
+        and housed.moved_in <= day <= (housed.moved_out else day)
+    }
+
     prove verdict.is_in_house(flock, laid, day)
     if flock.treatments.first_where(each => spells_treatment(treatment, each, tables))
         is some(dosed) {
+      // So does spelling out the treatment's days.
+      prove listed_days(tables.medicines.rows, treatment.key("medicine")) == dosed.withdrawal_days
+        and treatment.date("last_dose") == dosed.last_dose
+        and medicine.count("withdrawal_days") == dosed.withdrawal_days
       prove verdict.is_restricted(dosed, day)
       prove verdict.taints(flock, dosed, laid)
     }
   }
+}
+
+proof fn any_listing_will_do(rows: [Row], medicine: Row) {
+  require are_valid_medicines(rows), rows.has(medicine)
+  claim listed_days(rows, medicine.key("medicine")) == medicine.count("withdrawal_days")
 }
 
 spec fn are_valid(tables: Tables) -> Bool {
@@ -411,6 +454,7 @@ spec fn has_only_own_stays(flock: Flock, rows: [Row]) -> Bool {
 }
 
 spec fn spells_stay(row: Row, stay: Stay) -> Bool {
+  opaque
   stay.line == row.line
     and row.spells("house", stay.house)
     and row.date("moved_in") == stay.moved_in
