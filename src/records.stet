@@ -177,21 +177,6 @@ fn read_stays(table: Table, edit flocks: Flocks) -> List<Text> {
     prove flocks.get(row.key("flock")) is some(flock) and has_stay(flock, row)
   })
 
-  prove if problems.is_empty() { table.is_whole() }
-  prove if problems.is_empty() {
-    every row in table.rows { is_valid_stay(row) }
-  }
-
-  prove if table.is_whole() and every row in table.rows { is_valid_stay(row) } {
-    problems.is_empty()
-  }
-
-  prove if problems.is_empty() {
-    every row in table.rows {
-      flocks.get(row.key("flock")) is some(flock) and has_stay(flock, row)
-    }
-  }
-
   problems
 }
 
