@@ -126,3 +126,15 @@ test "a restricted flock that's accounted for doesn't affect other houses" {
   )
   expect neighbors_calendar(stays) == "...................."
 }
+
+test "a restricted flock that moves out one day and in the next could spend the night anywhere" {
+  flocks = [
+    flock("reds", [stay("a", 0, 6), stay(each("a", "c"), 7)], [dosed(3, 4, 10)]),
+    flock("whites", [stay("a", 0)]),
+    flock("browns", [stay("b", 0)]),
+    flock("greys", [stay("c", 0)]),
+  ]
+  day = each(6, 7)
+  expect reasons_on(flocks, each("a", "b", "c"), day)
+    .has(Reason.unaccounted_for("reds", dosed(3, 4, 10), day))
+}
