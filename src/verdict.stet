@@ -179,6 +179,31 @@ pub proof fn no_half_move_is_trusted(
   }
 }
 
+// Nor does leaving a stay out. Say that the records leave room for her to have lived in the batch's
+// house from `arrived` until a later day, `left`. Then no egg that she'd have laid there while she
+// was restricted is cleared.
+pub proof fn no_missing_stay_clears_eggs(
+  flocks: [Flock],
+  batch: Batch,
+  today: Day,
+  flock: Flock,
+  treatment: Treatment,
+  day: Day,
+  arrived: Day,
+  left: Day,
+) {
+  require flocks.has(flock), flock.treatments.has(treatment)
+  require batch.laid_from <= day <= batch.collected
+  require treatment.first_dose <= day <= (treatment.last_dose else day) + treatment.withdrawal_days
+  require arrived < left, arrived <= day <= left
+  require treatment.first_dose < left
+  require every stay in flock.stays {
+    left <= stay.moved_in or (stay.moved_out is some(moved_out) and moved_out <= arrived)
+  }
+
+  claim not reasons_to_reject(flocks, batch, today).is_empty()
+}
+
 // Nor is an egg sold that no known hen could have laid.
 pub proof fn no_stranger_is_trusted(flocks: [Flock], batch: Batch, today: Day, day: Day) {
   require batch.laid_from <= day <= batch.collected
