@@ -49,12 +49,14 @@ the command says where and clears nothing.
 - **Final days.** A flock is restricted from its first dose through its last dose plus the withdrawal
   days. A last dose on March 4 with 10 days restricts it through March 14, so the first batch that
   can be cleared is March 16's. With no last dose, it stays restricted. Each treatment counts alone.
-- **Moving days.** A flock is in both houses on the day that it moves.
+- **Moving days.** A flock is in both houses on the day that it moves. Write that one date in both
+  rows, as the old stay's `moved_out` and the new one's `moved_in`.
 
 A batch is rejected if, on any of its laying days:
 - a restricted flock was in its house.
-- a restricted flock was unaccounted for, and so could have been in any house. That's any day that
-  none of its stays covers, and the moving days at the ends of such a gap. Its first arrival counts
+- a restricted flock was unaccounted for, and so could have been in any house. That's the days on
+  both sides of any night that none of its stays covers, as when it moves out on March 6 and in on
+  March 7. Its first arrival counts
   only if it was dosed before that day. If it was sold, culled or still at the supplier, add a stay
   in a house such as `off farm`.
 - no flock is recorded in its house.

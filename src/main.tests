@@ -188,8 +188,8 @@ fn is_good_day(courses: [Course], visits: [Visit], house: House, day: Int) -> Bo
     own = visits.filter(visit => visit.hen == course.hen)
     arrival = own.map(visit => visit.start).min() else return false
     is_new = day == arrival and not was_dosed_before(courses, course.hen, day)
-    for near in (if is_new { day } else { day - 1 })..=day + 1 {
-      if not own.any(visit => visit.start <= near <= visit.end()) { return false }
+    for night in (if is_new { day } else { day - 1 })..=day {
+      if not own.any(visit => visit.start <= night < visit.end()) { return false }
     }
   }
 
@@ -208,8 +208,8 @@ fn flock_name(courses: [Course], hen: Hen) -> Text {
 fn is_unaccounted_for(courses: [Course], visits: [Visit], hen: Hen, day: Int) -> Bool {
   own = visits.filter(visit => visit.hen == hen)
   is_new = own.map(visit => visit.start).min() == day and not was_dosed_before(courses, hen, day)
-  needed = [if is_new { day } else { day - 1 }, day, day + 1]
-  not needed.all(near => own.any(visit => visit.covers(near)))
+  nights = [if is_new { day } else { day - 1 }, day]
+  not nights.all(night => own.any(visit => visit.start <= night < visit.end()))
 }
 
 // The model's reasons that name a treatment. The first row of a file is on line 2.

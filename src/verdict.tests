@@ -110,6 +110,7 @@ test "a restricted flock that the records lose track of could be in any house" {
   expect neighbors_calendar([]) == "...xxxxxxxxxxxx....."
   expect neighbors_calendar([stay("a", 0, 6)]) == "......xxxxxxxxx....."
   expect neighbors_calendar([stay("a", 0, 6), stay("c", 9)]) == "......xxxx.........."
+  expect neighbors_calendar([stay("c", 7), stay("a", 0, 6)]) == "......xx............"
 }
 
 test "a flock that was dosed before its first stay could have come from any house" {
@@ -121,7 +122,7 @@ test "a restricted flock that's accounted for doesn't affect other houses" {
   stays: List<Stay> = each(
     [stay("a", 3)],
     [stay("a", 0, 6), stay("sold", 6)],
-    [stay("c", 7), stay("a", 0, 6)],
+    [stay("c", 6), stay("a", 0, 6)],
     [stay("a", 0, 15)],
   )
   expect neighbors_calendar(stays) == "...................."
