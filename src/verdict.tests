@@ -139,3 +139,8 @@ test "a restricted flock that moves out one day and in the next could spend the 
   expect reasons_on(flocks, each("a", "b", "c"), day)
     .has(Reason.unaccounted_for("reds", dosed(3, 4, 10), day))
 }
+
+test "a flock that's dosed on the day of its first stay could have come from any house" {
+  expect neighbors_calendar([stay("b", 0, 3), stay("a", 3)]) == "...x................"
+  expect neighbors_calendar([stay("a", 3)]) == "...x................"
+}
