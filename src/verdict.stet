@@ -157,7 +157,7 @@ pub proof fn no_medicine_is_sold(
 }
 
 // Half of a move is never enough to clear her eggs. The records also say where she was the next
-// day, and the day before if she'd been dosed by then.
+// day, and the day before.
 pub proof fn no_half_move_is_trusted(
   flocks: [Flock],
   batch: Batch,
@@ -174,7 +174,7 @@ pub proof fn no_half_move_is_trusted(
     any stay in flock.stays { stay.moved_in <= day + 1 <= (stay.moved_out else (day + 1)) }
   }
 
-  claim if reasons_to_reject(flocks, batch, today).is_empty() and treatment.first_dose < day {
+  claim if reasons_to_reject(flocks, batch, today).is_empty() {
     any stay in flock.stays { stay.moved_in <= day - 1 <= (stay.moved_out else day) }
   }
 }
@@ -196,7 +196,6 @@ pub proof fn no_missing_stay_clears_eggs(
   require batch.laid_from <= day <= batch.collected
   require treatment.first_dose <= day <= (treatment.last_dose else day) + treatment.withdrawal_days
   require arrived < left, arrived <= day <= left
-  require treatment.first_dose < left
   require every stay in flock.stays {
     left <= stay.moved_in or (stay.moved_out is some(moved_out) and moved_out <= arrived)
   }
