@@ -9,9 +9,10 @@ Each was settled toward rejection, as the spec asks. The owner may want another 
    It isn't guessed from the other batches, since the file may list only some of them.
 2. **What if a restricted flock's whereabouts aren't recorded?** It could be in any house, so every
    batch from those days is rejected. A flock that's sold or culled while it's restricted therefore
-   needs a stay that says so. So does one that was dosed before its first stay, or else its arrival
-   day is rejected too. Moving out on one day and in on the next is a gap, since the night isn't
-   recorded. A gap in an unrestricted flock's stays doesn't affect other houses.
+   needs a stay that says so. So does one that was dosed on or before the day that its first stay
+   begins, or else that day is rejected too. Moving out on one day and in on the next is a gap,
+   since the night isn't recorded. A gap in an unrestricted flock's stays doesn't affect other
+   houses.
 3. **What if a flock is recorded in two houses at once,** other than on a moving day? That's taken
    as a mistake and not as a split flock, so neither house's batches are cleared for those days.
 4. **Can a batch be cleared ahead of time?** No. The records can't show who will lay it, and a

@@ -56,9 +56,8 @@ A batch is rejected if, on any of its laying days:
 - a restricted flock was in its house.
 - a restricted flock was unaccounted for, and so could have been in any house. That's the days on
   both sides of any night that none of its stays covers, as when it moves out on March 6 and in on
-  March 7. Its first arrival counts
-  only if it was dosed before that day. If it was sold, culled or still at the supplier, add a stay
-  in a house such as `off farm`.
+  March 7. The night before its first stay is one, which matters if it's dosed on arrival. If it was
+  sold, culled or still at the supplier, add a stay in a house such as `off farm`.
 - no flock is recorded in its house.
 - a flock in its house is also recorded in another, and wasn't moving between them that day.
 
@@ -86,8 +85,10 @@ These hold for any input, on runs that end without a crash.
 **Judging a batch** (src/verdict.stet)
 - A batch is cleared exactly when none of the reasons above applies.
 - If it's cleared, every flock that was restricted on one of its laying days is on record somewhere
-  that day, and never in the batch's house. It's also on record the next day, and the day before if
-  that treatment had begun. Some flock is on record in the batch's house on each laying day.
+  that day, and never in the batch's house. It's also on record the day before and the next day.
+  Some flock is on record in the batch's house on each laying day.
+- Leaving out a stay of one night or more never clears eggs that the flock laid there while it was
+  restricted, as long as no other row puts it somewhere during that stay.
 - Each treatment behind a rejection is among its reasons, with its flock, and every reason is true.
 
 **The report and the exit code** (src/report.stet, src/main.stet)

@@ -47,18 +47,12 @@ pub fn Flock.lives_in(self, house: Name, day: Day) -> Bool {
   @stays.any(stay => stay.covers(day) and stay.is_in(house))
 }
 
-// False in a gap between stays, and on the moving days at its ends, since the flock spent part of
-// those somewhere unknown too. A flock's first arrival only ends a gap if it was dosed earlier.
+// False outside the flock's stays, and on a day when it came from or went to somewhere unknown.
 pub fn Flock.is_accounted_for(self, day: Day) -> Bool {
-  @is_housed_on_night_of(day) and (@is_housed_on_night_of(day - 1) or not @is_on_record_before(day))
+  @is_housed_on_night_of(day) and @is_housed_on_night_of(day - 1)
 }
 
 // It takes one stay to cover a night. Moving out on one day and in on the next leaves a gap.
 fn Flock.is_housed_on_night_of(self, day: Int) -> Bool {
   @stays.any(stay => stay.covers(day) and stay.covers(day + 1))
-}
-
-fn Flock.is_on_record_before(self, day: Day) -> Bool {
-  @stays.any(stay => stay.moved_in < day)
-    or @treatments.any(treatment => treatment.first_dose < day)
 }

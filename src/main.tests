@@ -163,10 +163,6 @@ fn date_cells(start: Int, length: Few?) -> Text {
 
 fn Visit.end(self) -> Int { @start + (@length else 99) }
 
-fn was_dosed_before(courses: [Course], hen: Hen, day: Int) -> Bool {
-  courses.any(course => course.hen == hen and course.start < day)
-}
-
 // The model, written from README.md's rules. It asks where each flock is on one day.
 fn is_good_day(courses: [Course], visits: [Visit], house: House, day: Int) -> Bool {
   current = visits.filter(visit => visit.start <= day <= visit.end())
@@ -186,9 +182,7 @@ fn is_good_day(courses: [Course], visits: [Visit], house: House, day: Int) -> Bo
     if here.any(visit => visit.hen == course.hen) { return false }
 
     own = visits.filter(visit => visit.hen == course.hen)
-    arrival = own.map(visit => visit.start).min() else return false
-    is_new = day == arrival and not was_dosed_before(courses, course.hen, day)
-    for night in (if is_new { day } else { day - 1 })..=day {
+    for night in day - 1..=day {
       if not own.any(visit => visit.start <= night < visit.end()) { return false }
     }
   }
@@ -205,10 +199,9 @@ fn flock_name(courses: [Course], hen: Hen) -> Text {
   if courses.any(course => course.hen == hen) { copy hen.name } else { hen.name.upper_ascii() }
 }
 
-fn is_unaccounted_for(courses: [Course], visits: [Visit], hen: Hen, day: Int) -> Bool {
+fn is_unaccounted_for(visits: [Visit], hen: Hen, day: Int) -> Bool {
   own = visits.filter(visit => visit.hen == hen)
-  is_new = own.map(visit => visit.start).min() == day and not was_dosed_before(courses, hen, day)
-  nights = [if is_new { day } else { day - 1 }, day]
+  nights = [day - 1, day]
   not nights.all(night => own.any(visit => visit.start <= night < visit.end()))
 }
 
@@ -232,7 +225,7 @@ fn treatment_reasons(courses: [Course], visits: [Visit], house: House, days: [In
       reasons.push("{flock} was in this house while {cause}")
     }
 
-    if restricted_days.first_where(day => is_unaccounted_for(courses, visits, course.hen, day))
+    if restricted_days.first_where(day => is_unaccounted_for(visits, course.hen, day))
         is some(day) {
       reasons.push(
         "{flock} could have been in any house on {march(day)}, "

@@ -305,11 +305,9 @@ pub spec fn taints(flock: Flock, treatment: Treatment, batch: Batch) -> Bool {
 }
 
 spec fn is_lost(flock: Flock, day: Int) -> Bool {
-  has_been_here = any stay in flock.stays { stay.moved_in < day }
-  has_been_dosed = any treatment in flock.treatments { treatment.first_dose < day }
   wakes_somewhere = any stay in flock.stays { is_during(stay, day) and stay.moved_in != day }
   roosts_somewhere = any stay in flock.stays { is_during(stay, day) and stay.moved_out != day }
-  not roosts_somewhere or ((has_been_here or has_been_dosed) and not wakes_somewhere)
+  not wakes_somewhere or not roosts_somewhere
 }
 
 pub spec fn is_tracked(flock: Flock, treatment: Treatment, batch: Batch) -> Bool {

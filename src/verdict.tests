@@ -120,7 +120,8 @@ test "a flock that was dosed before its first stay could have come from any hous
 
 test "a restricted flock that's accounted for doesn't affect other houses" {
   stays: List<Stay> = each(
-    [stay("a", 3)],
+    [stay("supplier", 0, 3), stay("a", 3)],
+    [stay("a", 2)],
     [stay("a", 0, 6), stay("sold", 6)],
     [stay("c", 6), stay("a", 0, 6)],
     [stay("a", 0, 15)],
