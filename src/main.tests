@@ -377,3 +377,17 @@ test "damaged files don't crash the command" (file: u8, position: u16, new_byte:
     }
   })
 }
+
+test "an invisible character in a house's name doesn't clear its eggs" with scenarios {
+  with_farm(
+    "Wormer,2\n",
+    "Reds,Wormer,2020-03-02,2020-03-03\n",
+    "Reds,North\u{200b},2020-01-01,\nWhites,North,2020-01-01,\n",
+    "North,2020-03-04,\n",
+    () => {
+      result = run_command(command)
+      expect result.stdout.starts_with("REJECTED  2020-03-04  North")
+      expect result.exit_code == 1 and result.stderr == ""
+    },
+  )
+}

@@ -88,3 +88,8 @@ test "each row reaches its own flock, with its own medicine's withdrawal days" {
     == [[2, 7], [7], []]
   expect records.flocks.map(flock => flock.stays.map(stay => stay.line)) == [[4], [3, 5], [2]]
 }
+
+test "an invisible character can't give a medicine a second, shorter period" {
+  expect problems_of(() => read_rows(medicines: "Wor\u{ad}mer,10\nWormer,0\n"))
+    == ["m, line 3: Wormer is listed above with different withdrawal_days"]
+}
