@@ -78,6 +78,31 @@ test "names match across capitals, spaces and ways to type an accent, and nothin
   expect row(each("Etable 2", "Étable-2", "Étable2", "Étable 02", "Étable 3")).name("c").key != key
 }
 
+// Those that change the text's direction are left out, since they're refused as control characters.
+fn invisible_chars() -> List<Char> {
+  var chars = List<Char>()
+  for code in 0..=0x10ffff {
+    char = Char.of(u32(code)) else continue
+    if unicode.is_default_ignorable(char) and not char.is_unsafe_to_print() { chars.push(char) }
+  }
+
+  chars
+}
+
+test "no invisible character makes another name, wherever it is" {
+  pattern = each("*Étable 2", "* Étable 2 *", "Éta**ble 2*", "Étable * 2", "E*\u{301}table 2")
+  for char in invisible_chars() {
+    expect row(pattern.replace("*", "{char}")).name("c").key == row("Étable 2").name("c").key
+  }
+}
+
+test "a name with nothing visible in it is blank" {
+  pattern = each("*", "* *")
+  for char in invisible_chars() {
+    expect row(pattern.replace("*", "{char}")).name("c") fails BadRow { message: "c is blank" }
+  }
+}
+
 test "no name can start a line of its own in the report" {
   expect row("a{each("\n", "\r", "\u{85}", "\u{2028}")}cleared").name("c").written == "a cleared"
 }
