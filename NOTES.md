@@ -37,7 +37,8 @@ Each was settled toward rejection, as the spec asks. The owner may want another 
 - A cell with a line break or a lone carriage return is refused, even in an ignored column, since
   stray quotes could hide rows.
 - A name with a control character is refused, but a tab counts as a space. Punctuation counts, so
-  `Barn-2` isn't `Barn 2`.
+  `Barn-2` isn't `Barn 2`. Invisible characters, such as a zero-width space, don't count, and a name
+  with nothing else in it is blank.
 - A medicine may be listed twice only with the same withdrawal days, and a house and collection date
   only with the same laying days. Each batch row gets a verdict, in the file's order.
 - A medicine with 0 withdrawal days still restricts the days of its doses.

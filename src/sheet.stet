@@ -123,6 +123,16 @@ fn single_spaced(text: Str) -> Text {
   spaced
 }
 
+// Pasted text can carry invisible characters, which mustn't turn one house into two.
+fn visible_key(name: Str) -> Text {
+  var visible = ""
+  for char in name.chars {
+    if not unicode.is_default_ignorable(char) { visible.push_char(char) }
+  }
+
+  unicode.name_key(single_spaced(visible))
+}
+
 fn Row.cell(self, column: Str) -> Text {
   claim result == @text(column)
 
@@ -147,7 +157,9 @@ pub fn Row.name(self, column: Str) -> Name {
     fail BadRow { message: "{column} has a control character in it" }
   }
 
-  Name { written, key: unicode.name_key(written) }
+  key = visible_key(written)
+  if key.is_empty() { fail BadRow { message: "{column} is blank" } }
+  Name { written, key }
 }
 
 pub fn Row.day(self, column: Str) -> Day {
@@ -188,13 +200,15 @@ pub spec fn Row.key(self, column: Str) -> Text { key_of(@text(column)) }
 // A proof's text has no limit on its size, but a real one does.
 pub spec fn key_of(text: Text) -> Text {
   opaque
-  if text.size <= Size.max_items() { unicode.name_key(text) } else { "" }
+  if text.size <= Size.max_items() { visible_key(text) } else { "" }
 }
 
 pub spec fn Row.has_name(self, column: Str) -> Bool {
   opaque
   text = @text(column)
-  0 < text.size <= Size.max_items() and not text.chars.any(char => char.is_unsafe_to_print())
+  0 < text.size <= Size.max_items()
+    and not text.chars.any(char => char.is_unsafe_to_print())
+    and key_of(text) != ""
 }
 
 pub spec fn Row.spells(self, column: Str, name: Name) -> Bool {

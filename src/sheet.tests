@@ -66,7 +66,7 @@ test "withdrawal days are never guessed" {
   }
 }
 
-// The claims take `single_spaced` and the names' keys on trust.
+// The claims take `single_spaced` and `visible_key` on trust.
 test "tidying a cell changes nothing but its spaces" (letters: List<u8>) {
   written = letters.map(n => ["a", "É", "7", " ", "\t", "\u{a0}"][Int(n) % 6]).join("")
   expect single_spaced(written) == written.replace("\u{a0}", " ").words().list().join(" ")
