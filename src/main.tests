@@ -139,6 +139,16 @@ test "it exits with 3 if the report can't be written" with scenarios {
   })
 }
 
+test "the warnings are still given if the report is cut short" with scenarios {
+  with_reds("North,2020-03-03,\n", () => {
+    write_file("t", "flock,medicine,first_dose,last_dose\nReds,Wormer,9020-03-02,\n")
+    process = start_command(command)
+    process.close_output()
+    expect process.wait_for_exit(1m) == 3
+    expect process.stderr().contains("warning: treatments line 2: first_dose is after today")
+  })
+}
+
 // A small world, in which flocks, houses and dates often coincide. Days are in March 2020.
 type Hen = reds | whites | browns
 type House = north | south
