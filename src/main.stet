@@ -3,7 +3,7 @@ import cli
 import io
 import system
 import zone
-import ./farm { Day }
+import ./farm { Batch, Day, Flock }
 import ./records { BadRecords, Sheets }
 import ./report
 import ./sheet { Sheet }
@@ -63,6 +63,10 @@ fn local_today() -> Day {
 
 fn tell(message: Str) { Log.line("eggcheck: {system.unquoted_line(message)}") }
 
+fn warn(flocks: [Flock], batches: [Batch], today: Day) {
+  for typo in warnings.possible_typos(flocks, batches, today) { tell("warning: {typo}") }
+}
+
 fn refuse(problems: [Text]) -> Outcome {
   for problem in problems { tell(problem) }
   tell("nothing was checked, so no batch is cleared")
@@ -85,6 +89,11 @@ fn run(options: Options) -> Outcome {
 
   claim before records.read_records(sheets) {
     any read_sheets(given) returned loaded { given == options and identical(loaded, sheets) }
+  }
+
+  // No verdict is shown without the warnings about it, even if the report is cut short.
+  claim after report.check_batches(flocks, batches, today) returned _ {
+    warn(flocks, batches, today) called
   }
 
   // The exit code says what happened, and a refusal prints no verdicts.
@@ -111,9 +120,7 @@ fn run(options: Options) -> Outcome {
   }
 
   // These come last, so that a long report doesn't scroll them away.
-  for typo in warnings.possible_typos(known.flocks, known.batches, today) {
-    tell("warning: {typo}")
-  }
+  warn(known.flocks, known.batches, today)
 
   if checked.rejected == 0 { :all_cleared } else { :some_rejected }
 }
