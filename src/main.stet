@@ -114,15 +114,15 @@ fn run(options: Options) -> Outcome {
   today = local_today() catch e { return refuse(["can't tell today's date: {e}"]) }
 
   checked = report.check_batches(known.flocks, known.batches, today)
+  var outcome: Outcome = if checked.rejected == 0 { :all_cleared } else { :some_rejected }
   io.write_stdout(checked.text) catch e {
     tell("the report is incomplete: {e}")
-    return :output_lost
+    outcome = :output_lost
   }
 
   // These come last, so that a long report doesn't scroll them away.
   warn(known.flocks, known.batches, today)
-
-  if checked.rejected == 0 { :all_cleared } else { :some_rejected }
+  outcome
 }
 
 fn main() -> u8 {
