@@ -145,3 +145,14 @@ test "a flock that's dosed on the day of its first stay could have come from any
   expect neighbors_calendar([stay("b", 0, 3), stay("a", 3)]) == "...x................"
   expect neighbors_calendar([stay("a", 3)]) == "...x................"
 }
+
+// The next tests fail by running out of time.
+const far_future = 2_900_000  // This is in the year 9909.
+
+test "a batch with a mistyped year is rejected promptly" {
+  flocks = List.filled(5000, flock("reds", [stay("a", 0)], [dosed(3, 4, 10)]))
+  for laid_from in 20..120 {
+    batch = Batch { house: named("a"), laid_from, collected: far_future }
+    expect reasons_to_reject(flocks, batch, today) == [Reason.not_collected_yet]
+  }
+}
