@@ -156,3 +156,15 @@ test "a batch with a mistyped year is rejected promptly" {
     expect reasons_to_reject(flocks, batch, today) == [Reason.not_collected_yet]
   }
 }
+
+test "the time that a batch takes doesn't depend on how many days anything spans" {
+  first = each(0, -700_000)
+  treatment = each(dosed(1, 2, 10), dosed(1, none, 0), dosed(1, 2, far_future))
+  moved_out: Day? = each(none, far_future + 1)
+  flocks = List.filled(1000, flock("reds", [stay("b", first, moved_out)], [treatment]))
+    + [flock("whites", [stay("a", first, moved_out)])]
+  for laid_from in first..first + 100 {
+    batch = Batch { house: named("a"), laid_from, collected: far_future }
+    expect reasons_to_reject(flocks, batch, today) == [Reason.not_collected_yet]
+  }
+}
