@@ -41,18 +41,13 @@ pub fn Stay.covers(self, day: Int) -> Bool {
 
 pub fn Stay.is_in(self, house: Name) -> Bool { @house.key == house.key }
 
-pub fn Stay.ends_by(self, day: Day) -> Bool { @moved_out is some(moved_out) and moved_out <= day }
+pub fn Stay.ends_by(self, day: Int) -> Bool { @moved_out is some(moved_out) and moved_out <= day }
 
-pub fn Flock.lives_in(self, house: Name, day: Day) -> Bool {
-  @stays.any(stay => stay.covers(day) and stay.is_in(house))
-}
-
-// False outside the flock's stays, and on a day when it came from or went to somewhere unknown.
-pub fn Flock.is_accounted_for(self, day: Day) -> Bool {
-  @is_housed_on_night_of(day) and @is_housed_on_night_of(day - 1)
+pub fn Flock.stay_in(self, house: Name, day: Day) -> read Stay? {
+  @stays.first_where(stay => stay.covers(day) and stay.is_in(house))
 }
 
 // It takes one stay to cover a night. Moving out on one day and in on the next leaves a gap.
-fn Flock.is_housed_on_night_of(self, day: Int) -> Bool {
-  @stays.any(stay => stay.covers(day) and stay.covers(day + 1))
+pub fn Flock.stay_on_night_of(self, day: Int) -> read Stay? {
+  @stays.first_where(stay => stay.covers(day) and not stay.ends_by(day))
 }

@@ -1,6 +1,6 @@
 // Decides whether a batch may be sold. The spec functions at the end restate the rules a day at a
 // time, and deliberately call none of the code that they check.
-import ./farm { Batch, Day, Flock, Stay, Treatment }
+import ./farm { Batch, Day, Flock, Name, Stay, Treatment }
 
 pub type Reason =
   | restricted(flock: Text, treatment: Treatment)
@@ -81,9 +81,18 @@ fn laid_while_restricted(flock: Flock, treatment: Treatment, batch: Batch) -> Bo
 fn first_unaccounted_day(flock: Flock, treatment: Treatment, batch: Batch) -> Day? {
   claim (result is none) == is_tracked(flock, treatment, batch)
   claim if result is some(day) { is_lost_while_restricted(flock, treatment, batch, day) }
+  claim terminates
 
-  for day in batch.laid_from..=batch.collected {
-    if treatment.restricts(day) and not flock.is_accounted_for(day) { return day }
+  // This goes a stay at a time, since a mistyped year can give a batch millions of days.
+  var day: Day = max(batch.laid_from, treatment.first_dose)
+  while day <= batch.collected and treatment.restricts(day) {
+    invariant every earlier in batch.laid_from..day {
+      not is_lost_while_restricted(flock, treatment, batch, earlier)
+    }
+
+    if flock.stay_on_night_of(day - 1) is none { return day }
+    stay = flock.stay_on_night_of(day) else return day
+    day = stay.moved_out else return none
   }
 
   none
@@ -121,9 +130,22 @@ fn contradicts(here: Stay, there: Stay, batch: Batch) -> Bool {
 fn first_empty_day(flocks: [Flock], batch: Batch) -> Day? {
   claim (result is none) == is_occupied(flocks, batch)
   claim if result is some(day) { is_vacant(flocks, batch, day) }
+  claim terminates
 
-  for day in batch.laid_from..=batch.collected {
-    if not flocks.any(flock => flock.lives_in(batch.house, day)) { return day }
+  var day = batch.laid_from
+  loop {
+    invariant every earlier in batch.laid_from..day { not is_vacant(flocks, batch, earlier) }
+
+    stay = any_stay_in(flocks, batch.house, day) else return day
+    moved_out = stay.moved_out else return none
+    if moved_out >= batch.collected { return none }
+    day = moved_out + 1
+  }
+}
+
+fn any_stay_in(flocks: [Flock], house: Name, day: Day) -> read Stay? {
+  for flock in flocks {
+    if flock.stay_in(house, day) is some(stay) { return stay }
   }
 
   none

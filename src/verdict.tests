@@ -1,4 +1,4 @@
-import ./farm { Name, WithdrawalDays }
+import ./farm { WithdrawalDays }
 
 const today = 100
 
