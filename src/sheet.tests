@@ -52,6 +52,11 @@ test "ditto marks can't hide a row" {
     == ["f.csv, line 1: a quoted cell runs on to the next line"]
 }
 
+test "a mistake in the headings is reported on their line, even below empty ones" {
+  problems = problems_in("\n\nhouse,moved_in,{each("House", "\"a\nb\"")}\n")
+  expect problems.size == 1 and problems[0].starts_with("f.csv, line 3: ")
+}
+
 test "an impossible or ambiguous date is refused, and isn't taken for a blank" {
   cell = each("2026-02-29", "03/04/2026", "26-03-04", "2026-3-4", "2026-03-04 10:00", "?")
   expect row(cell).day_or_blank("c") fails BadRow { .. }
