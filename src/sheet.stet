@@ -35,7 +35,7 @@ pub fn Sheet.table(self, columns: [Text]) -> Table {
     var reader = csv.named_reader(@text, ',')
     proof csv.table_splits_at_first_record(reader.names, contents, ',')
     if has_line_break(reader.names) {
-      return Table { ..table, damage: "{@source}, line 1: {line_break_message}" }
+      return Table { ..table, damage: "{@source}, line {reader.line}: {line_break_message}" }
     }
 
     reader.rename_columns(heading => single_spaced(heading).lower_ascii().replace(" ", "_"))
