@@ -38,3 +38,25 @@ test "a first dose after today is pointed out" {
   expect possible_typos(reds_in("North"), [], 9)
     == ["treatments line 4: first_dose is after today. Check the date"]
 }
+
+type Soon = Int where 0 <= it <= 20
+
+test "a house is questioned exactly when a restricted flock is there within the batches' dates" (
+  moved_in: Soon,
+  nights: Soon?,
+  collections: List<Soon>,
+) {
+  var flocks = reds_in("Nroth")
+  flocks[0].stays[0].moved_in = moved_in
+  if nights is some(count) { flocks[0].stays[0].moved_out = moved_in + count }
+  batches =
+    collections.map(day => Batch { house: named("North"), laid_from: day - 1, collected: day })
+
+  is_doubtful = [10, 11, 12, 13, 14, 15].any(day => {
+    moved_in <= day <= moved_in + (nights else 99)
+      and collections.any(collected => collected - 1 <= day)
+      and collections.any(collected => collected >= day)
+  })
+
+  expect possible_typos(flocks, batches, 99).size == if is_doubtful { 1 } else { 0 }
+}
