@@ -1,7 +1,8 @@
 # Notes
 
 ## Open questions about the spec
-Each was settled toward rejection, as the spec asks. The owner may want another answer.
+The first four were settled toward rejection, as the spec asks. In the last two the records are
+believed, so a slip in them can clear bad eggs. The owner may want another answer to any of them.
 
 1. **When was a batch laid?** Its label only says when it was collected. A batch is taken to hold
    eggs from that day and the day before, since hens lay after a day's collection too. That assumes
@@ -17,6 +18,15 @@ Each was settled toward rejection, as the spec asks. The owner may want another 
    as a mistake and not as a split flock, so neither house's batches are cleared for those days.
 4. **Can a batch be cleared ahead of time?** No. The records can't show who will lay it, and a
    mistyped year would otherwise put a batch past every withdrawal period.
+5. **Should a likely typo stop a batch from being cleared?** It doesn't. A treated flock in `Nroth`
+   leaves North to be cleared by its other flocks, since that can't be told from a real place such
+   as `off farm`. There's a warning, unless some batch has the same misspelling. A file that lists
+   the houses would close this. A treatment typed a year early gets no warning at all. Doses from
+   long before a flock's first stay could be warned of, or refused.
+6. **Should `laid_from` be checked against the house's other batches?** It isn't. With batches on
+   March 13 and 16, a blank is still March 15. With batches on March 14 and 15, a `laid_from` of
+   March 15 is believed. Either clears eggs that may be from a final day of March 14. Reaching back
+   to the previous listed batch would close this, but would reject good eggs if the file is partial.
 
 ## Rules that must always hold
 1. No batch is cleared if a hen may have laid into it between her first dose and the end of that
@@ -31,7 +41,8 @@ Each was settled toward rejection, as the spec asks. The owner may want another 
 
 ## Other rules that a user would notice
 - Every heading has to be there, even over a column of blanks. Its capitals don't matter, and a space
-  may stand for an underscore.
+  may stand for an underscore. No heading may be repeated, even over ignored columns, and only empty
+  lines may come above the headings.
 - Blank rows are skipped, but a line of only spaces has too few cells and is refused. A file with
   only its headings is accepted, and an empty file isn't.
 - A cell with a line break or a lone carriage return is refused, even in an ignored column, since

@@ -101,10 +101,10 @@ These hold for any input, on runs that end without a crash.
   printed and some batch isn't. If a file or a row is refused, nothing is printed and the code is 2.
 
 ## What's only tested
-- **Before the proofs begin:** the command line, matching headings to columns, tidying a cell's
-  spaces, which spellings are the same name, line numbers, and that a sound file isn't called
-  damaged. A row with any ASCII letter, digit or punctuation is proved not to count as blank, and
-  the rest of that rule is tested.
+- **Before the proofs begin:** the command line, which headings each file needs, matching them to
+  columns and refusing a line break in one, tidying a cell's spaces, which spellings are the same
+  name, line numbers, and that a sound file isn't called damaged. A row with any ASCII letter, digit
+  or punctuation is proved not to count as blank, and the rest of that rule is tested.
 - **Today's date,** in time zones on both sides of UTC.
 - **The rest of a rejection's text:** its dates, which flock goes with which treatment, the reasons
   that name no treatment, and that it says nothing more. Tests compare the whole report with a

@@ -12,7 +12,9 @@ import ./warnings
 
 // Marks each egg batch cleared or rejected, by the flocks' medicine withdrawal periods.
 // Each file is a CSV with the headings below, and dates are written YYYY-MM-DD.
-// Exits with 0 if every batch is cleared, 1 if any is rejected, and 2 if nothing could be checked.
+// A move has one date, which is both the old stay's moved_out and the new one's moved_in.
+// Exits with 0 if every batch is cleared, 1 if any is rejected, 2 if nothing could be checked, and
+// 3 if the report couldn't be written.
 data Options {
   medicines: cli.File,   // medicine,withdrawal_days
   treatments: cli.File,  // flock,medicine,first_dose,last_dose (blank while dosing goes on)
