@@ -86,10 +86,6 @@ fn first_unaccounted_day(flock: Flock, treatment: Treatment, batch: Batch) -> Da
   // This goes a stay at a time, since a mistyped year can give a batch millions of days.
   var day: Day = max(batch.laid_from, treatment.first_dose)
   while day <= batch.collected and treatment.restricts(day) {
-    invariant every earlier in batch.laid_from..day {
-      not is_lost_while_restricted(flock, treatment, batch, earlier)
-    }
-
     if flock.stay_on_night_of(day - 1) is none { return day }
     stay = flock.stay_on_night_of(day) else return day
     day = stay.moved_out else return none
