@@ -21,6 +21,7 @@ fn with_farm(
     write_file("t", "flock,medicine,first_dose,last_dose\n{treatments}")
     write_file("s", "flock,house,moved_in,moved_out\n{stays}")
     write_file("b", "house,collected,laid_from\n{batches}")
+    write_file("h", "house\nNorth\nSouth\n")
     scene()
   })
 }
@@ -400,4 +401,40 @@ test "an invisible character in a house's name doesn't clear its eggs" with scen
       expect result.exit_code == 1 and result.stderr == ""
     },
   )
+}
+
+// The reds' eggs are restricted from March 2 through March 14.
+fn with_wormed_reds(stays: Str, batches: Str, scene: fn()) {
+  with_farm("Wormer,10\n", "Reds,Wormer,2026-03-02,2026-03-04\n", stays, batches, scene)
+}
+
+test "a misspelled house in a stay doesn't clear the real one's eggs" with scenarios {
+  stays = "Reds,Nroth,2026-01-05,\nWhites,North,2026-01-05,\n"
+  with_wormed_reds(stays, "North,2026-03-10,\n", () => {
+    expect run_command(command) == CommandResult {
+      exit_code: 2,
+      stderr: "eggcheck: s, line 2: Nroth isn't in the houses file\n{nothing_checked}",
+    }
+  })
+}
+
+test "a house is still misspelled if a stay and a batch agree on it" with scenarios {
+  stays = "Reds,Nroth,2026-01-05,\nWhites,North,2026-01-05,\n"
+  with_wormed_reds(stays, "North,2026-03-10,\nNroth,2026-02-01,\n", () => {
+    expect run_command(command) == CommandResult {
+      exit_code: 2,
+      stderr: "eggcheck: s, line 2: Nroth isn't in the houses file\n"
+        + "eggcheck: b, line 3: Nroth isn't in the houses file\n{nothing_checked}",
+    }
+  })
+}
+
+test "a misspelled house in a batch stops the check" with scenarios {
+  stays = "Reds,North,2026-01-05,\nWhites,South,2026-01-05,\n"
+  with_wormed_reds(stays, "North,2026-02-01,\nSuoth,2026-02-01,\n", () => {
+    expect run_command(command) == CommandResult {
+      exit_code: 2,
+      stderr: "eggcheck: b, line 3: Suoth isn't in the houses file\n{nothing_checked}",
+    }
+  })
 }
