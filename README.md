@@ -4,11 +4,11 @@ Checks egg batches against flock medication records, and rejects any that may ha
 a withdrawal period. The restriction follows the birds as they move between houses.
 
 ## Running it
-Build it with `stet build`, and give it the four record files:
+Build it with `stet build`, and give it the five record files:
 
 ```sh
 tmp/main --medicines example/medicines.csv --treatments example/treatments.csv \
-  --stays example/stays.csv --batches example/batches.csv
+  --stays example/stays.csv --batches example/batches.csv --houses example/houses.csv
 ```
 ```text
 cleared   2026-03-01  North
@@ -37,6 +37,7 @@ Each is a UTF-8 CSV file, as a spreadsheet saves it. example/ has a set to copy.
 | treatments | `flock,medicine,first_dose,last_dose` | `last_dose`, while dosing goes on. For a single dose, repeat the date |
 | stays | `flock,house,moved_in,moved_out` | `moved_out`, while the flock is still there |
 | batches | `house,collected,laid_from` | `laid_from`, if the house was also collected the day before |
+| houses | `house` | Nothing |
 
 Dates are YYYY-MM-DD. Rows and columns may be in any order, and other columns are ignored. Capitals
 and extra spaces in names don't matter. If a row is wrong, or a treatment's medicine isn't listed,

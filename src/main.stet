@@ -20,6 +20,7 @@ data Options {
   treatments: cli.File,  // flock,medicine,first_dose,last_dose (blank while dosing goes on)
   stays: cli.File,       // flock,house,moved_in,moved_out (blank while the flock is there)
   batches: cli.File,     // house,collected,laid_from (blank for the day before collection)
+  houses: cli.File,      // house (every place where birds may be, even one such as off farm)
 }
 
 Options is cli.Cli
@@ -45,6 +46,7 @@ fn read_sheets(options: Options) -> Sheets {
       and was_read(options.treatments, result.treatments)
       and was_read(options.stays, result.stays)
       and was_read(options.batches, result.batches)
+      and was_read(options.houses, result.houses)
   }
 
   Sheets {
@@ -52,6 +54,7 @@ fn read_sheets(options: Options) -> Sheets {
     treatments: read_sheet(options.treatments),
     stays: read_sheet(options.stays),
     batches: read_sheet(options.batches),
+    houses: read_sheet(options.houses),
   }
 }
 

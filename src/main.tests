@@ -4,7 +4,7 @@ import server/scenarios {
   CommandResult, move_clock, read_file_bytes, run_command, start_command, write_file,
 }
 
-const command = "--medicines m --treatments t --stays s --batches b"
+const command = "--medicines m --treatments t --stays s --batches b --houses h"
 const nothing_checked = "eggcheck: nothing was checked, so no batch is cleared\n"
 
 // Runs a scene on a farm with these rows in its files.
@@ -129,6 +129,19 @@ test "each file has to be named exactly once" with scenarios {
   with_reds("North,2020-03-01,\n", () => {
     result = run_command(each("{command} --treatments t", command.replace("--treatments t ", "")))
     expect result.exit_code == 2 and result.stdout == ""
+  })
+}
+
+test "the houses have to be given, exactly once and under their heading" with scenarios {
+  with_reds("North,2020-03-01,\n", () => {
+    result = run_command(each("{command} --houses h", command.replace(" --houses h", "")))
+    expect result.exit_code == 2 and result.stdout == "" and result.stderr.contains("--houses")
+
+    write_file("h", "North\nSouth\n")
+    expect run_command(command) == CommandResult {
+      exit_code: 2,
+      stderr: "eggcheck: h: the first line lacks these headings: house\n{nothing_checked}",
+    }
   })
 }
 
@@ -373,7 +386,7 @@ test "each way to move one treated flock matches the model" with scenarios {
 test "damaged files don't crash the command" (file: u8, position: u16, new_byte: u8?)
     with scenarios {
   with_reds("North,2020-03-04,2020-03-01\n", () => {
-    path = ["m", "t", "s", "b"][Int(file) % 4]
+    path = ["m", "t", "s", "b", "h"][Int(file) % 5]
     var bytes = read_file_bytes(path) else panic("with_reds wrote it")
     at = Int(position) % bytes.size
     if new_byte is some(byte) { bytes[at] = byte } else { bytes.truncate(at) }

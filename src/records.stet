@@ -1,18 +1,19 @@
-// Turns the manager's four files into flocks and batches, or refuses all of them. The spec
+// Turns the manager's five files into flocks and batches, or refuses all of them. The spec
 // functions at the end say what the rows mean, and deliberately call none of the code above them.
 import ./farm { Batch, Day, Flock, Name, Stay, Treatment, WithdrawalDays }
 import ./sheet { BadRow, Row, Sheet, Table, key_of }
 import ./verdict
 
-pub data Sheets { medicines: Sheet, treatments: Sheet, stays: Sheet, batches: Sheet }
+pub data Sheets { medicines: Sheet, treatments: Sheet, stays: Sheet, batches: Sheet, houses: Sheet }
 pub data Records { flocks: List<Flock>, batches: List<Batch> }
 pub data BadRecords { problems: List<Text> }
 
 // These are looked up by a name's key.
 type Medicines = Map<Text, WithdrawalDays>
 type Flocks = Map<Text, Flock>
+type Houses = Set<Text>
 
-pub data Tables { medicines: Table, treatments: Table, stays: Table, batches: Table }
+pub data Tables { medicines: Table, treatments: Table, stays: Table, batches: Table, houses: Table }
 
 fn tables_in(sheets: Sheets) -> Tables {
   Tables {
@@ -20,6 +21,7 @@ fn tables_in(sheets: Sheets) -> Tables {
     treatments: sheets.treatments.table(["flock", "medicine", "first_dose", "last_dose"]),
     stays: sheets.stays.table(["flock", "house", "moved_in", "moved_out"]),
     batches: sheets.batches.table(["house", "collected", "laid_from"]),
+    houses: sheets.houses.table(["house"]),
   }
 }
 
@@ -28,12 +30,14 @@ pub fn read_records(sheets: Sheets) -> Records {
   claim if succeeds { is_faithful(result, tables_in(sheets)) }
 
   tables = tables_in(sheets)
-  var medicines: Medicines = Map(), flocks: Flocks = Map(), batches = List<Batch>()
+  var medicines: Medicines = Map(), houses: Houses = Set()
+  var flocks: Flocks = Map(), batches = List<Batch>()
   var problems = read_medicines(tables.medicines, edit medicines)
 
   // A medicine that couldn't be read would be reported again for each treatment that uses it.
   if problems.is_empty() { problems += read_treatments(tables, medicines, edit flocks) }
 
+  problems += read_houses(tables.houses, edit houses)
   problems += read_stays(tables.stays, edit flocks)
   problems += read_batches(tables.batches, edit batches)
   if not problems.is_empty() { fail BadRecords { problems } }
@@ -142,6 +146,18 @@ fn treatment_in(row: Row, medicines: Medicines) -> Treatment {
     else fail BadRow { message: "{medicine.written} isn't in the medicines file" }
   (first_dose, last_dose) = day_range(row, "first_dose", "last_dose")
   Treatment { medicine: medicine.written, first_dose, last_dose, withdrawal_days, line: row.line }
+}
+
+fn read_houses(table: Table, edit houses: Houses) -> List<Text> {
+  proved require houses.is_empty()
+  claim result.is_empty() == (table.is_whole() and are_valid_houses(table.rows))
+  claim if result.is_empty() { lists_houses(houses, table.rows) }
+
+  table.each_row(row => {
+    invariant every key in houses { is_listed(table.rows, key) }
+
+    houses.add(row.name("house").key)
+  })
 }
 
 fn read_stays(table: Table, edit flocks: Flocks) -> List<Text> {
@@ -335,7 +351,9 @@ spec fn are_valid(tables: Tables) -> Bool {
     and tables.treatments.is_whole()
     and tables.stays.is_whole()
     and tables.batches.is_whole()
+    and tables.houses.is_whole()
     and are_valid_medicines(tables.medicines.rows)
+    and are_valid_houses(tables.houses.rows)
     and (every row in tables.treatments.rows { is_valid_treatment(row, tables) })
     and (every row in tables.stays.rows { is_valid_stay(row) })
     and are_valid_batches(tables.batches.rows)
@@ -385,6 +403,18 @@ spec fn listed_days(rows: [Row], medicine_key: Text) -> Int? {
   opaque
   row = rows.first_where(listed => listed.key("medicine") == medicine_key) else return none
   row.count("withdrawal_days")
+}
+
+spec fn are_valid_houses(rows: [Row]) -> Bool {
+  every row in rows { row.has_name("house") }
+}
+
+spec fn lists_houses(houses: Houses, rows: [Row]) -> Bool {
+  every key: Text { houses.has(key) == is_listed(rows, key) }
+}
+
+spec fn is_listed(rows: [Row], house_key: Text) -> Bool {
+  any row in rows { row.key("house") == house_key }
 }
 
 spec fn is_valid_range(row: Row, first_column: Str, last_column: Str) -> Bool {

@@ -4,12 +4,14 @@ fn read_rows(
   treatments: Str = "",
   stays: Str = "",
   batches: Str = "",
+  houses: Str = "North\na\nb\nc\nd\n",
 ) -> Records {
   read_records(Sheets {
     medicines: Sheet { source: "m", text: "medicine,withdrawal_days\n{medicines}" },
     treatments: Sheet { source: "t", text: "flock,medicine,first_dose,last_dose\n{treatments}" },
     stays: Sheet { source: "s", text: "flock,house,moved_in,moved_out\n{stays}" },
     batches: Sheet { source: "b", text: "house,collected,laid_from\n{batches}" },
+    houses: Sheet { source: "h", text: "house\n{houses}" },
   })
 }
 
@@ -92,4 +94,10 @@ test "each row reaches its own flock, with its own medicine's withdrawal days" {
 test "an invisible character can't give a medicine a second, shorter period" {
   expect problems_of(() => read_rows(medicines: "Wor\u{ad}mer,10\nWormer,0\n"))
     == ["m, line 3: Wormer is listed above with different withdrawal_days"]
+}
+
+test "a house may be listed twice, but a bad name is refused" {
+  expect problems_of(() => read_rows(houses: "North\n\n \nNORTH\nNorth\n")).is_empty()
+  expect problems_of(() => read_rows(houses: "North\n\u{200b}\nSouth\u{1b}\n"))
+    == ["h, line 3: house is blank", "h, line 4: house has a control character in it"]
 }

@@ -8,6 +8,8 @@ awk 'BEGIN {
   print "flock,medicine,first_dose,last_dose" > "t.csv"
   print "flock,house,moved_in,moved_out" > "s.csv"
   print "house,collected,laid_from" > "b.csv"
+  print "house" > "h.csv"
+  for (house = 0; house < 50; house++) print "H" house > "h.csv"
   for (year = 2010; year < 2020; year++) for (house = 0; house < 50; house++) {
     # Two flocks share each house, and move next door in July.
     for (n = 0; n < 2; n++) {
@@ -23,7 +25,8 @@ awk 'BEGIN {
 }'
 
 code=0
-"$PROGRAM" --medicines m.csv --treatments t.csv --stays s.csv --batches b.csv > out || code=$?
+"$PROGRAM" --medicines m.csv --treatments t.csv --stays s.csv --batches b.csv --houses h.csv \
+  > out || code=$?
 test "$code" = 1
 
 # In five months of each year, each house loses its batches from the 2nd through the 11th.

@@ -19,9 +19,12 @@ expect_text() {
   grep -qF -- "$2" "$1" || { echo "expected '$2' in $1, but got: $(cat "$1")"; exit 1; }
 }
 
-check() { "$PROGRAM" --medicines m.csv --treatments t.csv --stays s.csv --batches b.csv; }
+check() {
+  "$PROGRAM" --medicines m.csv --treatments t.csv --stays s.csv --batches b.csv --houses h.csv
+}
 
 printf 'medicine,withdrawal_days\nWormer,7\n' > m.csv
+printf 'house\nNorth\nSouth\n' > h.csv
 printf 'flock,medicine,first_dose,last_dose\nReds,Wormer,2026-03-02,2026-03-03\n' > t.csv
 printf 'flock,house,moved_in,moved_out\nReds,North,2026-01-01,2026-03-05\nReds,South,2026-03-05,\n' > s.csv
 printf 'house,collected,laid_from\nSouth,2026-03-12,\n' > b.csv
@@ -50,3 +53,4 @@ test ! -s out
 
 expect_exit 0 "$PROGRAM" --help
 expect_text out withdrawal_days
+expect_text out --houses

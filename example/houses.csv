@@ -1,0 +1,4 @@
+house
+North
+South
+off farm
