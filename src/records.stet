@@ -29,6 +29,11 @@ pub fn read_records(sheets: Sheets) -> Records {
   claim succeeds == are_valid(tables_in(sheets))
   claim if succeeds { is_faithful(result, tables_in(sheets)) }
 
+  // No verdict rests on a house that the manager didn't list, whichever row names it.
+  claim if succeeds {
+    has_only_listed_houses(result, tables_in(sheets).houses.rows)
+  }
+
   tables = tables_in(sheets)
   var medicines: Medicines = Map(), houses: Houses = Set()
   var flocks: Flocks = Map(), batches = List<Batch>()
@@ -383,6 +388,13 @@ spec fn is_faithful(records: Records, tables: Tables) -> Bool {
     and has_every_stay
     and has_nothing_else
     and lists_batches(records.batches, tables.batches.rows)
+}
+
+spec fn has_only_listed_houses(records: Records, rows: [Row]) -> Bool {
+  (every batch in records.batches { is_listed(rows, batch.house.key) })
+    and every flock in records.flocks {
+      every stay in flock.stays { is_listed(rows, stay.house.key) }
+    }
 }
 
 spec fn are_valid_medicines(rows: [Row]) -> Bool {
