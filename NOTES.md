@@ -38,13 +38,16 @@ believed, so a slip in them can clear bad eggs. The owner may want another answe
 6. Good eggs aren't thrown away: a batch that none of these rules touches is cleared.
 7. A record that can't be understood is never skipped or guessed at. Nothing is cleared until it's
    mended.
+8. No batch is cleared while any stay or batch names a house that isn't listed.
 
 ## Other rules that a user would notice
 - Every heading has to be there, even over a column of blanks. Its capitals don't matter, and a space
   may stand for an underscore. No heading may be repeated, even over ignored columns, and only empty
   lines may come above the headings.
-- Blank rows are skipped, but a line of only spaces has too few cells and is refused. A file with
-  only its headings is accepted, and an empty file isn't.
+- Blank rows are skipped, but a line of only spaces has too few cells and is refused, unless the
+  file has just one column. A file with only its headings is accepted, and an empty file isn't.
+- While the medicines file has a mistake, those in the treatments aren't listed. Nor are those in
+  the stays and batches, while the houses file has one.
 - A cell with a line break or a lone carriage return is refused, even in an ignored column, since
   stray quotes could hide rows.
 - A name with a control character is refused, but a tab counts as a space. Punctuation counts, so

@@ -39,9 +39,12 @@ Each is a UTF-8 CSV file, as a spreadsheet saves it. example/ has a set to copy.
 | batches | `house,collected,laid_from` | `laid_from`, if the house was also collected the day before |
 | houses | `house` | Nothing |
 
+The houses file lists every place where birds may be, including ones such as `off farm`. Listing one
+twice is harmless.
+
 Dates are YYYY-MM-DD. Rows and columns may be in any order, and other columns are ignored. Capitals
-and extra spaces in names don't matter. If a row is wrong, or a treatment's medicine isn't listed,
-the command says where and clears nothing.
+and extra spaces in names don't matter. If a row is wrong, or names a medicine or a house that isn't
+listed, the command says where and clears nothing.
 
 ## How days are counted
 - **Laying days.** A batch may hold eggs from its collection day and the day before. If eggs lay
@@ -58,7 +61,7 @@ A batch is rejected if, on any of its laying days:
 - a restricted flock was unaccounted for, and so could have been in any house. That's the days on
   both sides of any night that none of its stays covers, as when it moves out on March 6 and in on
   March 7. The night before its first stay is one, which matters if it's dosed on arrival. If it was
-  sold, culled or still at the supplier, add a stay in a house such as `off farm`.
+  sold, culled or still at the supplier, add a stay in a listed house such as `off farm`.
 - no flock is recorded in its house.
 - a flock in its house is also recorded in another, and wasn't moving between them that day.
 
@@ -75,8 +78,9 @@ These hold for any input, on runs that end without a crash.
 - Each file is the one that its option names. Unless it's refused, it's valid CSV, and all its rows
   are read, in order, apart from blank ones.
 - Once the files are split into rows, they're accepted exactly when none is damaged and every row is
-  valid. A bad name, date or number, dates that run backward, an unlisted medicine, a line break in
-  a cell or two rows that disagree about a medicine or a batch always stops the check.
+  valid. A bad name, date or number, dates that run backward, an unlisted medicine or house, a line
+  break in a cell or two rows that disagree about a medicine or a batch always stops the check.
+- No batch is cleared while any stay or batch names a house that isn't listed.
 - Every treatment and stay reaches the one flock that has its name, with its own dates and its own
   medicine's withdrawal days. No flock gets any other. Each batch row becomes one batch, and a blank
   `laid_from` is the day before.

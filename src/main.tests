@@ -421,6 +421,9 @@ fn with_wormed_reds(stays: Str, batches: Str, scene: fn()) {
   with_farm("Wormer,10\n", "Reds,Wormer,2026-03-02,2026-03-04\n", stays, batches, scene)
 }
 
+const reds_were_here = "    flock Reds was in this house while restricted by Wormer "
+  + "(treatments line 2) from 2026-03-02 through 2026-03-14\n"
+
 test "a misspelled house in a stay doesn't clear the real one's eggs" with scenarios {
   stays = "Reds,Nroth,2026-01-05,\nWhites,North,2026-01-05,\n"
   with_wormed_reds(stays, "North,2026-03-10,\n", () => {
@@ -450,4 +453,20 @@ test "a misspelled house in a batch stops the check" with scenarios {
       stderr: "eggcheck: b, line 3: Suoth isn't in the houses file\n{nothing_checked}",
     }
   })
+}
+
+test "the houses are matched like other names, and needn't have birds or batches" with scenarios {
+  with_wormed_reds(
+    "Reds,North,2026-01-05,2026-03-06\nReds,off farm,2026-03-06,\nWhites,North,2026-01-05,\n",
+    "North,2026-03-06,\nNorth,2026-03-07,\nNorth,2026-03-08,\n",
+    () => {
+      write_file("h", "house\nNORTH\nOff  Farm\nnorth\nSouth\n")
+      result = run_command(command)
+      expect result.exit_code == 1
+      expect result.stdout
+        == "REJECTED  2026-03-06  North (laid 2026-03-05 to 2026-03-06)\n{reds_were_here}"
+          + "REJECTED  2026-03-07  North (laid 2026-03-06 to 2026-03-07)\n{reds_were_here}"
+          + "cleared   2026-03-08  North\n3 batches: 1 cleared, 2 rejected\n"
+    },
+  )
 }

@@ -42,9 +42,12 @@ pub fn read_records(sheets: Sheets) -> Records {
   // A medicine that couldn't be read would be reported again for each treatment that uses it.
   if problems.is_empty() { problems += read_treatments(tables, medicines, edit flocks) }
 
-  problems += read_houses(tables.houses, edit houses)
-  problems += read_stays(tables.stays, edit flocks)
-  problems += read_batches(tables.batches, edit batches)
+  // So would a house, for each stay and batch in it.
+  house_problems = read_houses(tables.houses, edit houses)
+  if not house_problems.is_empty() { fail BadRecords { problems: problems + house_problems } }
+
+  problems += read_stays(tables, houses, edit flocks)
+  problems += read_batches(tables, houses, edit batches)
   if not problems.is_empty() { fail BadRecords { problems } }
 
   prove every row in tables.treatments.rows {
@@ -91,7 +94,7 @@ fn read_medicines(table: Table, edit medicines: Medicines) -> List<Text> {
   problems
 }
 
-// It only reads the treatments. The medicines' table is there for its claims to name.
+// Like the other readers that take every table, it reads one. The rest are for its claims to name.
 fn read_treatments(tables: Tables, medicines: Medicines, edit flocks: Flocks) -> List<Text> {
   proved require lists_medicines(medicines, tables.medicines.rows), flocks.is_empty()
   claim result.is_empty()
@@ -165,15 +168,29 @@ fn read_houses(table: Table, edit houses: Houses) -> List<Text> {
   })
 }
 
-fn read_stays(table: Table, edit flocks: Flocks) -> List<Text> {
+fn house_in(row: Row, houses: Houses) -> Name {
+  claim succeeds == (row.has_name("house") and houses.has(row.key("house")))
+  claim if succeeds { row.spells("house", result) }
+
+  house = row.name("house")
+  if not houses.has(house.key) {
+    fail BadRow { message: "{house.written} isn't in the houses file" }
+  }
+
+  house
+}
+
+fn read_stays(tables: Tables, houses: Houses, edit flocks: Flocks) -> List<Text> {
+  proved require lists_houses(houses, tables.houses.rows)
   proved require every key, flock in flocks { key_of(flock.name) == key and flock.stays.is_empty() }
-  claim result.is_empty() == (table.is_whole() and every row in table.rows { is_valid_stay(row) })
+  claim result.is_empty()
+    == (tables.stays.is_whole() and every row in tables.stays.rows { is_valid_stay(row, tables) })
   claim every key, flock in flocks {
-    key_of(flock.name) == key and has_only_own_stays(flock, table.rows)
+    key_of(flock.name) == key and has_only_own_stays(flock, tables.stays.rows)
   }
 
   claim if result.is_empty() {
-    every row in table.rows {
+    every row in tables.stays.rows {
       flocks.get(row.key("flock")) is some(flock) and has_stay(flock, row)
     }
   }
@@ -188,12 +205,13 @@ fn read_stays(table: Table, edit flocks: Flocks) -> List<Text> {
     }
   }
 
+  table = tables.stays
   problems = table.each_row(row => {
     invariant every key, flock in flocks { key_of(flock.name) == key }
     invariant every _, flock in flocks { has_only_own_stays(flock, table.rows) }
 
     name = row.name("flock")
-    stay = stay_in(row)
+    stay = stay_in(row, houses)
     flock_named(edit flocks, name).stays.push(stay)
     prove flocks.get(row.key("flock")) is some(flock) and has_stay(flock, row)
   })
@@ -201,20 +219,24 @@ fn read_stays(table: Table, edit flocks: Flocks) -> List<Text> {
   problems
 }
 
-fn stay_in(row: Row) -> Stay {
-  claim succeeds == (row.has_name("house") and is_valid_range(row, "moved_in", "moved_out"))
+fn stay_in(row: Row, houses: Houses) -> Stay {
+  claim succeeds
+    == (row.has_name("house")
+      and houses.has(row.key("house"))
+      and is_valid_range(row, "moved_in", "moved_out"))
   claim if succeeds { spells_stay(row, result) }
 
-  house = row.name("house")
+  house = house_in(row, houses)
   (moved_in, moved_out) = day_range(row, "moved_in", "moved_out")
   Stay { house, moved_in, moved_out, line: row.line }
 }
 
-fn read_batches(table: Table, edit batches: List<Batch>) -> List<Text> {
-  proved require batches.is_empty()
-  claim result.is_empty() == (table.is_whole() and are_valid_batches(table.rows))
-  claim if result.is_empty() { lists_batches(batches, table.rows) }
+fn read_batches(tables: Tables, houses: Houses, edit batches: List<Batch>) -> List<Text> {
+  proved require lists_houses(houses, tables.houses.rows), batches.is_empty()
+  claim result.is_empty() == (tables.batches.is_whole() and are_valid_batches(tables))
+  claim if result.is_empty() { lists_batches(batches, tables.batches.rows) }
 
+  table = tables.batches
   var laid_from_by_label = Map<(Text, Day), Day>()
   problems = table.each_row(row => {
     invariant every label, laid_from in laid_from_by_label {
@@ -225,7 +247,7 @@ fn read_batches(table: Table, edit batches: List<Batch>) -> List<Text> {
       }
     }
 
-    batch = batch_in(row)
+    batch = batch_in(row, houses)
 
     // Batches with one label can't be told apart, so they mustn't get different verdicts.
     label = (copy batch.house.key, batch.collected)
@@ -238,7 +260,9 @@ fn read_batches(table: Table, edit batches: List<Batch>) -> List<Text> {
 
   prove if problems.is_empty() { table.is_whole() }
   prove if problems.is_empty() {
-    every row in table.rows { is_valid_batch(row) }
+    every row in table.rows {
+      is_valid_batch(row) and is_listed(tables.houses.rows, row.key("house"))
+    }
   }
 
   prove if problems.is_empty() {
@@ -251,11 +275,11 @@ fn read_batches(table: Table, edit batches: List<Batch>) -> List<Text> {
   problems
 }
 
-fn batch_in(row: Row) -> Batch {
-  claim succeeds == is_valid_batch(row)
+fn batch_in(row: Row, houses: Houses) -> Batch {
+  claim succeeds == (is_valid_batch(row) and houses.has(row.key("house")))
   claim if succeeds { spells_batch(row, result) }
 
-  house = row.name("house")
+  house = house_in(row, houses)
   collected = row.day("collected")
 
   // Hens go on laying after a day's collection, so the next day's batch holds those eggs.
@@ -360,8 +384,8 @@ spec fn are_valid(tables: Tables) -> Bool {
     and are_valid_medicines(tables.medicines.rows)
     and are_valid_houses(tables.houses.rows)
     and (every row in tables.treatments.rows { is_valid_treatment(row, tables) })
-    and (every row in tables.stays.rows { is_valid_stay(row) })
-    and are_valid_batches(tables.batches.rows)
+    and (every row in tables.stays.rows { is_valid_stay(row, tables) })
+    and are_valid_batches(tables)
 }
 
 // Each row reaches the one flock that has its name, and no flock has anything else.
@@ -464,8 +488,11 @@ spec fn spells_treatment(row: Row, treatment: Treatment, tables: Tables) -> Bool
     and listed_days(tables.medicines.rows, row.key("medicine")) == treatment.withdrawal_days
 }
 
-spec fn is_valid_stay(row: Row) -> Bool {
-  row.has_name("flock") and row.has_name("house") and is_valid_range(row, "moved_in", "moved_out")
+spec fn is_valid_stay(row: Row, tables: Tables) -> Bool {
+  row.has_name("flock")
+    and row.has_name("house")
+    and is_listed(tables.houses.rows, row.key("house"))
+    and is_valid_range(row, "moved_in", "moved_out")
 }
 
 spec fn has_stay(flock: Flock, row: Row) -> Bool {
@@ -488,14 +515,17 @@ spec fn spells_stay(row: Row, stay: Stay) -> Bool {
     and row.date("moved_out") == stay.moved_out
 }
 
-spec fn are_valid_batches(rows: [Row]) -> Bool {
+spec fn are_valid_batches(tables: Tables) -> Bool {
+  rows = tables.batches.rows
   every row in rows {
-    is_valid_batch(row) and every other in rows {
-      if other.key("house") == row.key("house")
-          and other.date("collected") == row.date("collected") {
-        first_laying_day(other) == first_laying_day(row)
+    is_valid_batch(row)
+      and is_listed(tables.houses.rows, row.key("house"))
+      and every other in rows {
+        if other.key("house") == row.key("house")
+            and other.date("collected") == row.date("collected") {
+          first_laying_day(other) == first_laying_day(row)
+        }
       }
-    }
   }
 }
 

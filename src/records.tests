@@ -101,3 +101,38 @@ test "a house may be listed twice, but a bad name is refused" {
   expect problems_of(() => read_rows(houses: "North\n\u{200b}\nSouth\u{1b}\n"))
     == ["h, line 3: house is blank", "h, line 4: house has a control character in it"]
 }
+
+test "every stay and batch in an unlisted house is refused, in its own spelling" {
+  expect problems_of(
+    () => read_rows(
+      stays: "reds,NORTH,1970-01-01,\nreds,Off Farm,1970-01-01,\nwhites,off farm,1970-01-01,\n",
+      batches: "Barn-2,1970-01-10,\nbarn 2,1970-01-10,\n",
+      houses: "North\nBarn 2\n",
+    )
+  )
+    == [
+      "s, line 3: Off Farm isn't in the houses file",
+      "s, line 4: off farm isn't in the houses file",
+      "b, line 2: Barn-2 isn't in the houses file",
+    ]
+}
+
+test "an empty list of houses allows none" {
+  expect problems_of(() => read_rows(batches: "a,1970-01-10,\n", houses: ""))
+    == ["b, line 2: a isn't in the houses file"]
+}
+
+test "a house that can't be read is reported once, and hides no bad treatment" {
+  expect problems_of(
+    () => read_rows(
+      treatments: "reds,tonic,1970-01-03,\n",
+      stays: "reds,a,1970-01-01,\n",
+      batches: "a,1970-01-10,\n",
+      houses: "a\u{1b}\n",
+    )
+  )
+    == [
+      "t, line 2: tonic isn't in the medicines file",
+      "h, line 2: house has a control character in it",
+    ]
+}
