@@ -58,5 +58,4 @@ believed, so a slip in them can clear bad eggs. The owner may want another answe
 - A medicine with 0 withdrawal days still restricts the days of its doses.
 - Sharing a house doesn't restrict the other flocks once the treated one has gone.
 - Naming a file option twice is refused. Today is the date in the machine's time zone.
-- Warnings change no verdict and no exit code. A house with no batches is only warned of if the flock
-  was restricted there within the dates that the batches span.
+- Warnings change no verdict and no exit code.

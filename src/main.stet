@@ -3,7 +3,7 @@ import cli
 import io
 import system
 import zone
-import ./farm { Batch, Day, Flock }
+import ./farm { Day, Flock }
 import ./records { BadRecords, Sheets }
 import ./report
 import ./sheet { Sheet }
@@ -68,8 +68,8 @@ fn local_today() -> Day {
 
 fn tell(message: Str) { Log.line("eggcheck: {system.unquoted_line(message)}") }
 
-fn warn(flocks: [Flock], batches: [Batch], today: Day) {
-  for typo in warnings.possible_typos(flocks, batches, today) { tell("warning: {typo}") }
+fn warn(flocks: [Flock], today: Day) {
+  for typo in warnings.possible_typos(flocks, today) { tell("warning: {typo}") }
 }
 
 fn refuse(problems: [Text]) -> Outcome {
@@ -97,9 +97,7 @@ fn run(options: Options) -> Outcome {
   }
 
   // No verdict is shown without the warnings about it, even if the report is cut short.
-  claim after report.check_batches(flocks, batches, today) returned _ {
-    warn(flocks, batches, today) called
-  }
+  claim after report.check_batches(flocks, _, today) returned _ { warn(flocks, today) called }
 
   // The exit code says what happened, and a refusal prints no verdicts.
   claim (result.exit_code == 2)
@@ -126,7 +124,7 @@ fn run(options: Options) -> Outcome {
   }
 
   // These come last, so that a long report doesn't scroll them away.
-  warn(known.flocks, known.batches, today)
+  warn(known.flocks, today)
   outcome
 }
 

@@ -462,7 +462,7 @@ test "the houses are matched like other names, and needn't have birds or batches
     () => {
       write_file("h", "house\nNORTH\nOff  Farm\nnorth\nSouth\n")
       result = run_command(command)
-      expect result.exit_code == 1
+      expect result.exit_code == 1 and result.stderr == ""
       expect result.stdout
         == "REJECTED  2026-03-06  North (laid 2026-03-05 to 2026-03-06)\n{reds_were_here}"
           + "REJECTED  2026-03-07  North (laid 2026-03-06 to 2026-03-07)\n{reds_were_here}"
