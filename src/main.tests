@@ -319,26 +319,47 @@ fn entries_in(report: Str) -> List<Entry> {
   entries
 }
 
-// Runs the command on a batch from each house for each day, and compares its whole report.
-fn expect_models_report(courses: [Course], visits: [Visit], days_uncollected: Few?) {
-  var batches = "", expected = List<Text>(), entries = List<Entry>()
-  for house in House.all {
-    for day in 5..=24 {
-      laid_from = day - (days_uncollected else 1)
-      batches += "{house.name},{march(day)},{if days_uncollected is none { "" } else { march(laid_from) }}\n"
-      var is_good = true
-      for laid in laid_from..=day {
-        if not is_good_day(courses, visits, house, laid) { is_good = false }
-      }
+// A row of the batches file. If `days_uncollected` is none, its laid_from is blank.
+type LateMarch = Int where 5 <= it <= 24
+data Pickup { house: House, day: LateMarch, days_uncollected: Few? }
 
-      if is_good { expected.push("cleared   {march(day)}  {house.name}") }
-      entries.push(models_entry(courses, visits, house, laid_from, day))
-    }
+fn daily_pickups(days_uncollected: Few?) -> List<Pickup> {
+  var pickups = List<Pickup>()
+  for house in House.all {
+    for day in 5..=24 { pickups.push(Pickup { house, day, days_uncollected }) }
   }
 
-  entries.push(Entry {
-    heading: "40 batches: {expected.size} cleared, {40 - expected.size} rejected",
-  })
+  pickups
+}
+
+fn Pickup.laid_from(self, pickups: [Pickup]) -> Int {
+  if @days_uncollected is some(days) { return @day - days }
+  for day in reverse 0..@day {
+    if pickups.any(other => other.house == @house and other.day == day) { return day }
+  }
+
+  @day - 1
+}
+
+// Runs the command on these rows, and compares its whole report.
+fn expect_models_report(courses: [Course], visits: [Visit], pickups: [Pickup]) {
+  var batches = "", expected = List<Text>(), entries = List<Entry>()
+  for pickup in pickups {
+    Pickup { house, day, days_uncollected } = pickup
+    laid_from = pickup.laid_from(pickups)
+    batches += "{house.name},{march(day)},{if days_uncollected is none { "" } else { march(laid_from) }}\n"
+    var is_good = true
+    for laid in laid_from..=day {
+      if not is_good_day(courses, visits, house, laid) { is_good = false }
+    }
+
+    if is_good { expected.push("cleared   {march(day)}  {house.name}") }
+    entries.push(models_entry(courses, visits, house, laid_from, day))
+  }
+
+  total = if pickups.size == 1 { "1 batch" } else { "{pickups.size} batches" }
+  rejected = pickups.size - expected.size
+  entries.push(Entry { heading: "{total}: {expected.size} cleared, {rejected} rejected" })
 
   with_farm(
     Drug.all.map(drug => "{drug.name},{drug.withdrawal_days}\n").join(""),
@@ -351,8 +372,8 @@ fn expect_models_report(courses: [Course], visits: [Visit], days_uncollected: Fe
       result = run_command(command)
       lines = result.stdout.lines()
       expect lines.filter(line => line.starts_with("cleared")).join("\n") == expected.join("\n")
-      expect lines.count(line => line.starts_with("REJECTED")) == 40 - expected.size
-      expect result.exit_code == if expected.size == 40 { 0 } else { 1 }
+      expect lines.count(line => line.starts_with("REJECTED")) == rejected
+      expect result.exit_code == if rejected == 0 { 0 } else { 1 }
       expect entries_in(result.stdout) == entries
     },
   )
@@ -363,7 +384,27 @@ test "every house's every day matches a simple model" (
   visits: List<Visit>,
   days_uncollected: Few?,
 ) with scenarios {
-  expect_models_report(courses, visits, days_uncollected)
+  expect_models_report(courses, visits, daily_pickups(days_uncollected))
+}
+
+test "collections on any days, in any order, match the model" (
+  course: Course,
+  moves: List<Visit>,
+  drawn: List<Pickup>,
+) with scenarios {
+  // Both houses begin with a flock, so that some batches are cleared.
+  visits = moves + [
+    Visit { hen: :reds, house: :north, start: 2, length: none },
+    Visit { hen: :whites, house: :south, start: 2, length: none },
+  ]
+
+  // Rows that disagree about a batch are refused, so records.tests tries those.
+  pickups = drawn.filter(pickup => drawn.all(other => {
+    (other.house, other.day) != (pickup.house, pickup.day)
+      or other.laid_from(drawn) == pickup.laid_from(drawn)
+  }))
+
+  expect_models_report([course], visits, pickups)
 }
 
 // Random farms are so crowded that one reason to reject tends to hide another.
@@ -379,7 +420,7 @@ test "each way to move one treated flock matches the model" with scenarios {
       length: each(1, none),
     },
   ]
-  expect_models_report([course], visits, none)
+  expect_models_report([course], visits, daily_pickups(none))
 }
 
 // Whatever happens to one byte of a file, the answer is a whole report or a refusal.

@@ -338,8 +338,7 @@ pub proof fn no_dosed_flock_is_missed(
     and day <= (treatment.date("last_dose") else day) + days
   require stay.date("moved_in") is some(moved_in)
     and moved_in <= day <= (stay.date("moved_out") else day)
-  require batch.date("collected") is some(collected)
-    and (batch.date("laid_from") else (collected - 1)) <= day <= collected
+  require may_hold_eggs_from(batch, day, tables.batches.rows)
 
   claim not verdict.may_be_sold(known.flocks, known.batches[batch_at], today)
 
@@ -368,6 +367,24 @@ pub proof fn no_dosed_flock_is_missed(
       prove verdict.taints(flock, dosed, laid)
     }
   }
+}
+
+// An egg lies in its house until the next collection, unless the manager says otherwise.
+spec fn may_hold_eggs_from(batch: Row, day: Int, rows: [Row]) -> Bool {
+  collected = batch.date("collected") else return false
+  if batch.date("laid_from") is some(laid_from) { return laid_from <= day <= collected }
+
+  has_record_by_then = any row in rows {
+    row.key("house") == batch.key("house") and row.date("collected") is some(date) and date <= day
+  }
+
+  was_collected_since = any row in rows {
+    row.key("house") == batch.key("house")
+      and row.date("collected") is some(date)
+      and day < date < collected
+  }
+
+  day <= collected and (day >= collected - 1 or (has_record_by_then and not was_collected_since))
 }
 
 proof fn any_listing_will_do(rows: [Row], medicine: Row) {
