@@ -39,6 +39,8 @@ believed, so a slip in them can clear bad eggs. The owner may want another answe
 7. A record that can't be understood is never skipped or guessed at. Nothing is cleared until it's
    mended.
 8. No batch is cleared while any stay or batch names a house that isn't listed.
+9. A batch with a blank `laid_from` is never cleared if a restricted flock was in its house on any
+   day from that house's previous listed collection through its own.
 
 ## Other rules that a user would notice
 - Every heading has to be there, even over a column of blanks. Its capitals don't matter, and a space
@@ -54,7 +56,8 @@ believed, so a slip in them can clear bad eggs. The owner may want another answe
   `Barn-2` isn't `Barn 2`. Invisible characters, such as a zero-width space, don't count, and a name
   with nothing else in it is blank.
 - A medicine may be listed twice only with the same withdrawal days, and a house and collection date
-  only with the same laying days. Each batch row gets a verdict, in the file's order.
+  only with the same laying days, once blanks are worked out. Each batch row gets a verdict, in the
+  file's order.
 - A medicine with 0 withdrawal days still restricts the days of its doses.
 - Sharing a house doesn't restrict the other flocks once the treated one has gone.
 - Naming a file option twice is refused. Today is the date in the machine's time zone.

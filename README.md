@@ -16,11 +16,14 @@ cleared   2026-03-06  South
 REJECTED  2026-03-07  South (laid 2026-03-06 to 2026-03-07)
     flock Reds was in this house while restricted by Wormer (treatments line 2) from 2026-03-02 through 2026-03-14
     flock Reds was in this house while restricted by Tonic (treatments line 3) from 2026-03-06 through 2026-03-08
-REJECTED  2026-03-10  North (laid 2026-03-09 to 2026-03-10)
-    no flock is recorded in this house on 2026-03-09
-cleared   2026-03-13  North
-REJECTED  2026-03-15  South (laid 2026-03-14 to 2026-03-15)
+REJECTED  2026-03-10  North (laid 2026-03-01 to 2026-03-10)
     flock Reds was in this house while restricted by Wormer (treatments line 2) from 2026-03-02 through 2026-03-14
+    flock Reds was in this house while restricted by Tonic (treatments line 3) from 2026-03-06 through 2026-03-08
+    no flock is recorded in this house on 2026-03-08
+cleared   2026-03-13  North
+REJECTED  2026-03-15  South (laid 2026-03-07 to 2026-03-15)
+    flock Reds was in this house while restricted by Wormer (treatments line 2) from 2026-03-02 through 2026-03-14
+    flock Reds was in this house while restricted by Tonic (treatments line 3) from 2026-03-06 through 2026-03-08
 cleared   2026-03-16  South
 7 batches: 4 cleared, 3 rejected
 ```
@@ -36,7 +39,7 @@ Each is a UTF-8 CSV file, as a spreadsheet saves it. example/ has a set to copy.
 | medicines | `medicine,withdrawal_days` | Nothing |
 | treatments | `flock,medicine,first_dose,last_dose` | `last_dose`, while dosing goes on. For a single dose, repeat the date |
 | stays | `flock,house,moved_in,moved_out` | `moved_out`, while the flock is still there |
-| batches | `house,collected,laid_from` | `laid_from`, if the house was also collected the day before |
+| batches | `house,collected,laid_from` | `laid_from`, if the house's previous collection is listed, or was the day before |
 | houses | `house` | Nothing |
 
 The houses file lists every place where birds may be, including ones such as `off farm`. Listing one
@@ -47,12 +50,15 @@ and extra spaces in names don't matter. If a row is wrong, or names a medicine o
 listed, the command says where and clears nothing.
 
 ## How days are counted
-- **Laying days.** A batch may hold eggs from its collection day and the day before. If eggs lay
-  longer, as over a weekend, set `laid_from` to the day of the previous collection. If the house was
-  empty until the collection day, set it to that day.
+- **Laying days.** A batch may hold eggs from every day from its `laid_from` through its collection.
+  A blank is the latest earlier collection that's listed for the house, however long ago and whatever
+  its verdict. If there's none, it's the day before. A written date is believed, so write one if the
+  file leaves out some collections. If the house was emptied of birds and eggs since its previous
+  collection, write the day that the new flock moved in.
 - **Final days.** A flock is restricted from its first dose through its last dose plus the withdrawal
-  days. A last dose on March 4 with 10 days restricts it through March 14, so the first batch that
-  can be cleared is March 16's. With no last dose, it stays restricted. Each treatment counts alone.
+  days. A last dose on March 4 with 10 days restricts it through March 14, so with daily collections the
+  first batch that can be cleared is March 16's. With no last dose, it stays restricted. Each
+  treatment counts alone.
 - **Moving days.** A flock is in both houses on the day that it moves. Write that one date in both
   rows, as the old stay's `moved_out` and the new one's `moved_in`.
 
@@ -73,7 +79,7 @@ after today. Keep a flock's name for life. Birds under a new name need their tre
 ## What's proved
 These hold for any input, on runs that end without a crash.
 
-**Reading the files** (src/sheet.stet, src/records.stet)
+**Reading the files** (src/sheet.stet, src/records.stet, src/collections.stet)
 - Each file is the one that its option names. Unless it's refused, it's valid CSV, and all its rows
   are read, in order, apart from blank ones.
 - Once the files are split into rows, they're accepted exactly when none is damaged and every row is
@@ -82,9 +88,10 @@ These hold for any input, on runs that end without a crash.
 - No batch is cleared while any stay or batch names a house that isn't listed.
 - Every treatment and stay reaches the one flock that has its name, with its own dates and its own
   medicine's withdrawal days. No flock gets any other. Each batch row becomes one batch, and a blank
-  `laid_from` is the day before.
+  `laid_from` is the house's latest earlier collection, or the day before if there's none.
 - If the rows put a flock in a batch's house on a laying day when it was restricted, that batch isn't
-  cleared, whatever the other rows say.
+  cleared, whatever the other rows say. With a blank `laid_from`, that covers every day from the
+  house's previous listed collection through its own.
 
 **Judging a batch** (src/verdict.stet)
 - A batch is cleared exactly when none of the reasons above applies.

@@ -13,13 +13,14 @@ import ./warnings
 // Marks each egg batch cleared or rejected, by the flocks' medicine withdrawal periods.
 // Each file is a CSV with the headings below, and dates are written YYYY-MM-DD.
 // A move has one date, which is both the old stay's moved_out and the new one's moved_in.
+// A house's first listed batch is laid from the day before, unless its laid_from says otherwise.
 // Exits with 0 if every batch is cleared, 1 if any is rejected, 2 if nothing could be checked, and
 // 3 if the report couldn't be written.
 data Options {
   medicines: cli.File,   // medicine,withdrawal_days
   treatments: cli.File,  // flock,medicine,first_dose,last_dose (blank while dosing goes on)
   stays: cli.File,       // flock,house,moved_in,moved_out (blank while the flock is there)
-  batches: cli.File,     // house,collected,laid_from (blank for the day before collection)
+  batches: cli.File,     // house,collected,laid_from (blank for the house's previous collection)
   houses: cli.File,      // house (every place where birds may be, even one such as off farm)
 }
 

@@ -39,7 +39,7 @@ fn with_reds(batches: Str, scene: fn(), time_zone: Str = "UTC") {
 }
 
 test "it exits with 0 if every batch is cleared" with scenarios {
-  with_reds("North,2020-03-01,\nNorth,2020-03-07,\n", () => {
+  with_reds("North,2020-03-01,\nNorth,2020-03-07,2020-03-06\n", () => {
     expect run_command(command) == CommandResult {
       stdout: "cleared   2020-03-01  North\ncleared   2020-03-07  North\n"
         + "2 batches: 2 cleared, 0 rejected\n",
@@ -398,11 +398,15 @@ test "collections on any days, in any order, match the model" (
     Visit { hen: :whites, house: :south, start: 2, length: none },
   ]
 
-  // Rows that disagree about a batch are refused, so records.tests tries those.
-  pickups = drawn.filter(pickup => drawn.all(other => {
-    (other.house, other.day) != (pickup.house, pickup.day)
-      or other.laid_from(drawn) == pickup.laid_from(drawn)
-  }))
+  // A row that disagrees with an earlier one for its batch is refused, so records.tests tries
+  // those.
+  var pickups = List<Pickup>()
+  for pickup in drawn {
+    repeats = pickups.filter(other => other.house == pickup.house and other.day == pickup.day)
+    if repeats.all(other => other.laid_from(drawn) == pickup.laid_from(drawn)) {
+      pickups.push(pickup)
+    }
+  }
 
   expect_models_report([course], visits, pickups)
 }

@@ -1,5 +1,6 @@
 // Turns the manager's five files into flocks and batches, or refuses all of them. The spec
 // functions at the end say what the rows mean, and deliberately call none of the code above them.
+import ./collections { Collections, latest_before }
 import ./farm { Batch, Day, Flock, Name, Stay, Treatment, WithdrawalDays }
 import ./sheet { BadRow, Row, Sheet, Table, key_of }
 import ./verdict
@@ -237,17 +238,18 @@ fn read_batches(tables: Tables, houses: Houses, edit batches: List<Batch>) -> Li
   claim if result.is_empty() { lists_batches(batches, tables.batches.rows) }
 
   table = tables.batches
+  collections = Collections.of(table.rows)
   var laid_from_by_label = Map<(Text, Day), Day>()
   problems = table.each_row(row => {
     invariant every label, laid_from in laid_from_by_label {
       any seen in table.rows {
         seen.key("house") == label.0
           and seen.date("collected") == label.1
-          and first_laying_day(seen) == laid_from
+          and first_laying_day(seen, table.rows) == laid_from
       }
     }
 
-    batch = batch_in(row, houses)
+    batch = batch_in(row, houses, collections)
 
     // Batches with one label can't be told apart, so they mustn't get different verdicts.
     label = (copy batch.house.key, batch.collected)
@@ -275,15 +277,16 @@ fn read_batches(tables: Tables, houses: Houses, edit batches: List<Batch>) -> Li
   problems
 }
 
-fn batch_in(row: Row, houses: Houses) -> Batch {
+fn batch_in(row: Row, houses: Houses, collections: Collections) -> Batch {
   claim succeeds == (is_valid_batch(row) and houses.has(row.key("house")))
-  claim if succeeds { spells_batch(row, result) }
+  claim if succeeds { spells_batch(row, result, collections.rows) }
 
   house = house_in(row, houses)
   collected = row.day("collected")
 
-  // Hens go on laying after a day's collection, so the next day's batch holds those eggs.
+  // Hens go on laying after a day's collection, so the house's next batch holds those eggs.
   laid_from = row.day_or_blank("laid_from")
+    else collections.previous(house, collected)
     else Day.of(collected - 1)
     else fail BadRow { message: "collected has no day before it" }
   if laid_from > collected { fail BadRow { message: "collected is before laid_from" } }
@@ -344,6 +347,7 @@ pub proof fn no_dosed_flock_is_missed(
 
   laid = known.batches[batch_at]
   any_listing_will_do(tables.medicines.rows, medicine)
+  first_laying_day_is_early_enough(tables, batch, day)
   prove laid.laid_from <= day <= laid.collected and laid.house.key == stay.key("house")
   prove every flock in known.flocks {
     if has_treatment(flock, treatment, tables) { has_stay(flock, stay) }
@@ -385,6 +389,14 @@ spec fn may_hold_eggs_from(batch: Row, day: Int, rows: [Row]) -> Bool {
   }
 
   day <= collected and (day >= collected - 1 or (has_record_by_then and not was_collected_since))
+}
+
+proof fn first_laying_day_is_early_enough(tables: Tables, batch: Row, day: Day) {
+  require are_valid_batches(tables), tables.batches.rows.has(batch)
+  require may_hold_eggs_from(batch, day, tables.batches.rows)
+  claim first_laying_day(batch, tables.batches.rows) <= day
+
+  prove every row in tables.batches.rows { row.has_name("house") }
 }
 
 proof fn any_listing_will_do(rows: [Row], medicine: Row) {
@@ -540,7 +552,7 @@ spec fn are_valid_batches(tables: Tables) -> Bool {
       and every other in rows {
         if other.key("house") == row.key("house")
             and other.date("collected") == row.date("collected") {
-          first_laying_day(other) == first_laying_day(row)
+          first_laying_day(other, rows) == first_laying_day(row, rows)
         }
       }
   }
@@ -553,19 +565,20 @@ spec fn is_valid_batch(row: Row) -> Bool {
   row.has_name("house")
     and row.has_date_or_blank("laid_from")
     and row.date("collected") is some(collected)
-    and earliest_day <= first_laying_day(row) <= collected
+    and earliest_day <= (row.date("laid_from") else (collected - 1)) <= collected
 }
 
-spec fn first_laying_day(row: Row) -> Int {
-  row.date("laid_from") else ((row.date("collected") else 0) - 1)
+spec fn first_laying_day(row: Row, rows: [Row]) -> Int {
+  collected = row.date("collected") else 0
+  row.date("laid_from") else latest_before(rows, row.key("house"), collected) else (collected - 1)
 }
 
 spec fn lists_batches(batches: [Batch], rows: [Row]) -> Bool {
-  batches.size == rows.size and every at, row in rows { spells_batch(row, batches[at]) }
+  batches.size == rows.size and every at, row in rows { spells_batch(row, batches[at], rows) }
 }
 
-spec fn spells_batch(row: Row, batch: Batch) -> Bool {
+spec fn spells_batch(row: Row, batch: Batch, rows: [Row]) -> Bool {
   row.spells("house", batch.house)
     and row.date("collected") == batch.collected
-    and first_laying_day(row) == batch.laid_from
+    and first_laying_day(row, rows) == batch.laid_from
 }
