@@ -41,6 +41,8 @@ believed, so a slip in them can clear bad eggs. The owner may want another answe
 8. No batch is cleared while any stay or batch names a house that isn't listed.
 9. A batch with a blank `laid_from` is never cleared if a restricted flock was in its house on any
    day from that house's previous listed collection through its own.
+10. Reaching back to the previous collection never clears a batch that would be rejected on its
+    collection day and the day before alone.
 
 ## Other rules that a user would notice
 - Every heading has to be there, even over a column of blanks. Its capitals don't matter, and a space

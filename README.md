@@ -92,6 +92,8 @@ These hold for any input, on runs that end without a crash.
 - If the rows put a flock in a batch's house on a laying day when it was restricted, that batch isn't
   cleared, whatever the other rows say. With a blank `laid_from`, that covers every day from the
   house's previous listed collection through its own.
+- Reaching back to the previous collection never clears a batch that would be rejected on its
+  collection day and the day before alone.
 
 **Judging a batch** (src/verdict.stet)
 - A batch is cleared exactly when none of the reasons above applies.

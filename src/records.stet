@@ -373,6 +373,29 @@ pub proof fn no_dosed_flock_is_missed(
   }
 }
 
+// Listing other collections can only count against a batch. If it's cleared, it would also be
+// cleared by its own row alone, where a blank laid_from is the day before.
+pub proof fn no_other_batch_clears_eggs(
+  tables: Tables,
+  known: Records,
+  today: Day,
+  batch_at: Size,
+  alone: Batch,
+) {
+  require are_valid(tables), is_faithful(known, tables), batch_at < tables.batches.rows.size
+
+  spec batch = tables.batches.rows[batch_at]
+
+  require batch.spells("house", alone.house), batch.date("collected") == alone.collected
+  require alone.laid_from == (batch.date("laid_from") else (alone.collected - 1))
+
+  claim if verdict.may_be_sold(known.flocks, known.batches[batch_at], today) {
+    verdict.may_be_sold(known.flocks, alone, today)
+  }
+
+  verdict.no_extra_day_clears_eggs(known.flocks, alone, known.batches[batch_at], today)
+}
+
 // An egg lies in its house until the next collection, unless the manager says otherwise.
 spec fn may_hold_eggs_from(batch: Row, day: Int, rows: [Row]) -> Bool {
   collected = batch.date("collected") else return false

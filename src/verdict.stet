@@ -234,6 +234,14 @@ pub proof fn no_stranger_is_trusted(flocks: [Flock], batch: Batch, today: Day, d
   }
 }
 
+// A rejected batch stays rejected if its eggs may have been laid even earlier.
+pub proof fn no_extra_day_clears_eggs(flocks: [Flock], batch: Batch, longer: Batch, today: Day) {
+  require longer.house == batch.house, longer.collected == batch.collected
+  require longer.laid_from <= batch.laid_from
+
+  claim if may_be_sold(flocks, longer, today) { may_be_sold(flocks, batch, today) }
+}
+
 pub spec fn may_be_sold(flocks: [Flock], batch: Batch, today: Day) -> Bool {
   batch.collected <= today
     and is_occupied(flocks, batch)
