@@ -561,3 +561,14 @@ test "two rows for one batch have to agree once their blanks are worked out" wit
     }
   })
 }
+
+test "a treatment that's typed a year early is warned of, and changes no verdict" with scenarios {
+  with_wormed_reds("Reds,North,2026-01-05,\n", "North,2026-03-10,\n", () => {
+    write_file("t", "flock,medicine,first_dose,last_dose\nReds,Wormer,2025-03-02,2025-03-04\n")
+    expect run_command(command) == CommandResult {
+      stdout: "cleared   2026-03-10  North\n1 batch: 1 cleared, 0 rejected\n",
+      stderr: "eggcheck: warning: treatments line 2: flock Reds has no stay that begins on or "
+        + "before first_dose. Check the date and the flock\n",
+    }
+  })
+}
