@@ -319,6 +319,20 @@ fn entries_in(report: Str) -> List<Entry> {
   entries
 }
 
+// The model's warnings, sorted. None of its doses is after today.
+fn models_warnings(courses: [Course], visits: [Visit]) -> List<Text> {
+  var warnings = List<Text>()
+  for at, course in courses {
+    if visits.any(visit => visit.hen == course.hen and visit.start <= course.start) { continue }
+    warnings.push(
+      "eggcheck: warning: treatments line {at + 2}: flock {course.hen.name} has no stay that "
+        + "begins on or before first_dose. Check the date and the flock"
+    )
+  }
+
+  warnings.sorted()
+}
+
 // A row of the batches file. If `days_uncollected` is none, its laid_from is blank.
 type LateMarch = Int where 5 <= it <= 24
 data Pickup { house: House, day: LateMarch, days_uncollected: Few? }
@@ -341,7 +355,7 @@ fn Pickup.laid_from(self, pickups: [Pickup]) -> Int {
   @day - 1
 }
 
-// Runs the command on these rows, and compares its whole report.
+// Runs the command on these rows, and compares its whole report and its warnings.
 fn expect_models_report(courses: [Course], visits: [Visit], pickups: [Pickup]) {
   var batches = "", expected = List<Text>(), entries = List<Entry>()
   for pickup in pickups {
@@ -375,6 +389,8 @@ fn expect_models_report(courses: [Course], visits: [Visit], pickups: [Pickup]) {
       expect lines.count(line => line.starts_with("REJECTED")) == rejected
       expect result.exit_code == if rejected == 0 { 0 } else { 1 }
       expect entries_in(result.stdout) == entries
+      expect result.stderr.lines().map(line => copy line).sorted()
+        == models_warnings(courses, visits)
     },
   )
 }
