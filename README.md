@@ -73,8 +73,10 @@ A batch is rejected if, on any of its laying days:
 
 It's also rejected if its collection date is after today. Every other batch is cleared.
 
-The verdicts are only as good as the records, so the command warns on standard error of a first dose
-after today. Keep a flock's name for life. Birds under a new name need their treatments listed under it too.
+The verdicts are only as good as the records, so the command warns on standard error of two possible
+typos: a first dose after today, and a treatment whose flock has no stay that begins on or before its
+first dose. Keep a flock's name for life. Birds under a new name need their treatments listed under
+it too.
 
 ## What's proved
 These hold for any input, on runs that end without a crash.

@@ -2,6 +2,21 @@
 import ./farm { Day, Flock }
 
 pub fn possible_typos(flocks: [Flock], today: Day) -> List<Text> {
+  flocks.flat_map(flock => early_treatments(flock)) + future_treatments(flocks, today)
+}
+
+// A treatment that's typed a year early would run out before the flock laid any of its eggs.
+fn early_treatments(flock: Flock) -> List<Text> {
+  arrival = flock.stays.map(stay => stay.moved_in).min()
+  flock.treatments
+    .filter(treatment => not (arrival is some(day) and day <= treatment.first_dose))
+    .map(treatment => {
+      "treatments line {treatment.line}: flock {flock.name} has no stay that begins on or before "
+        + "first_dose. Check the date and the flock"
+    })
+}
+
+fn future_treatments(flocks: [Flock], today: Day) -> List<Text> {
   flocks
     .flat_map(flock => flock.treatments.filter(treatment => treatment.first_dose > today))
     .map(treatment => "treatments line {treatment.line}: first_dose is after today. Check the date")
