@@ -1,32 +1,7 @@
 # Notes
 
 ## Open questions about the spec
-The first four were settled toward rejection, as the spec asks. In the last two the records are
-believed, so a slip in them can clear bad eggs. The owner may want another answer to any of them.
-
-1. **When was a batch laid?** Its label only says when it was collected. A batch is taken to hold
-   eggs from that day and the day before, since hens lay after a day's collection too. That assumes
-   that each house is collected daily. If eggs lay longer, the manager has to say so in `laid_from`.
-   It isn't guessed from the other batches, since the file may list only some of them.
-2. **What if a restricted flock's whereabouts aren't recorded?** It could be in any house, so every
-   batch from those days is rejected. A flock that's sold or culled while it's restricted therefore
-   needs a stay that says so. So does one that was dosed on or before the day that its first stay
-   begins, or else that day is rejected too. Moving out on one day and in on the next is a gap,
-   since the night isn't recorded. A gap in an unrestricted flock's stays doesn't affect other
-   houses.
-3. **What if a flock is recorded in two houses at once,** other than on a moving day? That's taken
-   as a mistake and not as a split flock, so neither house's batches are cleared for those days.
-4. **Can a batch be cleared ahead of time?** No. The records can't show who will lay it, and a
-   mistyped year would otherwise put a batch past every withdrawal period.
-5. **Should a likely typo stop a batch from being cleared?** It doesn't. A treated flock in `Nroth`
-   leaves North to be cleared by its other flocks, since that can't be told from a real place such
-   as `off farm`. There's a warning, unless some batch has the same misspelling. A file that lists
-   the houses would close this. A treatment typed a year early gets no warning at all. Doses from
-   long before a flock's first stay could be warned of, or refused.
-6. **Should `laid_from` be checked against the house's other batches?** It isn't. With batches on
-   March 13 and 16, a blank is still March 15. With batches on March 14 and 15, a `laid_from` of
-   March 15 is believed. Either clears eggs that may be from a final day of March 14. Reaching back
-   to the previous listed batch would close this, but would reject good eggs if the file is partial.
+None.
 
 ## Rules that must always hold
 1. No batch is cleared if a hen may have laid into it between her first dose and the end of that
@@ -43,6 +18,16 @@ believed, so a slip in them can clear bad eggs. The owner may want another answe
    day from that house's previous listed collection through its own.
 10. Reaching back to the previous collection never clears a batch that would be rejected on its
     collection day and the day before alone.
+11. A batch holds eggs from its `laid_from` through its collection, since hens lay after a day's
+    collection too. A blank is the house's latest earlier listed collection, or the day before if
+    there's none. A written date is believed.
+12. A restricted flock whose whereabouts aren't recorded could be in any house, so every batch from
+    those days is rejected. That includes one that's sold or culled with no stay to say so, one
+    that's dosed on or before the day that its first stay begins, and one that moves out on one day
+    and in on the next. A gap in an unrestricted flock's stays doesn't affect other houses.
+13. A flock in two houses at once, other than on a moving day, is a mistake and not a split flock.
+    Neither house's batches are cleared for those days.
+14. No batch is cleared ahead of its collection date.
 
 ## Other rules that a user would notice
 - Every heading has to be there, even over a column of blanks. Its capitals don't matter, and a space
@@ -63,4 +48,5 @@ believed, so a slip in them can clear bad eggs. The owner may want another answe
 - A medicine with 0 withdrawal days still restricts the days of its doses.
 - Sharing a house doesn't restrict the other flocks once the treated one has gone.
 - Naming a file option twice is refused. Today is the date in the machine's time zone.
-- Warnings change no verdict and no exit code.
+- Warnings change no verdict and no exit code. One treatment can get both kinds, and a flock is named
+  as it's first spelled.

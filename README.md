@@ -78,6 +78,14 @@ typos: a first dose after today, and a treatment whose flock has no stay that be
 first dose. Keep a flock's name for life. Birds under a new name need their treatments listed under
 it too.
 
+## What it can't see
+Each of these slips can still clear medicated eggs, with no warning:
+- **A wrong house that's on the list,** such as a stay in South for a flock that lives in North.
+- **A wrong date within a flock's recorded life,** such as a dose that's typed a month early.
+- **A written `laid_from` that's too late.** It's believed, even if the previous batch is earlier.
+- **A same-day visit that's left out.** If a flock goes to another house and is back that night, its
+  stays have no gap to show it.
+
 ## What's proved
 These hold for any input, on runs that end without a crash.
 
@@ -124,6 +132,7 @@ These hold for any input, on runs that end without a crash.
 - **The rest of a rejection's text:** its dates, which flock goes with which treatment, the reasons
   that name no treatment, and that it says nothing more. Tests compare the whole report with a
   simple model's, on generated farms and on each way to move a treated flock.
-- **Standard error:** the warnings, and the wording of refusals.
+- **Standard error:** the warnings, and the wording of refusals. The warnings of early treatments are
+  compared with the model's too.
 - **That it doesn't crash,** on files with a damaged byte and at full size. A script checks ten years
   of a 50-house farm, whose 168,000 batches take about six seconds and 60 MB.
