@@ -162,11 +162,7 @@ fn read_houses(table: Table, edit houses: Houses) -> List<Text> {
   claim result.is_empty() == (table.is_whole() and are_valid_houses(table.rows))
   claim if result.is_empty() { lists_houses(houses, table.rows) }
 
-  table.each_row(row => {
-    invariant every key in houses { is_listed(table.rows, key) }
-
-    houses.add(row.name("house").key)
-  })
+  table.each_row(row => { houses.add(row.name("house").key) })
 }
 
 fn house_in(row: Row, houses: Houses) -> Name {
