@@ -30,9 +30,9 @@ None.
 14. No batch is cleared ahead of its collection date.
 
 ## Other rules that a user would notice
-- Every heading has to be there, even over a column of blanks. Its capitals don't matter, and a space
-  may stand for an underscore. No heading may be repeated, even over ignored columns, and only empty
-  lines may come above the headings.
+- Every heading has to be there, even over a column of blanks. Its capitals don't matter, and a
+  space may stand for an underscore. No heading may be repeated, even over ignored columns, and only
+  empty lines may come above the headings.
 - Blank rows are skipped, but a line of only spaces has too few cells and is refused, unless the
   file has just one column. A file with only its headings is accepted, and an empty file isn't.
 - While the medicines file has a mistake, those in the treatments aren't listed. Nor are those in
@@ -48,5 +48,5 @@ None.
 - A medicine with 0 withdrawal days still restricts the days of its doses.
 - Sharing a house doesn't restrict the other flocks once the treated one has gone.
 - Naming a file option twice is refused. Today is the date in the machine's time zone.
-- Warnings change no verdict and no exit code. One treatment can get both kinds, and a flock is named
-  as it's first spelled.
+- Warnings change no verdict and no exit code. One treatment can get both kinds, and a flock is
+  named as it's first spelled.

@@ -51,14 +51,14 @@ listed, the command says where and clears nothing.
 
 ## How days are counted
 - **Laying days.** A batch may hold eggs from every day from its `laid_from` through its collection.
-  A blank is the latest earlier collection that's listed for the house, however long ago and whatever
-  its verdict. If there's none, it's the day before. A written date is believed, so write one if the
-  file leaves out some collections. If the house was emptied of birds and eggs since its previous
-  collection, write the day that the new flock moved in.
-- **Final days.** A flock is restricted from its first dose through its last dose plus the withdrawal
-  days. A last dose on March 4 with 10 days restricts it through March 14, so with daily collections the
-  first batch that can be cleared is March 16's. With no last dose, it stays restricted. Each
-  treatment counts alone.
+  A blank is the latest earlier collection that's listed for the house, however long ago and
+  whatever its verdict. If there's none, it's the day before. A written date is believed, so write
+  one if the file leaves out some collections. If the house was emptied of birds and eggs since its
+  previous collection, write the day that the new flock moved in.
+- **Final days.** A flock is restricted from its first dose through its last dose plus the
+  withdrawal days. A last dose on March 4 with 10 days restricts it through March 14, so with daily
+  collections the first batch that can be cleared is March 16's. With no last dose, it stays
+  restricted. Each treatment counts alone.
 - **Moving days.** A flock is in both houses on the day that it moves. Write that one date in both
   rows, as the old stay's `moved_out` and the new one's `moved_in`.
 
@@ -74,9 +74,9 @@ A batch is rejected if, on any of its laying days:
 It's also rejected if its collection date is after today. Every other batch is cleared.
 
 The verdicts are only as good as the records, so the command warns on standard error of two possible
-typos: a first dose after today, and a treatment whose flock has no stay that begins on or before its
-first dose. Keep a flock's name for life. Birds under a new name need their treatments listed under
-it too.
+typos: a first dose after today, and a treatment whose flock has no stay that begins on or before
+its first dose. Keep a flock's name for life. Birds under a new name need their treatments listed
+under it too.
 
 ## What it can't see
 Each of these slips can still clear medicated eggs, with no warning:
@@ -99,9 +99,9 @@ These hold for any input, on runs that end without a crash.
 - Every treatment and stay reaches the one flock that has its name, with its own dates and its own
   medicine's withdrawal days. No flock gets any other. Each batch row becomes one batch, and a blank
   `laid_from` is the house's latest earlier collection, or the day before if there's none.
-- If the rows put a flock in a batch's house on a laying day when it was restricted, that batch isn't
-  cleared, whatever the other rows say. With a blank `laid_from`, that covers every day from the
-  house's previous listed collection through its own.
+- If the rows put a flock in a batch's house on a laying day when it was restricted, that batch
+  isn't cleared, whatever the other rows say. With a blank `laid_from`, that covers every day from
+  the house's previous listed collection through its own.
 - Reaching back to the previous collection never clears a batch that would be rejected on its
   collection day and the day before alone.
 
@@ -132,7 +132,7 @@ These hold for any input, on runs that end without a crash.
 - **The rest of a rejection's text:** its dates, which flock goes with which treatment, the reasons
   that name no treatment, and that it says nothing more. Tests compare the whole report with a
   simple model's, on generated farms and on each way to move a treated flock.
-- **Standard error:** the warnings, and the wording of refusals. The warnings of early treatments are
-  compared with the model's too.
-- **That it doesn't crash,** on files with a damaged byte and at full size. A script checks ten years
-  of a 50-house farm, whose 168,000 batches take about six seconds and 60 MB.
+- **Standard error:** the warnings, and the wording of refusals. The warnings of early treatments
+  are compared with the model's too.
+- **That it doesn't crash,** on files with a damaged byte and at full size. A script checks ten
+  years of a 50-house farm, whose 168,000 batches take about six seconds and 60 MB.

@@ -44,13 +44,13 @@ test "a flock's treatments and stays come together, however its name is capitali
   ]
 }
 
-test "a house's first batch was laid from the day before its collection, unless its row says otherwise" {
+test "a house's first batch was laid from the day before, unless its row says otherwise" {
   records = read_rows(batches: "a,1970-01-10,\nb,1970-01-10,1970-01-07\nc,1970-01-10,1970-01-10\n")
   expect records.batches.map(batch => (batch.laid_from, batch.collected))
     == [(8, 9), (6, 9), (9, 9)]
 }
 
-test "a blank laid_from is the latest earlier collection, however long ago and wherever it's listed" {
+test "a blank laid_from is the latest earlier collection, however old and wherever its row is" {
   records = read_rows(
     batches: "a,1970-01-10,\nb,1970-01-09,\nA,1970-01-10,\na,1960-01-01,\na,1970-01-04,1970-01-04\n"
       + "a,1970-01-02,\n"
