@@ -1,7 +1,11 @@
 # Notes
 
 ## Open questions about the spec
-None.
+1. Should a new flock that's dosed *before* the day that it's formed still be excused the night
+   before? The ticket excuses that night whenever the giver has a stay for it, so the command does.
+   Such a dose gets a warning, and every house's batches are rejected up to the day before the
+   transfer. But if the dosed hens spent that morning in the giver's house, its batch that's laid
+   from that day is cleared, which strains rule 15. Keeping the gap would cost one more day's eggs.
 
 ## Rules that must always hold
 1. No batch is cleared if a hen may have laid into it between her first dose and the end of that
@@ -24,10 +28,19 @@ None.
 12. A restricted flock whose whereabouts aren't recorded could be in any house, so every batch from
     those days is rejected. That includes one that's sold or culled with no stay to say so, one
     that's dosed on or before the day that its first stay begins, and one that moves out on one day
-    and in on the next. A gap in an unrestricted flock's stays doesn't affect other houses.
+    and in on the next. A gap in an unrestricted flock's stays doesn't affect other houses. Only a
+    transfer excuses a night: those from the day that a flock gives `all` its birds, and the one
+    before its first stay, if on that stay's first day it receives birds from a flock with a stay
+    covering that night.
 13. A flock in two houses at once, other than on a moving day, is a mistake and not a split flock.
     Neither house's batches are cleared for those days.
 14. No batch is cleared ahead of its collection date.
+15. No batch is cleared if a hen may have laid into it while restricted, however many flocks she has
+    passed through. A transfer carries each treatment that the giver has by its date, and that
+    restricts the whole receiver from then through the usual final day, like one of its own.
+16. A flock is never restricted by a treatment that no bird could yet have brought to it.
+17. Ending a flock never hides a restricted hen: on a day when the flock that now has her is
+    unaccounted for, no batch is cleared.
 
 ## Other rules that a user would notice
 - Every heading has to be there, even over a column of blanks. Its capitals don't matter, and a
@@ -36,7 +49,8 @@ None.
 - Blank rows are skipped, but a line of only spaces has too few cells and is refused, unless the
   file has just one column. A file with only its headings is accepted, and an empty file isn't.
 - While the medicines file has a mistake, those in the treatments aren't listed. Nor are those in
-  the stays and batches, while the houses file has one.
+  the stays and batches, while the houses file has one, or those in the transfers, while the houses
+  or the stays file has one.
 - A cell with a line break or a lone carriage return is refused, even in an ignored column, since
   stray quotes could hide rows.
 - A name with a control character is refused, but a tab counts as a space. Punctuation counts, so
@@ -47,6 +61,10 @@ None.
   file's order.
 - A medicine with 0 withdrawal days still restricts the days of its doses.
 - Sharing a house doesn't restrict the other flocks once the treated one has gone.
+- One day's transfers have no order, so a treatment passes along all of them. A reason names the
+  lowest line whose giver had the treatment that day, even if those birds were going back.
+- A transfer with several mistakes is refused for the first that's found.
 - Naming a file option twice is refused. Today is the date in the machine's time zone.
 - Warnings change no verdict and no exit code. One treatment can get both kinds, and a flock is
-  named as it's first spelled.
+  named as it's first spelled in the treatments, or else in the stays. The transfers' warnings come
+  last, one for each row.
