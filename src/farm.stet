@@ -7,6 +7,9 @@ pub type WithdrawalDays = Int where it >= 0
 // Two spellings mean the same thing if their keys are equal.
 pub data Name { written: Text, key: Text }
 
+// How a treatment that was given to another flock came to this one. `line` is the transfer's.
+pub data Carried { given_to: Text, arrived: Day, line: Int }
+
 // `last_dose` is none while the course is still being given. `line` is its place in its file.
 pub data Treatment {
   medicine: Text,
@@ -14,6 +17,7 @@ pub data Treatment {
   last_dose: Day?,
   withdrawal_days: WithdrawalDays,
   line: Int,
+  carried: Carried? = none,
 }
 
 // `moved_out` is none while the flock still lives there.
@@ -25,9 +29,12 @@ pub data Flock { name: Text, stays: List<Stay>, treatments: List<Treatment> }
 // Its eggs may have been laid on any day from `laid_from` to `collected`.
 pub data Batch { house: Name, laid_from: Day, collected: Day } where laid_from <= collected
 
+// The first day on which it restricts the flock that has it.
+pub fn Treatment.first_day(self) -> Day { @carried?.arrived else @first_dose }
+
 // The withdrawal days are counted from the day after the last dose, and the final one is included.
 pub fn Treatment.restricts(self, day: Day) -> Bool {
-  if day < @first_dose { return false }
+  if day < @first_day() { return false }
   last_dose = @last_dose else return true
   day - last_dose <= @withdrawal_days
 }

@@ -65,7 +65,13 @@ fn restriction(treatment: Treatment) -> Text {
   claim result.contains(citation(treatment))
 
   cause = "{treatment.medicine} (treatments line {treatment.line})"
-  "restricted by {cause} from {date(treatment.first_dose)} {period_end(treatment)}"
+  period = "from {date(treatment.first_day())} {period_end(treatment)}"
+  "restricted by {cause} {period}{origin(treatment)}"
+}
+
+fn origin(treatment: Treatment) -> Text {
+  carried = treatment.carried else return ""
+  ", given to flock {carried.given_to} and carried by transfers line {carried.line}"
 }
 
 fn period_end(treatment: Treatment) -> Text {

@@ -1,4 +1,4 @@
-import ./farm { Name }
+import ./farm { Carried, Name }
 
 // Day 0 is 1970-01-01.
 fn named(name: Str) -> Name { Name { written: name, key: name } }
@@ -41,6 +41,13 @@ expect check_batches([], [], 0).rejected == 0
 expect explain(:unaccounted_for("Reds", wormer(), 4))
   == "flock Reds could have been in any house on 1970-01-05, since its stays don't account for it, "
     + "while restricted by Wormer (treatments line 4) from 1970-01-03 through 1970-01-09"
+
+test "a carried treatment runs from the day it arrived, and says where it came from" {
+  carried = Treatment { ..wormer(), carried: Carried { given_to: "Reds", arrived: 5, line: 7 } }
+  expect explain(:restricted("Sick", carried))
+    == "flock Sick was in this house while restricted by Wormer (treatments line 4) from "
+      + "1970-01-06 through 1970-01-09, given to flock Reds and carried by transfers line 7"
+}
 
 expect period_end(Treatment { ..wormer(), last_dose: none }) == "with no last dose yet"
 

@@ -61,7 +61,7 @@ fn restrictions(flock: Flock, batch: Batch) -> List<Reason> {
 fn laid_while_restricted(flock: Flock, treatment: Treatment, batch: Batch) -> Bool {
   claim result == taints(flock, treatment, batch)
 
-  first = max(batch.laid_from, treatment.first_dose)
+  first = max(batch.laid_from, treatment.first_day())
   if first > batch.collected or not treatment.restricts(first) { return false }
 
   for stay in flock.stays {
@@ -84,7 +84,7 @@ fn first_unaccounted_day(flock: Flock, treatment: Treatment, batch: Batch) -> Da
   claim terminates
 
   // This goes a stay at a time, since a mistyped year can give a batch millions of days.
-  var day: Day = max(batch.laid_from, treatment.first_dose)
+  var day: Day = max(batch.laid_from, treatment.first_day())
   while day <= batch.collected and treatment.restricts(day) {
     if flock.stay_on_night_of(day - 1) is none { return day }
     stay = flock.stay_on_night_of(day) else return day
@@ -161,7 +161,7 @@ pub proof fn no_medicine_is_sold(
 ) {
   require flocks.has(flock), flock.treatments.has(treatment)
   require batch.laid_from <= day <= batch.collected
-  require treatment.first_dose <= day <= (treatment.last_dose else day) + treatment.withdrawal_days
+  require treatment.first_day() <= day <= (treatment.last_dose else day) + treatment.withdrawal_days
 
   claim if reasons_to_reject(flocks, batch, today).is_empty() {
     any stay in flock.stays { stay.moved_in <= day <= (stay.moved_out else day) }
@@ -186,7 +186,7 @@ pub proof fn no_half_move_is_trusted(
 ) {
   require flocks.has(flock), flock.treatments.has(treatment)
   require batch.laid_from <= day <= batch.collected
-  require treatment.first_dose <= day <= (treatment.last_dose else day) + treatment.withdrawal_days
+  require treatment.first_day() <= day <= (treatment.last_dose else day) + treatment.withdrawal_days
 
   claim if reasons_to_reject(flocks, batch, today).is_empty() {
     any stay in flock.stays { stay.moved_in <= day + 1 <= (stay.moved_out else (day + 1)) }
@@ -212,7 +212,7 @@ pub proof fn no_missing_stay_clears_eggs(
 ) {
   require flocks.has(flock), flock.treatments.has(treatment)
   require batch.laid_from <= day <= batch.collected
-  require treatment.first_dose <= day <= (treatment.last_dose else day) + treatment.withdrawal_days
+  require treatment.first_day() <= day <= (treatment.last_dose else day) + treatment.withdrawal_days
   require arrived < left, arrived <= day <= left
   require every stay in flock.stays {
     left <= stay.moved_in or (stay.moved_out is some(moved_out) and moved_out <= arrived)
@@ -308,7 +308,7 @@ spec fn is_vacant(flocks: [Flock], batch: Batch, day: Int) -> Bool {
 }
 
 pub spec fn is_restricted(treatment: Treatment, day: Int) -> Bool {
-  treatment.first_dose <= day
+  (if treatment.carried is some(carried) { carried.arrived } else { treatment.first_dose }) <= day
     and if treatment.last_dose is some(last) {
       day <= last + treatment.withdrawal_days
     } else {

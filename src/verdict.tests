@@ -1,4 +1,4 @@
-import ./farm { WithdrawalDays }
+import ./farm { Carried, WithdrawalDays }
 
 const today = 100
 
@@ -144,6 +144,17 @@ test "a restricted flock that moves out one day and in the next could spend the 
 test "a flock that's dosed on the day of its first stay could have come from any house" {
   expect neighbors_calendar([stay("b", 0, 3), stay("a", 3)]) == "...x................"
   expect neighbors_calendar([stay("a", 3)]) == "...x................"
+}
+
+test "a carried treatment counts like the flock's own, from the day that it arrived" {
+  carried = Treatment {
+    ..dosed(3, 4, 10),
+    carried: Carried { given_to: "reds", arrived: 6, line: 0 },
+  }
+
+  flocks = [flock("sick", [stay("a", 0, 9)], [carried]), flock("whites", [stay("b", 0)])]
+  expect calendar(flocks, "a") == "......xxxxxxxxxxxxxx"
+  expect calendar(flocks, "b") == ".........xxxxxx....."
 }
 
 // The next tests fail by running out of time.
