@@ -26,6 +26,12 @@ pub data Stay { house: Name, moved_in: Day, moved_out: Day?, line: Int }
 // Treatments belong to the birds and not to a house. Neither list is in any order.
 pub data Flock { name: Text, stays: List<Stay>, treatments: List<Treatment> }
 
+// A flock's position in the list of flocks.
+pub type FlockId = Size
+
+// Birds left one flock and joined another. If `is_all`, the giver has none left.
+pub data Transfer { giver: FlockId, receiver: FlockId, date: Day, is_all: Bool, line: Int }
+
 // Its eggs may have been laid on any day from `laid_from` to `collected`.
 pub data Batch { house: Name, laid_from: Day, collected: Day } where laid_from <= collected
 

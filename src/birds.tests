@@ -1,0 +1,79 @@
+import ./farm { Day }
+
+// It restricts its flock for ten days after the first.
+fn dose(first_dose: Day, line: Int = 2) -> Treatment {
+  Treatment { medicine: "wormer", first_dose, last_dose: first_dose, withdrawal_days: 10, line }
+}
+
+// Flock 0 is dosed on day 5.
+fn flocks_of(count: Size) -> List<Flock> {
+  var flocks = List.filled_by(count, id => Flock { name: "{id}", stays: [], treatments: [] })
+  flocks[0].treatments.push(dose(5))
+  flocks
+}
+
+// Each row is a giver, a receiver and a date. The first is on line 2.
+fn transfers_of(rows: [(FlockId, FlockId, Day)]) -> List<Transfer> {
+  List.filled_by(rows.size, at => {
+    (giver, receiver, date) = rows[at]
+    Transfer { giver, receiver, date, is_all: false, line: at + 2 }
+  })
+}
+
+// Says how each of four flocks came by flock 0's treatment.
+fn spread(rows: [(FlockId, FlockId, Day)]) -> List<Text> {
+  follow(flocks_of(4), transfers_of(rows)).map(flock => {
+    flock.treatments
+      .map(treatment => {
+        carried = treatment.carried else return "own"
+        "day {carried.arrived} line {carried.line}"
+      })
+      .join(", ")
+  })
+}
+
+expect follow(flocks_of(2), []) == flocks_of(2)
+
+test "birds carry a treatment from its first dose through its final day" {
+  expect spread([(0, 1, 4), (0, 2, 16)]) == ["own", "", "", ""]
+  expect spread([(0, 1, 5), (0, 2, 15)]) == ["own", "day 5 line 2", "day 15 line 3", ""]
+}
+
+test "a giver gets nothing from its receiver, and a flock never carries its own treatment" {
+  expect spread([(1, 0, 6)]) == ["own", "", "", ""]
+  expect spread([(0, 1, 6), (1, 0, 7), (0, 1, 8)]) == ["own", "day 6 line 2", "", ""]
+}
+
+test "a treatment passes on from the day that it arrived, whatever the rows' order" {
+  expect spread([(1, 2, 8), (1, 3, 7), (0, 1, 8)]) == ["own", "day 8 line 4", "day 8 line 2", ""]
+}
+
+test "the earliest transfer counts, even at the end of a longer way" {
+  expect spread([(0, 1, 9), (1, 3, 8), (2, 1, 7), (0, 2, 6)])
+    == ["own", "day 7 line 4", "day 6 line 5", "day 8 line 3"]
+}
+
+test "the lowest line of one day's transfers counts, even if its birds were going back" {
+  expect spread([(0, 1, 7), (0, 1, 6), (0, 1, 6)]) == ["own", "day 6 line 3", "", ""]
+  expect spread([(2, 1, 6), (1, 2, 6), (0, 1, 6)]) == ["own", "day 6 line 2", "day 6 line 3", ""]
+}
+
+test "flocks that swap birds don't make a treatment up" {
+  expect spread([(1, 2, 6), (2, 1, 6), (0, 1, 7)]) == ["own", "day 7 line 4", "", ""]
+}
+
+test "a flock's treatments are in order of their lines, and name the flock that was dosed" {
+  var flocks = flocks_of(3)
+  flocks[0].treatments.push(dose(5, line: 5))
+  flocks[1].treatments.push(dose(5, line: 4))
+  flocks[2].treatments.push(dose(9, line: 3))
+  followed = follow(flocks, transfers_of([(0, 1, 6), (1, 2, 7)]))
+  expect followed[2].treatments.map(each => (each.line, each.carried?.given_to else "own"))
+    == [(2, "0"), (3, "own"), (4, "1"), (5, "0")]
+}
+
+test "a long chain is followed promptly, even if it's listed backward" {
+  count = 50_000
+  rows = List.filled_by(count - 1, n => (FlockId(count - n - 2), FlockId(count - n - 1), Day(6)))
+  expect follow(flocks_of(count), transfers_of(rows)).all(flock => flock.treatments.size == 1)
+}
