@@ -7,7 +7,8 @@ type Departures = Map<FlockId, List<Transfer>>
 // The transfer that first brought one treatment to each flock that carries it.
 type Arrivals = Map<FlockId, Transfer>
 
-// Returns the same flocks, each with the treatments that it carries among its own.
+// Returns the same flocks, each with the treatments that it carries among its own, and with the
+// days on which transfers formed and ended it.
 pub fn follow(flocks: [Flock], transfers: [Transfer]) -> List<Flock> {
   departures = transfers.group_by(transfer => transfer.giver)
   var followed = copy flocks
@@ -21,7 +22,18 @@ pub fn follow(flocks: [Flock], transfers: [Transfer]) -> List<Flock> {
   }
 
   for edit flock in followed { flock.treatments.sort_by(treatment => treatment.line) }
+
+  for transfer in transfers {
+    if transfer.is_all { followed[transfer.giver].ended = transfer.date }
+    if forms_receiver(transfer, flocks) { followed[transfer.receiver].formed = transfer.date }
+  }
+
   followed
+}
+
+fn forms_receiver(transfer: Transfer, flocks: [Flock]) -> Bool {
+  flocks[transfer.receiver].first_moved_in() == transfer.date
+    and flocks[transfer.giver].stay_on_night_of(transfer.date - 1) is not none
 }
 
 // A flock's departures are looked at again whenever an earlier way to reach it is found.

@@ -1,4 +1,4 @@
-import ./farm { Day }
+import ./farm { Day, Name, Stay }
 
 // It restricts its flock for ten days after the first.
 fn dose(first_dose: Day, line: Int = 2) -> Treatment {
@@ -70,6 +70,34 @@ test "a flock's treatments are in order of their lines, and name the flock that 
   followed = follow(flocks, transfers_of([(0, 1, 6), (1, 2, 7)]))
   expect followed[2].treatments.map(each => (each.line, each.carried?.given_to else "own"))
     == [(2, "0"), (3, "own"), (4, "1"), (5, "0")]
+}
+
+fn housed(stays: [(Day, Day?)]) -> Flock {
+  house = Name { written: "North", key: "north" }
+  Flock {
+    name: "reds",
+    stays: stays.map(((moved_in, moved_out)) => Stay { house, moved_in, moved_out, line: 2 }),
+    treatments: [],
+  }
+}
+
+test "a giver ends only if it gives all of its birds" {
+  is_all = each(true, false)
+  transfer = Transfer { giver: 0, receiver: 1, date: 6, is_all, line: 2 }
+  followed = follow([housed([(0, 6)]), housed([(0, none)])], [transfer])
+  expect followed[0].ended == if is_all { 6 } else { none }
+  expect followed[1].ended is none
+}
+
+fn day_formed(giver: Flock, receiver: Flock) -> Day? {
+  follow([giver, receiver], transfers_of([(0, 1, 6)]))[1].formed
+}
+
+test "a flock is formed on its first stay's first day, by a giver that was housed overnight" {
+  expect day_formed(housed([(5, 6)]), housed([(9, none), (6, 9)])) == 6
+  expect day_formed(housed([(0, none)]), housed([(5, none)])) is none
+  expect day_formed(housed([(0, none)]), housed([(6, none), (1, 2)])) is none
+  expect day_formed(housed([(0, 5), (6, none)]), housed([(6, none)])) is none
 }
 
 test "a long chain is followed promptly, even if it's listed backward" {

@@ -23,8 +23,14 @@ pub data Treatment {
 // `moved_out` is none while the flock still lives there.
 pub data Stay { house: Name, moved_in: Day, moved_out: Day?, line: Int }
 
-// Treatments belong to the birds and not to a house. Neither list is in any order.
-pub data Flock { name: Text, stays: List<Stay>, treatments: List<Treatment> }
+// Treatments belong to the birds and not to a house. The stays aren't in any order.
+pub data Flock {
+  name: Text,
+  stays: List<Stay>,
+  treatments: List<Treatment>,
+  formed: Day? = none,  // Its first stay's first day, if another flock had its birds overnight.
+  ended: Day? = none,   // The day that it gave away the last of its birds.
+}
 
 // A flock's position in the list of flocks.
 pub type FlockId = Size
@@ -55,6 +61,10 @@ pub fn Stay.covers(self, day: Int) -> Bool {
 pub fn Stay.is_in(self, house: Name) -> Bool { @house.key == house.key }
 
 pub fn Stay.ends_by(self, day: Int) -> Bool { @moved_out is some(moved_out) and moved_out <= day }
+
+pub fn Flock.first_moved_in(self) -> Day? { @stays.map(stay => stay.moved_in).min() }
+
+pub fn Flock.ends_by(self, day: Int) -> Bool { @ended is some(ended) and ended <= day }
 
 pub fn Flock.stay_in(self, house: Name, day: Day) -> read Stay? {
   @stays.first_where(stay => stay.covers(day) and stay.is_in(house))

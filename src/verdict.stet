@@ -86,7 +86,9 @@ fn first_unaccounted_day(flock: Flock, treatment: Treatment, batch: Batch) -> Da
   // This goes a stay at a time, since a mistyped year can give a batch millions of days.
   var day: Day = max(batch.laid_from, treatment.first_day())
   while day <= batch.collected and treatment.restricts(day) {
-    if flock.stay_on_night_of(day - 1) is none { return day }
+    if flock.ends_by(day - 1) { return none }
+    if flock.stay_on_night_of(day - 1) is none and flock.formed != day { return day }
+    if flock.ends_by(day) { return none }
     stay = flock.stay_on_night_of(day) else return day
     day = stay.moved_out else return none
   }
@@ -149,8 +151,8 @@ fn any_stay_in(flocks: [Flock], house: Name, day: Day) -> read Stay? {
 
 // The harm that must never happen, in the records' own terms. Take any hen on any day from her
 // first dose to the end of its withdrawal. If a batch from that day is cleared, she's on record as
-// living somewhere, and none of the places is the batch's house. Other treatments make no
-// difference.
+// living somewhere unless her flock has ended, and none of the places is the batch's house. Other
+// treatments make no difference.
 pub proof fn no_medicine_is_sold(
   flocks: [Flock],
   batch: Batch,
@@ -163,7 +165,7 @@ pub proof fn no_medicine_is_sold(
   require batch.laid_from <= day <= batch.collected
   require treatment.first_day() <= day <= (treatment.last_dose else day) + treatment.withdrawal_days
 
-  claim if reasons_to_reject(flocks, batch, today).is_empty() {
+  claim if reasons_to_reject(flocks, batch, today).is_empty() and not flock.ends_by(day) {
     any stay in flock.stays { stay.moved_in <= day <= (stay.moved_out else day) }
   }
 
@@ -175,7 +177,7 @@ pub proof fn no_medicine_is_sold(
 }
 
 // Half of a move is never enough to clear her eggs. The records also say where she was the next
-// day, and the day before.
+// day, and the day before, unless a transfer says that another flock had her then.
 pub proof fn no_half_move_is_trusted(
   flocks: [Flock],
   batch: Batch,
@@ -188,18 +190,20 @@ pub proof fn no_half_move_is_trusted(
   require batch.laid_from <= day <= batch.collected
   require treatment.first_day() <= day <= (treatment.last_dose else day) + treatment.withdrawal_days
 
-  claim if reasons_to_reject(flocks, batch, today).is_empty() {
+  claim if reasons_to_reject(flocks, batch, today).is_empty() and not flock.ends_by(day) {
     any stay in flock.stays { stay.moved_in <= day + 1 <= (stay.moved_out else (day + 1)) }
   }
 
   claim if reasons_to_reject(flocks, batch, today).is_empty() {
-    any stay in flock.stays { stay.moved_in <= day - 1 <= (stay.moved_out else day) }
+    flock.formed == day
+      or flock.ends_by(day - 1)
+      or any stay in flock.stays { stay.moved_in <= day - 1 <= (stay.moved_out else day) }
   }
 }
 
 // Nor does leaving a stay out. Say that the records leave room for her to have lived in the batch's
-// house from `arrived` until a later day, `left`. Then no egg that she'd have laid there while she
-// was restricted is cleared.
+// house from `arrived` until a later day, `left`, all within her flock's life. Then no egg that
+// she'd have laid there while she was restricted is cleared.
 pub proof fn no_missing_stay_clears_eggs(
   flocks: [Flock],
   batch: Batch,
@@ -214,6 +218,7 @@ pub proof fn no_missing_stay_clears_eggs(
   require batch.laid_from <= day <= batch.collected
   require treatment.first_day() <= day <= (treatment.last_dose else day) + treatment.withdrawal_days
   require arrived < left, arrived <= day <= left
+  require (flock.formed else arrived) <= arrived, left <= (flock.ended else left)
   require every stay in flock.stays {
     left <= stay.moved_in or (stay.moved_out is some(moved_out) and moved_out <= arrived)
   }
@@ -333,7 +338,10 @@ pub spec fn taints(flock: Flock, treatment: Treatment, batch: Batch) -> Bool {
 spec fn is_lost(flock: Flock, day: Int) -> Bool {
   wakes_somewhere = any stay in flock.stays { is_during(stay, day) and stay.moved_in != day }
   roosts_somewhere = any stay in flock.stays { is_during(stay, day) and stay.moved_out != day }
-  not wakes_somewhere or not roosts_somewhere
+  last_day = flock.ended else (day + 1)
+  day <= last_day
+    and ((not wakes_somewhere and flock.formed != day)
+      or (not roosts_somewhere and day != last_day))
 }
 
 pub spec fn is_tracked(flock: Flock, treatment: Treatment, batch: Batch) -> Bool {

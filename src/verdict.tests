@@ -157,6 +157,24 @@ test "a carried treatment counts like the flock's own, from the day that it arri
   expect calendar(flocks, "b") == ".........xxxxxx....."
 }
 
+test "an ended flock needs no stay for the night after its last day, but does for the one before" {
+  reds = Flock { ..flock("reds", [stay("a", 0, 6)], [dosed(3, 4, 10)]), ended: 6 }
+  whites = flock("whites", [stay("b", 0)])
+  expect calendar([reds, whites], "b") == "...................."
+  expect calendar([Flock { ..reds, stays: [stay("a", 0, 5), stay("a", 6, 6)] }, whites], "b")
+    == ".....xx............."
+}
+
+test "a flock that's formed from another is excused only the night before" {
+  sick = Flock { ..flock("sick", [stay("a", 6)], [dosed(6, 6, 8)]), formed: 6 }
+  whites = flock("whites", [stay("b", 0)])
+  expect calendar([sick, whites], "b") == "...................."
+  expect calendar([Flock { ..sick, treatments: [dosed(4, 6, 8)] }, whites], "b")
+    == "....xx.............."
+  expect calendar([Flock { ..sick, stays: [stay("a", 6, 6), stay("a", 7)] }, whites], "b")
+    == "......xx............"
+}
+
 // The next tests fail by running out of time.
 const far_future = 2_900_000  // This is in the year 9909.
 

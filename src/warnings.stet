@@ -7,7 +7,7 @@ pub fn possible_typos(flocks: [Flock], today: Day) -> List<Text> {
 
 // A treatment that's typed a year early would run out before the flock laid any of its eggs.
 fn early_treatments(flock: Flock) -> List<Text> {
-  arrival = flock.stays.map(stay => stay.moved_in).min()
+  arrival = flock.first_moved_in()
   flock.treatments
     .filter(treatment => not (arrival is some(day) and day <= treatment.first_dose))
     .map(treatment => {
