@@ -1,12 +1,22 @@
-// Turns the manager's five files into flocks and batches, or refuses all of them. The spec
+// Turns the manager's files into flocks, transfers and batches, or refuses all of them. The spec
 // functions at the end say what the rows mean, and deliberately call none of the code above them.
 import ./collections { Collections, latest_before }
-import ./farm { Batch, Day, Flock, Name, Stay, Treatment, WithdrawalDays }
+import ./farm { Batch, Day, Flock, Name, Stay, Transfer, Treatment, WithdrawalDays }
 import ./sheet { BadRow, Row, Sheet, Table, key_of }
+import ./transfers { read_transfers }
 import ./verdict
 
-pub data Sheets { medicines: Sheet, treatments: Sheet, stays: Sheet, batches: Sheet, houses: Sheet }
-pub data Records { flocks: List<Flock>, batches: List<Batch> }
+pub data Sheets {
+  medicines: Sheet,
+  treatments: Sheet,
+  stays: Sheet,
+  batches: Sheet,
+  houses: Sheet,
+  transfers: Sheet? = none,
+}
+
+// Each flock has only the treatments that were given to it. `birds.follow` adds the rest.
+pub data Records { flocks: List<Flock>, transfers: List<Transfer>, batches: List<Batch> }
 pub data BadRecords { problems: List<Text> }
 
 // These are looked up by a name's key.
@@ -14,7 +24,14 @@ type Medicines = Map<Text, WithdrawalDays>
 type Flocks = Map<Text, Flock>
 type Houses = Set<Text>
 
-pub data Tables { medicines: Table, treatments: Table, stays: Table, batches: Table, houses: Table }
+pub data Tables {
+  medicines: Table,
+  treatments: Table,
+  stays: Table,
+  batches: Table,
+  houses: Table,
+  transfers: Table,
+}
 
 fn tables_in(sheets: Sheets) -> Tables {
   Tables {
@@ -23,6 +40,8 @@ fn tables_in(sheets: Sheets) -> Tables {
     stays: sheets.stays.table(["flock", "house", "moved_in", "moved_out"]),
     batches: sheets.batches.table(["house", "collected", "laid_from"]),
     houses: sheets.houses.table(["house"]),
+    transfers: sheets.transfers?.table(["from_flock", "to_flock", "date", "birds"])
+      else Table.empty(),
   }
 }
 
@@ -37,7 +56,7 @@ pub fn read_records(sheets: Sheets) -> Records {
 
   tables = tables_in(sheets)
   var medicines: Medicines = Map(), houses: Houses = Set()
-  var flocks: Flocks = Map(), batches = List<Batch>()
+  var flocks: Flocks = Map(), transfers = List<Transfer>(), batches = List<Batch>()
   var problems = read_medicines(tables.medicines, edit medicines)
 
   // A medicine that couldn't be read would be reported again for each treatment that uses it.
@@ -47,8 +66,15 @@ pub fn read_records(sheets: Sheets) -> Records {
   house_problems = read_houses(tables.houses, edit houses)
   if not house_problems.is_empty() { fail BadRecords { problems: problems + house_problems } }
 
-  problems += read_stays(tables, houses, edit flocks)
+  stay_problems = read_stays(tables, houses, edit flocks)
+  problems += stay_problems
   problems += read_batches(tables, houses, edit batches)
+
+  // And so would a stay, for each transfer on one of its days.
+  if stay_problems.is_empty() {
+    problems += read_transfers(tables.transfers, flocks, edit transfers)
+  }
+
   if not problems.is_empty() { fail BadRecords { problems } }
 
   prove every row in tables.treatments.rows {
@@ -56,7 +82,7 @@ pub fn read_records(sheets: Sheets) -> Records {
   }
 
   prove every _, flock in flocks { flocks.values().has(flock) }
-  Records { flocks: flocks.values(), batches }
+  Records { flocks: flocks.values(), transfers, batches }
 }
 
 fn read_medicines(table: Table, edit medicines: Medicines) -> List<Text> {

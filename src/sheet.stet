@@ -20,6 +20,9 @@ pub type Table {
   pub readonly damage: Text? = none,
 }
 
+// Stands for an optional file that wasn't given.
+pub fn Table.empty() -> Table { Table { source: "" } }
+
 // Every one of `columns` has to be there, so that a misspelled heading can't pass for blank cells.
 pub fn Sheet.table(self, columns: [Text]) -> Table {
   // Unless damage is reported, the file is valid CSV. No row is skipped unless it's blank, and none
