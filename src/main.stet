@@ -3,8 +3,9 @@ import cli
 import io
 import system
 import zone
-import ./farm { Day, Flock }
-import ./records { BadRecords, Sheets }
+import ./birds
+import ./farm { Day }
+import ./records { BadRecords, Records, Sheets }
 import ./report
 import ./sheet { Sheet }
 import ./verdict
@@ -14,6 +15,7 @@ import ./warnings
 // Each file is a CSV with the headings below, and dates are written YYYY-MM-DD.
 // A move has one date, which is both the old stay's moved_out and the new one's moved_in.
 // A house's first listed batch is laid from the day before, unless its laid_from says otherwise.
+// Birds that join another flock carry their treatments to it, if a transfer says so.
 // Exits with 0 if every batch is cleared, 1 if any is rejected, 2 if nothing could be checked, and
 // 3 if the report couldn't be written.
 data Options {
@@ -22,6 +24,7 @@ data Options {
   stays: cli.File,       // flock,house,moved_in,moved_out (blank while the flock is there)
   batches: cli.File,     // house,collected,laid_from (blank for the house's previous collection)
   houses: cli.File,      // house (every place where birds may be, even one such as off farm)
+  transfers: cli.File?,  // from_flock,to_flock,date,birds (some, or all if the giver has none left)
 }
 
 Options is cli.Cli
@@ -48,6 +51,11 @@ fn read_sheets(options: Options) -> Sheets {
       and was_read(options.stays, result.stays)
       and was_read(options.batches, result.batches)
       and was_read(options.houses, result.houses)
+      and if options.transfers is some(file) {
+        result.transfers is some(sheet) and was_read(file, sheet)
+      } else {
+        result.transfers is none
+      }
   }
 
   Sheets {
@@ -56,6 +64,7 @@ fn read_sheets(options: Options) -> Sheets {
     stays: read_sheet(options.stays),
     batches: read_sheet(options.batches),
     houses: read_sheet(options.houses),
+    transfers: if options.transfers is some(file) { read_sheet(file) } else { none },
   }
 }
 
@@ -69,8 +78,8 @@ fn local_today() -> Day {
 
 fn tell(message: Str) { Log.line("eggcheck: {system.unquoted_line(message)}") }
 
-fn warn(flocks: [Flock], today: Day) {
-  for typo in warnings.possible_typos(flocks, today) { tell("warning: {typo}") }
+fn warn(known: Records, today: Day) {
+  for typo in warnings.possible_typos(known.flocks, today) { tell("warning: {typo}") }
 }
 
 fn refuse(problems: [Text]) -> Outcome {
@@ -89,7 +98,9 @@ fn run(options: Options) -> Outcome {
 
   claim before report.check_batches(flocks, batches, today) {
     local_today returned today and any records.read_records(_) returned known {
-      flocks == known.flocks and batches == known.batches
+      batches == known.batches and any birds.follow(own, transfers) returned followed {
+        own == known.flocks and transfers == known.transfers and flocks == followed
+      }
     }
   }
 
@@ -98,7 +109,9 @@ fn run(options: Options) -> Outcome {
   }
 
   // No verdict is shown without the warnings about it, even if the report is cut short.
-  claim after report.check_batches(flocks, _, today) returned _ { warn(flocks, today) called }
+  claim after report.check_batches(_, _, today) returned _ {
+    any records.read_records(_) returned known { warn(known, today) called }
+  }
 
   // The exit code says what happened, and a refusal prints no verdicts.
   claim (result.exit_code == 2)
@@ -117,7 +130,7 @@ fn run(options: Options) -> Outcome {
   known = records.read_records(sheets) catch BadRecords(bad) { return refuse(bad.problems) }
   today = local_today() catch e { return refuse(["can't tell today's date: {e}"]) }
 
-  checked = report.check_batches(known.flocks, known.batches, today)
+  checked = report.check_batches(birds.follow(known.flocks, known.transfers), known.batches, today)
   var outcome: Outcome = if checked.rejected == 0 { :all_cleared } else { :some_rejected }
   io.write_stdout(checked.text) catch e {
     tell("the report is incomplete: {e}")
@@ -125,7 +138,7 @@ fn run(options: Options) -> Outcome {
   }
 
   // These come last, so that a long report doesn't scroll them away.
-  warn(known.flocks, today)
+  warn(known, today)
   outcome
 }
 

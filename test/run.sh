@@ -54,3 +54,4 @@ test ! -s out
 expect_exit 0 "$PROGRAM" --help
 expect_text out withdrawal_days
 expect_text out --houses
+expect_text out from_flock,to_flock,date,birds
