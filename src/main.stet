@@ -79,7 +79,9 @@ fn local_today() -> Day {
 fn tell(message: Str) { Log.line("eggcheck: {system.unquoted_line(message)}") }
 
 fn warn(known: Records, today: Day) {
-  for typo in warnings.possible_typos(known.flocks, today) { tell("warning: {typo}") }
+  for typo in warnings.possible_typos(known.flocks, known.transfers, today) {
+    tell("warning: {typo}")
+  }
 }
 
 fn refuse(problems: [Text]) -> Outcome {

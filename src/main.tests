@@ -794,3 +794,17 @@ test "a transfers file is read like the others, and may have no rows" with scena
     expect result.exit_code == 2 and result.stdout == ""
   })
 }
+
+test "a future transfer is warned of, and the treatment that it carries only once" with scenarios {
+  expect_with_transfers(
+    treatments: "Reds,Wormer,9026-03-02,\n",
+    stays: "Reds,North,2026-01-05,\nSick,South,9026-03-06,\n",
+    transfers: "Reds,Sick,9026-03-06,some\n",
+    batches: "North,2026-03-07,\n",
+    result: CommandResult {
+      stdout: "cleared   2026-03-07  North\n1 batch: 1 cleared, 0 rejected\n",
+      stderr: "eggcheck: warning: treatments line 2: first_dose is after today. Check the date\n"
+        + "eggcheck: warning: transfers line 2: date is after today. Check the date\n",
+    },
+  )
+}

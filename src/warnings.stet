@@ -1,8 +1,11 @@
 // Points out records that may be right, but that would let bad eggs through if they were typos.
-import ./farm { Day, Flock }
+import ./farm { Day, Flock, Transfer }
 
-pub fn possible_typos(flocks: [Flock], today: Day) -> List<Text> {
-  flocks.flat_map(flock => early_treatments(flock)) + future_treatments(flocks, today)
+// `flocks` have only their own treatments, since a carried one is no typo of the receiver's.
+pub fn possible_typos(flocks: [Flock], transfers: [Transfer], today: Day) -> List<Text> {
+  flocks.flat_map(flock => early_treatments(flock))
+    + future_treatments(flocks, today)
+    + future_transfers(transfers, today)
 }
 
 // A treatment that's typed a year early would run out before the flock laid any of its eggs.
@@ -20,4 +23,10 @@ fn future_treatments(flocks: [Flock], today: Day) -> List<Text> {
   flocks
     .flat_map(flock => flock.treatments.filter(treatment => treatment.first_dose > today))
     .map(treatment => "treatments line {treatment.line}: first_dose is after today. Check the date")
+}
+
+fn future_transfers(transfers: [Transfer], today: Day) -> List<Text> {
+  transfers
+    .filter(transfer => transfer.date > today)
+    .map(transfer => "transfers line {transfer.line}: date is after today. Check the date")
 }
