@@ -178,6 +178,8 @@ table Drug   | withdrawal_days: Int {
 // A length of none is a blank last day.
 data Course { hen: Hen, drug: Drug, start: March, length: Few? }
 data Visit { hen: Hen, house: House, start: March, length: Few? }
+data Handover { from: Hen, to: Hen, day: March, is_all: Bool }
+data Farm { courses: List<Course>, visits: List<Visit>, handovers: List<Handover> = [] }
 
 fn march(day: Int) -> Text { "2020-03-{day.zero_pad(2)}" }
 
@@ -188,8 +190,8 @@ fn date_cells(start: Int, length: Few?) -> Text {
 fn Visit.end(self) -> Int { @start + (@length else 99) }
 
 // The model, written from README.md's rules. It asks where each flock is on one day.
-fn is_good_day(courses: [Course], visits: [Visit], house: House, day: Int) -> Bool {
-  current = visits.filter(visit => visit.start <= day <= visit.end())
+fn is_good_day(farm: Farm, house: House, day: Int) -> Bool {
+  current = farm.visits.filter(visit => visit.start <= day <= visit.end())
   here = current.filter(visit => visit.house == house)
   if here.is_empty() { return false }
 
@@ -200,18 +202,44 @@ fn is_good_day(courses: [Course], visits: [Visit], house: House, day: Int) -> Bo
     }
   }
 
-  for course in courses {
-    final_day = course.start + (course.length else 99) + course.drug.withdrawal_days
-    if day < course.start or day > final_day { continue }
-    if here.any(visit => visit.hen == course.hen) { return false }
-
-    own = visits.filter(visit => visit.hen == course.hen)
-    for night in day - 1..=day {
-      if not own.any(visit => visit.start <= night < visit.end()) { return false }
+  for course in farm.courses {
+    if day < course.start or day > course.final_day() { continue }
+    for hen in holders(farm, course, day) {
+      if here.any(visit => visit.hen == hen) or is_unaccounted_for(farm, hen, day) { return false }
     }
   }
 
   true
+}
+
+// The flocks that have the course by the end of a day. Each day's transfers are made over and over,
+// since they have no order.
+fn holders(farm: Farm, course: Course, last_day: Int) -> List<Hen> {
+  var hens: List<Hen> = [course.hen]
+  for day in course.start..=last_day {
+    for _ in Hen.all {
+      for each in farm.handovers {
+        if each.day == day and hens.has(each.from) { hens.push_unique(each.to) }
+      }
+    }
+  }
+
+  hens
+}
+
+// The day from which a flock has the course, and how its reasons end.
+fn holding(farm: Farm, course: Course, hen: Hen) -> (Int, Text)? {
+  if hen == course.hen { return (course.start, "") }
+
+  for day in course.start..=12 {
+    hens = holders(farm, course, day)
+    at = farm.handovers.find_where(
+      each => each.day == day and each.to == hen and hens.has(each.from)
+    ) else continue
+    return (day, ", given to flock {course.hen.name} and carried by transfers line {at + 2}")
+  }
+
+  none
 }
 
 fn Visit.covers(self, day: Int) -> Bool { @start <= day <= @end() }
@@ -223,34 +251,54 @@ fn flock_name(courses: [Course], hen: Hen) -> Text {
   if courses.any(course => course.hen == hen) { copy hen.name } else { hen.name.upper_ascii() }
 }
 
-fn is_unaccounted_for(visits: [Visit], hen: Hen, day: Int) -> Bool {
-  own = visits.filter(visit => visit.hen == hen)
-  nights = [day - 1, day]
-  not nights.all(night => own.any(visit => visit.start <= night < visit.end()))
+fn is_housed_overnight(farm: Farm, hen: Hen, night: Int) -> Bool {
+  farm.visits.any(visit => visit.hen == hen and visit.start <= night < visit.end())
 }
 
-// The model's reasons that name a treatment. The first row of a file is on line 2.
-fn treatment_reasons(courses: [Course], visits: [Visit], house: House, days: [Int]) -> List<Text> {
+fn is_gap(farm: Farm, hen: Hen, night: Int) -> Bool {
+  has_ended = farm.handovers.any(each => each.from == hen and each.is_all and each.day <= night)
+  has_begun = farm.visits.any(visit => visit.hen == hen and visit.start <= night)
+  is_with_giver = farm.handovers.any(
+    each => each.to == hen and each.day == night + 1 and is_housed_overnight(farm, each.from, night)
+  )
+  not (is_housed_overnight(farm, hen, night) or has_ended or (is_with_giver and not has_begun))
+}
+
+fn is_unaccounted_for(farm: Farm, hen: Hen, day: Int) -> Bool {
+  is_gap(farm, hen, day - 1) or is_gap(farm, hen, day)
+}
+
+fn is_refused(farm: Farm, handover: Handover) -> Bool {
+  Handover { from, to, day, is_all } = handover
+  are_housed =
+    [from, to].all(hen => farm.visits.any(visit => visit.hen == hen and visit.covers(day)))
+  goes_on = farm.visits.any(visit => visit.hen == from and visit.end() > day)
+    or farm.courses.any(course => course.hen == from and course.start > day)
+    or farm.handovers.any(other => other.to == from and other.day == day)
+  from == to or not are_housed or (is_all and goes_on)
+}
+
+// The model's reasons that name one flock's treatments. The first row of a file is on line 2.
+fn treatment_reasons(farm: Farm, hen: Hen, house: House, days: [Int]) -> List<Text> {
   var reasons = List<Text>()
-  for at, course in courses {
-    flock = "flock {course.hen.name}"
+  for at, course in farm.courses {
+    (since, origin) = holding(farm, course, hen) else continue
+    flock = "flock {flock_name(farm.courses, hen)}"
     end = if course.length is none {
       "with no last dose yet"
     } else {
       "through {march(course.final_day())}"
     }
 
-    cause =
-      "restricted by {course.drug.name} (treatments line {at + 2}) from {march(course.start)} {end}"
-    restricted_days = days.filter(day => course.start <= day <= course.final_day())
+    cause = "restricted by {course.drug.name} (treatments line {at + 2}) from {march(since)} {end}{origin}"
+    restricted_days = days.filter(day => since <= day <= course.final_day())
 
-    here = visits.filter(visit => visit.hen == course.hen and visit.house == house)
+    here = farm.visits.filter(visit => visit.hen == hen and visit.house == house)
     if restricted_days.any(day => here.any(visit => visit.covers(day))) {
       reasons.push("{flock} was in this house while {cause}")
     }
 
-    if restricted_days.first_where(day => is_unaccounted_for(visits, course.hen, day))
-        is some(day) {
+    if restricted_days.first_where(day => is_unaccounted_for(farm, hen, day)) is some(day) {
       reasons.push(
         "{flock} could have been in any house on {march(day)}, "
           + "since its stays don't account for it, while {cause}"
@@ -288,16 +336,10 @@ fn stay_reasons(courses: [Course], visits: [Visit], house: House, days: [Int]) -
 // them.
 data Entry { heading: Text, reasons: List<Text> = [] }
 
-fn models_entry(
-  courses: [Course],
-  visits: [Visit],
-  house: House,
-  laid_from: Int,
-  collected: Int,
-) -> Entry {
+fn models_entry(farm: Farm, house: House, laid_from: Int, collected: Int) -> Entry {
   days = List.filled_by(collected - laid_from + 1, n => laid_from + n)
-  reasons =
-    treatment_reasons(courses, visits, house, days) + stay_reasons(courses, visits, house, days)
+  reasons = Hen.all.flat_map(hen => treatment_reasons(farm, hen, house, days))
+    + stay_reasons(farm.courses, farm.visits, house, days)
   label = "{march(collected)}  {house.name}"
   if reasons.is_empty() { return Entry { heading: "cleared   {label}" } }
 
@@ -355,8 +397,27 @@ fn Pickup.laid_from(self, pickups: [Pickup]) -> Int {
   @day - 1
 }
 
-// Runs the command on these rows, and compares its whole report and its warnings.
-fn expect_models_report(courses: [Course], visits: [Visit], pickups: [Pickup]) {
+// Runs the command on the farm's rows, with --transfers only if it has some.
+fn run_on(farm: Farm, batches: Str, check: fn(CommandResult)) {
+  with_farm(
+    Drug.all.map(drug => "{drug.name},{drug.withdrawal_days}\n").join(""),
+    farm.courses.map(c => "{c.hen.name},{c.drug.name},{date_cells(c.start, c.length)}\n").join(""),
+    farm.visits
+      .map(v => "{v.hen.name.upper_ascii()},{v.house.name},{date_cells(v.start, v.length)}\n")
+      .join(""),
+    batches,
+    () => {
+      rows = farm.handovers.map(
+        h => "{h.from.name},{h.to.name},{march(h.day)},{if h.is_all { "all" } else { "some" }}\n"
+      )
+      write_file("x", transfer_headings + rows.join(""))
+      check(run_command(if rows.is_empty() { command } else { "{command} --transfers x" }))
+    },
+  )
+}
+
+// Compares the command's whole report and its warnings.
+fn expect_models_report(farm: Farm, pickups: [Pickup]) {
   var batches = "", expected = List<Text>(), entries = List<Entry>()
   for pickup in pickups {
     Pickup { house, day, days_uncollected } = pickup
@@ -364,35 +425,26 @@ fn expect_models_report(courses: [Course], visits: [Visit], pickups: [Pickup]) {
     batches += "{house.name},{march(day)},{if days_uncollected is none { "" } else { march(laid_from) }}\n"
     var is_good = true
     for laid in laid_from..=day {
-      if not is_good_day(courses, visits, house, laid) { is_good = false }
+      if not is_good_day(farm, house, laid) { is_good = false }
     }
 
     if is_good { expected.push("cleared   {march(day)}  {house.name}") }
-    entries.push(models_entry(courses, visits, house, laid_from, day))
+    entries.push(models_entry(farm, house, laid_from, day))
   }
 
   total = if pickups.size == 1 { "1 batch" } else { "{pickups.size} batches" }
   rejected = pickups.size - expected.size
   entries.push(Entry { heading: "{total}: {expected.size} cleared, {rejected} rejected" })
 
-  with_farm(
-    Drug.all.map(drug => "{drug.name},{drug.withdrawal_days}\n").join(""),
-    courses.map(c => "{c.hen.name},{c.drug.name},{date_cells(c.start, c.length)}\n").join(""),
-    visits
-      .map(v => "{v.hen.name.upper_ascii()},{v.house.name},{date_cells(v.start, v.length)}\n")
-      .join(""),
-    batches,
-    () => {
-      result = run_command(command)
-      lines = result.stdout.lines()
-      expect lines.filter(line => line.starts_with("cleared")).join("\n") == expected.join("\n")
-      expect lines.count(line => line.starts_with("REJECTED")) == rejected
-      expect result.exit_code == if rejected == 0 { 0 } else { 1 }
-      expect entries_in(result.stdout) == entries
-      expect result.stderr.lines().map(line => copy line).sorted()
-        == models_warnings(courses, visits)
-    },
-  )
+  run_on(farm, batches, result => {
+    lines = result.stdout.lines()
+    expect lines.filter(line => line.starts_with("cleared")).join("\n") == expected.join("\n")
+    expect lines.count(line => line.starts_with("REJECTED")) == rejected
+    expect result.exit_code == if rejected == 0 { 0 } else { 1 }
+    expect entries_in(result.stdout) == entries
+    expect result.stderr.lines().map(line => copy line).sorted()
+      == models_warnings(farm.courses, farm.visits)
+  })
 }
 
 test "every house's every day matches a simple model" (
@@ -400,7 +452,7 @@ test "every house's every day matches a simple model" (
   visits: List<Visit>,
   days_uncollected: Few?,
 ) with scenarios {
-  expect_models_report(courses, visits, daily_pickups(days_uncollected))
+  expect_models_report(Farm { courses, visits }, daily_pickups(days_uncollected))
 }
 
 test "collections on any days, in any order, match the model" (
@@ -424,7 +476,7 @@ test "collections on any days, in any order, match the model" (
     }
   }
 
-  expect_models_report([course], visits, pickups)
+  expect_models_report(Farm { courses: [course], visits }, pickups)
 }
 
 // Random farms are so crowded that one reason to reject tends to hide another.
@@ -440,20 +492,101 @@ test "each way to move one treated flock matches the model" with scenarios {
       length: each(1, none),
     },
   ]
-  expect_models_report([course], visits, daily_pickups(none))
+  expect_models_report(Farm { courses: [course], visits }, daily_pickups(none))
+}
+
+// Drawn transfers are seldom sound, so this gives each one's flocks the stays that it needs.
+fn Farm.make_room_for(edit self, handover: Handover, house: House) {
+  day = handover.day
+  for hen in [handover.from, handover.to] {
+    if not @visits.any(visit => visit.hen == hen and visit.covers(day)) {
+      @visits.push(Visit { hen, house, start: day, length: none })
+    }
+  }
+
+  if handover.is_all {
+    @visits.retain(visit => visit.hen != handover.from or visit.start <= day)
+    for edit visit in @visits {
+      if visit.hen != handover.from or visit.end() <= day { continue }
+      visit.start = max(visit.start, day - 4)  // No closed visit is longer than that.
+      visit.length = day - visit.start
+    }
+  }
+
+  @handovers.push(handover)
+}
+
+fn farm_with(courses: [Course], visits: [Visit], handovers: [(Handover, House)]) -> Farm {
+  var farm = Farm { courses, visits }
+  for (handover, house) in handovers { farm.make_room_for(handover, house) }
+  farm
+}
+
+test "farms with transfers match the model" (
+  courses: List<Course>,
+  visits: List<Visit>,
+  handovers: List<(Handover, House)>,
+) with scenarios {
+  farm = farm_with(courses, visits, handovers)
+  sound = farm.handovers.filter(handover => not is_refused(farm, handover))
+  expect_models_report(Farm { ..farm, handovers: sound }, daily_pickups(0))
+}
+
+test "the transfers that the model refuses are refused, and no others" (
+  drawn: Farm,
+  handovers: List<(Handover, House)>,
+) with scenarios {
+  var farm = farm_with(drawn.courses, drawn.visits, handovers)
+  farm.handovers += drawn.handovers
+  run_on(farm, "", result => {
+    for at, handover in farm.handovers {
+      expect result.stderr.contains("eggcheck: x, line {at + 2}: ") == is_refused(farm, handover)
+    }
+
+    expect result.exit_code
+      == if farm.handovers.any(each => is_refused(farm, each)) { 2 } else { 0 }
+  })
+}
+
+test "each way to pass hens through a new flock matches the model" with scenarios {
+  courses = [
+    Course { hen: each(:reds, :browns), drug: :antibiotic, start: each(5, 6, 7), length: 0 },
+  ]
+  visits = [
+    Visit { hen: :reds, house: :north, start: each(2, 6), length: none },
+    Visit { hen: :whites, house: :south, start: 2, length: none },
+  ]
+  farm = farm_with(courses, visits, [
+    (Handover { from: :reds, to: :browns, day: 6, is_all: false }, House.north),
+    (
+      Handover {
+        from: :browns,
+        to: each(:reds, :whites),
+        day: each(7, 9),
+        is_all: each(true, false),
+      },
+      House.north,
+    ),
+  ])
+  expect_models_report(farm, daily_pickups(0))
 }
 
 // Whatever happens to one byte of a file, the answer is a whole report or a refusal.
 test "damaged files don't crash the command" (file: u8, position: u16, new_byte: u8?)
     with scenarios {
   with_reds("North,2020-03-04,2020-03-01\n", () => {
-    path = ["m", "t", "s", "b", "h"][Int(file) % 5]
+    write_file(
+      "s",
+      "flock,house,moved_in,moved_out\nReds,North,2020-01-01,\nSick,South,2020-03-02,2020-03-04\n",
+    )
+    write_file("x", "{transfer_headings}Reds,Sick,2020-03-02,some\nSick,Reds,2020-03-04,all\n")
+    path = ["m", "t", "s", "b", "h", "x"][Int(file) % 6]
     var bytes = read_file_bytes(path) else panic("with_reds wrote it")
     at = Int(position) % bytes.size
     if new_byte is some(byte) { bytes[at] = byte } else { bytes.truncate(at) }
     write_file(path, bytes)
 
-    result = run_command(command)
+    result = run_command("{command} --transfers x")
     if result.exit_code == 2 {
       expect result.stdout == "" and result.stderr.ends_with(nothing_checked)
     } else {
