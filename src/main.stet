@@ -111,9 +111,8 @@ fn run(options: Options) -> Outcome {
   }
 
   // No verdict is shown without the warnings about it, even if the report is cut short.
-  claim after report.check_batches(_, _, today) returned _ {
-    any records.read_records(_) returned known { warn(known, today) called }
-  }
+  claim after report.check_batches(_, _, today) returned _ { warn(_, today) called }
+  claim before warn(known, _) { records.read_records(_) returned known }
 
   // The exit code says what happened, and a refusal prints no verdicts.
   claim (result.exit_code == 2)

@@ -3,7 +3,7 @@
 import ./collections { Collections, latest_before }
 import ./farm { Batch, Day, Flock, Name, Stay, Transfer, Treatment, WithdrawalDays }
 import ./sheet { BadRow, Row, Sheet, Table, key_of }
-import ./transfers { read_transfers }
+import ./transfers { fits, has_valid_cells, is_done_by, is_housed, read_transfers, receives }
 import ./verdict
 
 pub data Sheets {
@@ -72,6 +72,8 @@ pub fn read_records(sheets: Sheets) -> Records {
 
   // And so would a stay, for each transfer on one of its days.
   if stay_problems.is_empty() {
+    prove if problems.is_empty() { are_filed(flocks, tables) }
+    proof if problems.is_empty() { flocks_stand_for_rows(flocks, tables) }
     problems += read_transfers(tables.transfers, flocks, edit transfers)
   }
 
@@ -444,6 +446,29 @@ proof fn first_laying_day_is_early_enough(tables: Tables, batch: Row, day: Day) 
   prove every row in tables.batches.rows { row.has_name("house") }
 }
 
+// A transfer fits the flocks just when it fits the rows that they were read from.
+proof fn flocks_stand_for_rows(flocks: Flocks, tables: Tables) {
+  require are_filed(flocks, tables)
+  claim are_valid_transfers(tables)
+    == (tables.transfers.is_whole()
+      and every row in tables.transfers.rows { fits(row, tables.transfers.rows, flocks) })
+
+  prove every row in tables.transfers.rows {
+    fits(row, tables.transfers.rows, flocks) == is_valid_transfer(row, tables)
+  } by {
+    if row.date("date") is some(date) {
+      flock_stands_for_rows(flocks, tables, row.key("from_flock"), date)
+      flock_stands_for_rows(flocks, tables, row.key("to_flock"), date)
+    }
+  }
+}
+
+proof fn flock_stands_for_rows(flocks: Flocks, tables: Tables, key: Text, day: Int) {
+  require are_filed(flocks, tables)
+  claim is_housed(flocks, key, day) == has_stay_on(tables.stays.rows, key, day)
+  claim is_done_by(flocks, key, day) == has_no_row_after(tables, key, day)
+}
+
 proof fn any_listing_will_do(rows: [Row], medicine: Row) {
   require are_valid_medicines(rows), rows.has(medicine)
   claim listed_days(rows, medicine.key("medicine")) == medicine.count("withdrawal_days")
@@ -460,6 +485,7 @@ spec fn are_valid(tables: Tables) -> Bool {
     and (every row in tables.treatments.rows { is_valid_treatment(row, tables) })
     and (every row in tables.stays.rows { is_valid_stay(row, tables) })
     and are_valid_batches(tables)
+    and are_valid_transfers(tables)
 }
 
 // Each row reaches the one flock that has its name, and no flock has anything else.
@@ -486,6 +512,7 @@ spec fn is_faithful(records: Records, tables: Tables) -> Bool {
     and has_every_stay
     and has_nothing_else
     and lists_batches(records.batches, tables.batches.rows)
+    and lists_transfers(records.transfers, flocks, tables.transfers.rows)
 }
 
 spec fn has_only_listed_houses(records: Records, rows: [Row]) -> Bool {
@@ -556,6 +583,7 @@ spec fn has_only_own_treatments(flock: Flock, tables: Tables) -> Bool {
 spec fn spells_treatment(row: Row, treatment: Treatment, tables: Tables) -> Bool {
   opaque
   treatment.line == row.line
+    and treatment.carried is none
     and treatment.medicine == row.text("medicine")
     and row.date("first_dose") == treatment.first_dose
     and row.date("last_dose") == treatment.last_dose
@@ -587,6 +615,77 @@ spec fn spells_stay(row: Row, stay: Stay) -> Bool {
     and row.spells("house", stay.house)
     and row.date("moved_in") == stay.moved_in
     and row.date("moved_out") == stay.moved_out
+}
+
+spec fn are_valid_transfers(tables: Tables) -> Bool {
+  tables.transfers.is_whole()
+    and every row in tables.transfers.rows { is_valid_transfer(row, tables) }
+}
+
+spec fn is_valid_transfer(row: Row, tables: Tables) -> Bool {
+  giver = row.key("from_flock")
+  has_valid_cells(row)
+    and row.date("date") is some(date)
+    and has_stay_on(tables.stays.rows, giver, date)
+    and has_stay_on(tables.stays.rows, row.key("to_flock"), date)
+    and if row.key("birds") == "all" {
+      has_no_row_after(tables, giver, date) and not receives(tables.transfers.rows, giver, date)
+    }
+}
+
+spec fn has_stay_on(rows: [Row], flock_key: Text, day: Int) -> Bool {
+  any row in rows {
+    row.key("flock") == flock_key
+      and row.date("moved_in") is some(moved_in)
+      and moved_in <= day <= (row.date("moved_out") else day)
+  }
+}
+
+spec fn has_no_row_after(tables: Tables, flock_key: Text, day: Int) -> Bool {
+  has_no_later_stay = every row in tables.stays.rows {
+    if row.key("flock") == flock_key {
+      row.date("moved_out") is some(moved_out) and moved_out <= day
+    }
+  }
+
+  has_no_later_stay and every row in tables.treatments.rows {
+    if row.key("flock") == flock_key {
+      row.date("first_dose") is some(first_dose) and first_dose <= day
+    }
+  }
+}
+
+spec fn lists_transfers(transfers: [Transfer], flocks: [Flock], rows: [Row]) -> Bool {
+  opaque
+  transfers.size == rows.size
+    and every at, row in rows { spells_transfer(row, transfers[at], flocks) }
+}
+
+spec fn spells_transfer(row: Row, transfer: Transfer, flocks: [Flock]) -> Bool {
+  transfer.giver < flocks.size
+    and transfer.receiver < flocks.size
+    and key_of(flocks[transfer.giver].name) == row.key("from_flock")
+    and key_of(flocks[transfer.receiver].name) == row.key("to_flock")
+    and row.date("date") == transfer.date
+    and transfer.is_all == (row.key("birds") == "all")
+    and transfer.line == row.line
+}
+
+// Every treatment and stay is under its flock's key, and nothing else is.
+spec fn are_filed(flocks: Flocks, tables: Tables) -> Bool {
+  has_nothing_else = every key, flock in flocks {
+    key_of(flock.name) == key
+      and has_only_own_treatments(flock, tables)
+      and has_only_own_stays(flock, tables.stays.rows)
+  }
+
+  has_every_treatment = every row in tables.treatments.rows {
+    flocks.get(row.key("flock")) is some(flock) and has_treatment(flock, row, tables)
+  }
+
+  has_nothing_else and has_every_treatment and every row in tables.stays.rows {
+    flocks.get(row.key("flock")) is some(flock) and has_stay(flock, row)
+  }
 }
 
 spec fn are_valid_batches(tables: Tables) -> Bool {

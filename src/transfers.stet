@@ -1,6 +1,8 @@
-// Reads the transfers' rows, and checks them against the flocks' stays and treatments.
+// Reads the transfers' rows, and checks them against the flocks' stays and treatments. The spec
+// functions at the end deliberately call none of the code above them.
 import ./farm { Day, Flock, FlockId, Name, Transfer }
 import ./sheet { BadRow, Row, Table }
+import ./verdict { is_during }
 
 // The flocks that receive birds, by their names' keys, with the days on which they do.
 type Receipts = Set<(Text, Day)>
@@ -11,14 +13,30 @@ pub fn read_transfers(
   flocks: Map<Text, Flock>,
   edit transfers: List<Transfer>,
 ) -> List<Text> {
+  proved require transfers.is_empty()
+  claim result.is_empty()
+    == (table.is_whole() and every row in table.rows { fits(row, table.rows, flocks) })
+  claim if result.is_empty() {
+    transfers.size == table.rows.size
+      and every at, row in table.rows { spells(row, transfers[at], flocks) }
+  }
+
   receipts = receipts_in(table.rows)
-  table.each_row(row => transfers.push(transfer_in(row, flocks, receipts)))
+  table.each_row(row => {
+    transfer = transfer_in(row, flocks, receipts)
+    prove fits(row, table.rows, flocks)
+    transfers.push(transfer)
+  })
 }
 
 // A row with a bad receiver or date is left out, and refused later.
 fn receipts_in(rows: [Row]) -> Receipts {
+  claim lists_receipts(result, rows)
+
   var receipts: Receipts = Set()
-  for row in rows {
+  for at, row in rows {
+    invariant lists_receipts(receipts, rows[..at])
+
     receiver = row.name("to_flock") catch _ { continue }
     date = row.day("date") catch _ { continue }
     receipts.add((copy receiver.key, date))
@@ -28,6 +46,18 @@ fn receipts_in(rows: [Row]) -> Receipts {
 }
 
 fn transfer_in(row: Row, flocks: Map<Text, Flock>, receipts: Receipts) -> Transfer {
+  claim succeeds
+    == (has_valid_cells(row)
+      and row.date("date") is some(date)
+      and is_housed(flocks, row.key("from_flock"), date)
+      and is_housed(flocks, row.key("to_flock"), date)
+      and if row.key("birds") == "all" {
+        is_done_by(flocks, row.key("from_flock"), date)
+          and not receipts.has((row.key("from_flock"), Day(date)))
+      })
+
+  claim if succeeds { spells(row, result, flocks) }
+
   from = row.name("from_flock")
   to = row.name("to_flock")
   date = row.day("date")
@@ -61,6 +91,9 @@ fn gives_all(row: Row) -> Bool {
 }
 
 fn housed_flock(flocks: Map<Text, Flock>, name: Name, day: Day) -> FlockId? {
+  claim (result is not none) == is_housed(flocks, name.key, day)
+  claim if result is some(id) { id < flocks.size and flocks.key_at(id) == name.key }
+
   id = try flocks.position(name.key)
   if flocks.value_at(id).stays.any(stay => stay.covers(day)) { id } else { none }
 }
@@ -71,6 +104,8 @@ fn no_stay(flock: Str) -> BadRow {
 
 // Says why the flock may still have birds when the day is over.
 fn sign_of_life(flock: Flock, day: Day, receives_birds: Bool) -> Text? {
+  claim (result is none) == (has_nothing_after(flock, day) and not receives_birds)
+
   if flock.stays.first_where(stay => not stay.ends_by(day)) is some(stay) {
     return "has a stay that's open or ends later (stays line {stay.line})"
   }
@@ -80,4 +115,58 @@ fn sign_of_life(flock: Flock, day: Day, receives_birds: Bool) -> Text? {
   }
 
   if receives_birds { "receives birds that day" } else { none }
+}
+
+pub spec fn has_valid_cells(row: Row) -> Bool {
+  row.has_name("from_flock")
+    and row.has_name("to_flock")
+    and row.key("from_flock") != row.key("to_flock")
+    and row.has_name("birds")
+    and (row.key("birds") == "some" or row.key("birds") == "all")
+}
+
+pub spec fn fits(row: Row, rows: [Row], flocks: Map<Text, Flock>) -> Bool {
+  giver = row.key("from_flock")
+  has_valid_cells(row)
+    and row.date("date") is some(date)
+    and is_housed(flocks, giver, date)
+    and is_housed(flocks, row.key("to_flock"), date)
+    and if row.key("birds") == "all" {
+      is_done_by(flocks, giver, date) and not receives(rows, giver, date)
+    }
+}
+
+pub spec fn spells(row: Row, transfer: Transfer, flocks: Map<Text, Flock>) -> Bool {
+  transfer.giver < flocks.size
+    and transfer.receiver < flocks.size
+    and flocks.key_at(transfer.giver) == row.key("from_flock")
+    and flocks.key_at(transfer.receiver) == row.key("to_flock")
+    and row.date("date") == transfer.date
+    and transfer.is_all == (row.key("birds") == "all")
+    and transfer.line == row.line
+}
+
+pub spec fn is_housed(flocks: Map<Text, Flock>, key: Text, day: Int) -> Bool {
+  flocks.get(key) is some(flock) and any stay in flock.stays { is_during(stay, day) }
+}
+
+pub spec fn is_done_by(flocks: Map<Text, Flock>, key: Text, day: Int) -> Bool {
+  if flocks.get(key) is some(flock) { has_nothing_after(flock, day) }
+}
+
+pub spec fn has_nothing_after(flock: Flock, day: Int) -> Bool {
+  (every stay in flock.stays { stay.moved_out is some(moved_out) and moved_out <= day })
+    and every treatment in flock.treatments { treatment.first_dose <= day }
+}
+
+pub spec fn receives(rows: [Row], key: Text, day: Int) -> Bool {
+  any row in rows {
+    row.has_name("to_flock") and row.key("to_flock") == key and row.date("date") == day
+  }
+}
+
+spec fn lists_receipts(receipts: Receipts, rows: [Row]) -> Bool {
+  every receipt: (Text, Day) {
+    receipts.has(receipt) == receives(rows, receipt.0, receipt.1)
+  }
 }

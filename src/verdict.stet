@@ -321,7 +321,7 @@ pub spec fn is_restricted(treatment: Treatment, day: Int) -> Bool {
     }
 }
 
-spec fn is_during(stay: Stay, day: Int) -> Bool {
+pub spec fn is_during(stay: Stay, day: Int) -> Bool {
   stay.moved_in <= day and if stay.moved_out is some(last) { day <= last } else { true }
 }
 
