@@ -1,8 +1,16 @@
-// Follows birds from flock to flock, with the treatments that they carry.
-import ./farm { Carried, Flock, FlockId, Transfer, Treatment }
+// Follows birds from flock to flock, with the treatments that they carry. The spec functions at the
+// end say where a hen can get to, and deliberately call none of the code that they check.
+import ./farm { Carried, Day, Flock, FlockId, Transfer, Treatment }
+import ./verdict { is_during, is_restricted, start_of }
 
 // The transfers out of each flock.
-type Departures = Map<FlockId, List<Transfer>>
+type Departures { by_giver: Map<FlockId, List<Transfer>>, all: ProofOnly<List<Transfer>> }
+  claim every transfer in @all {
+    @by_giver.get(transfer.giver) is some(leaving) and leaving.has(transfer)
+  }
+  claim every giver, leaving in @by_giver {
+    every transfer in leaving { transfer.giver == giver and @all.has(transfer) }
+  }
 
 // The transfer that first brought one treatment to each flock that carries it.
 type Arrivals = Map<FlockId, Transfer>
@@ -10,49 +18,245 @@ type Arrivals = Map<FlockId, Transfer>
 // Returns the same flocks, each with the treatments that it carries among its own, and with the
 // days on which transfers formed and ended it.
 pub fn follow(flocks: [Flock], transfers: [Transfer]) -> List<Flock> {
-  departures = transfers.group_by(transfer => transfer.giver)
-  var followed = copy flocks
-  for dosed, flock in flocks {
-    for treatment in flock.treatments {
-      for receiver, transfer in first_arrivals(departures, dosed, treatment) {
-        carried = Carried { given_to: flock.name, arrived: transfer.date, line: transfer.line }
-        followed[receiver].treatments.push(Treatment { ..treatment, carried })
-      }
+  claim is_followed(result, flocks, transfers)
+
+  treatments = all_treatments(flocks, transfers)
+  formed = days_formed(flocks, transfers)
+  ended = days_ended(transfers)
+  List.filled_by(flocks.size, id => Flock {
+    ..flocks[id],
+    treatments: treatments[id].sorted_by(treatment => treatment.line),
+    formed: formed.get(id),
+    ended: ended.get(id),
+  })
+}
+
+fn days_formed(flocks: [Flock], transfers: [Transfer]) -> Map<FlockId, Day> {
+  claim every id, day in result {
+    any transfer in transfers {
+      transfer.receiver == id and transfer.date == day and forms(transfer, flocks)
     }
   }
 
-  for edit flock in followed { flock.treatments.sort_by(treatment => treatment.line) }
-
-  for transfer in transfers {
-    if transfer.is_all { followed[transfer.giver].ended = transfer.date }
-    if forms_receiver(transfer, flocks) { followed[transfer.receiver].formed = transfer.date }
+  claim every transfer in transfers {
+    if forms(transfer, flocks) { result.has(transfer.receiver) }
   }
 
-  followed
+  var days = Map<FlockId, Day>()
+  for transfer in transfers {
+    if forms_receiver(transfer, flocks) { days[transfer.receiver] = transfer.date }
+  }
+
+  days
 }
 
 fn forms_receiver(transfer: Transfer, flocks: [Flock]) -> Bool {
+  claim result == forms(transfer, flocks)
+
   flocks[transfer.receiver].first_moved_in() == transfer.date
     and flocks[transfer.giver].stay_on_night_of(transfer.date - 1) is not none
 }
 
-// A flock's departures are looked at again whenever an earlier way to reach it is found.
-fn first_arrivals(departures: Departures, dosed: FlockId, treatment: Treatment) -> Arrivals {
-  var arrivals: Arrivals = Map(), reached = Set.of([dosed])
-  while not reached.is_empty() {
-    givers = replace(edit reached, Set())
-    for giver in givers {
-      leaving = departures.get(giver) else continue
-      for transfer in leaving {
-        if is_first_so_far(transfer, arrivals, dosed, treatment) {
-          arrivals[transfer.receiver] = transfer
-          reached.add(transfer.receiver)
+fn days_ended(transfers: [Transfer]) -> Map<FlockId, Day> {
+  claim every id, day in result {
+    any transfer in transfers {
+      transfer.giver == id and transfer.date == day and transfer.is_all
+    }
+  }
+
+  claim every transfer in transfers {
+    if transfer.is_all { result.has(transfer.giver) }
+  }
+
+  var days = Map<FlockId, Day>()
+  for transfer in transfers {
+    if transfer.is_all { days[transfer.giver] = transfer.date }
+  }
+
+  days
+}
+
+// Lists each flock's own treatments and then those that it carries.
+fn all_treatments(flocks: [Flock], transfers: [Transfer]) -> List<List<Treatment>> {
+  claim result.size == flocks.size
+  claim every id, held in result {
+    has_all_due(held, id, flocks, transfers) and has_only_due(held, id, flocks, transfers)
+  }
+
+  departures = Departures.of(transfers)
+  var lists = flocks.map(flock => copy flock.treatments)
+  for dosed, flock in flocks {
+    invariant lists.size == flocks.size
+    invariant every id, held in lists { has_only_due(held, id, flocks, transfers) }
+    invariant every id, held in lists {
+      every own in flocks[id].treatments { held.has(own) }
+    }
+
+    invariant every id, held in lists {
+      every source, done in flocks[..dosed] {
+        every treatment in done.treatments { carries(held, id, transfers, source, treatment) }
+      }
+    }
+
+    for at, treatment in flock.treatments {
+      invariant lists.size == flocks.size
+      invariant every id, held in lists { has_only_due(held, id, flocks, transfers) }
+      invariant every id, held in lists {
+        every own in flocks[id].treatments { held.has(own) }
+      }
+
+      invariant every id, held in lists {
+        every source, done in flocks[..dosed] {
+          every earlier in done.treatments { carries(held, id, transfers, source, earlier) }
         }
       }
+
+      invariant every id, held in lists {
+        every earlier in flock.treatments[..at] { carries(held, id, transfers, dosed, earlier) }
+      }
+
+      add_carried(edit lists, departures, dosed, flock.name, treatment)
+    }
+  }
+
+  lists
+}
+
+// Adds one treatment to the list of each flock that carries it.
+fn add_carried(
+  edit lists: List<List<Treatment>>,
+  departures: Departures,
+  dosed: FlockId,
+  given_to: Str,
+  treatment: Treatment,
+) {
+  claim lists.size == (old lists).size
+  claim every id, held in lists { carries(held, id, departures.all, dosed, treatment) }
+  claim every id, held in lists {
+    every before in (old lists)[id] { held.has(before) }
+  }
+
+  claim every id, held in lists {
+    every each in held {
+      (old lists)[id].has(each) or is_carried(each, id, departures.all, dosed, given_to, treatment)
+    }
+  }
+
+  arrivals = first_arrivals(departures, dosed, treatment)
+  proof none_is_missed(arrivals, departures.all, dosed, treatment)
+  for receiver, transfer in arrivals {
+    invariant lists.size == (old lists).size
+    invariant every id, held in lists {
+      every before in (old lists)[id] { held.has(before) }
+    }
+
+    invariant every id, held in lists {
+      every each in held {
+        (old lists)[id].has(each)
+          or is_carried(each, id, departures.all, dosed, given_to, treatment)
+      }
+    }
+
+    invariant every id, held in lists {
+      if arrivals.get(id) is some(first) and not _rest.has(id) {
+        has_since(held, treatment, first.date)
+      }
+    }
+
+    carried = Carried { given_to, arrived: transfer.date, line: transfer.line }
+    prove is_carried(
+      Treatment { ..treatment, carried },
+      receiver,
+      departures.all,
+      dosed,
+      given_to,
+      treatment,
+    )
+    lists[receiver].push(Treatment { ..treatment, carried })
+  }
+}
+
+fn Departures.of(transfers: [Transfer]) -> Departures {
+  claim identical(result.all, transfers)
+
+  Departures {
+    by_giver: transfers.group_by(transfer => transfer.giver),
+    all: proof_only(transfers),
+  }
+}
+
+// A flock's departures are looked at again whenever an earlier way to reach it is found.
+fn first_arrivals(departures: Departures, dosed: FlockId, treatment: Treatment) -> Arrivals {
+  claim are_brought(result, departures.all, dosed, treatment)
+  claim every transfer in departures.all { is_settled(transfer, result, dosed, treatment) }
+
+  var arrivals: Arrivals = Map(), reached = Set.of([dosed])
+  while not reached.is_empty() {
+    invariant are_brought(arrivals, departures.all, dosed, treatment)
+    invariant every transfer in departures.all {
+      reached.has(transfer.giver) or is_settled(transfer, arrivals, dosed, treatment)
+    }
+
+    givers = replace(edit reached, Set())
+    for giver in givers {
+      invariant are_brought(arrivals, departures.all, dosed, treatment)
+      invariant every transfer in departures.all {
+        reached.has(transfer.giver)
+          or _rest.has(transfer.giver)
+          or is_settled(transfer, arrivals, dosed, treatment)
+      }
+
+      pass_on(departures, giver, dosed, treatment, edit arrivals, edit reached)
     }
   }
 
   arrivals
+}
+
+// Adds each flock whose arrival changes to `reached`.
+fn pass_on(
+  departures: Departures,
+  giver: FlockId,
+  dosed: FlockId,
+  treatment: Treatment,
+  edit arrivals: Arrivals,
+  edit reached: Set<FlockId>,
+) {
+  proved require are_brought(arrivals, departures.all, dosed, treatment)
+  claim are_brought(arrivals, departures.all, dosed, treatment)
+  claim every id: FlockId {
+    if (old reached).has(id) { reached.has(id) }
+  }
+
+  claim every transfer in departures.all {
+    if transfer.giver == giver or is_settled(transfer, old arrivals, dosed, treatment) {
+      reached.has(transfer.giver) or is_settled(transfer, arrivals, dosed, treatment)
+    }
+  }
+
+  leaving = departures.by_giver.get(giver) else return
+  for at, transfer in leaving {
+    invariant are_brought(arrivals, departures.all, dosed, treatment)
+    invariant every id: FlockId {
+      if (old reached).has(id) { reached.has(id) }
+    }
+
+    invariant every done in leaving[..at] {
+      reached.has(giver) or is_settled(done, arrivals, dosed, treatment)
+    }
+
+    invariant every other in departures.all {
+      if is_settled(other, old arrivals, dosed, treatment) {
+        reached.has(other.giver) or is_settled(other, arrivals, dosed, treatment)
+      }
+    }
+
+    if is_first_so_far(transfer, arrivals, dosed, treatment) {
+      proof newly_brought(transfer, arrivals, departures.all, dosed, treatment)
+      arrivals[transfer.receiver] = transfer
+      reached.add(transfer.receiver)
+    }
+  }
 }
 
 // A treatment that has run out isn't carried, since it could restrict nothing.
@@ -62,6 +266,8 @@ fn is_first_so_far(
   dosed: FlockId,
   treatment: Treatment,
 ) -> Bool {
+  claim result == not is_settled(transfer, arrivals, dosed, treatment)
+
   if transfer.receiver == dosed or not treatment.restricts(transfer.date) { return false }
 
   if transfer.giver != dosed {
@@ -71,4 +277,302 @@ fn is_first_so_far(
 
   first = arrivals.get(transfer.receiver) else return true
   (transfer.date, transfer.line) < (first.date, first.line)
+}
+
+pub spec fn is_followed(followed: [Flock], flocks: [Flock], transfers: [Transfer]) -> Bool {
+  followed.size == flocks.size and every id, flock in followed {
+    flock.name == flocks[id].name
+      and flock.stays == flocks[id].stays
+      and has_all_due(flock.treatments, id, flocks, transfers)
+      and has_only_due(flock.treatments, id, flocks, transfers)
+      and has_right_life(flock, id, flocks, transfers)
+  }
+}
+
+spec fn has_all_due(held: [Treatment], id: Int, flocks: [Flock], transfers: [Transfer]) -> Bool {
+  every dosed, flock in flocks {
+    every treatment in flock.treatments {
+      (dosed != id or held.has(treatment)) and carries(held, id, transfers, dosed, treatment)
+    }
+  }
+}
+
+spec fn has_only_due(held: [Treatment], id: Int, flocks: [Flock], transfers: [Transfer]) -> Bool {
+  every each in held {
+    any dosed, flock in flocks {
+      any treatment in flock.treatments {
+        (dosed == id and each == treatment)
+          or is_carried(each, id, transfers, dosed, flock.name, treatment)
+      }
+    }
+  }
+}
+
+spec fn has_right_life(flock: Flock, id: Int, flocks: [Flock], transfers: [Transfer]) -> Bool {
+  is_rightly_formed = if flock.formed is some(day) {
+    any transfer in transfers {
+      transfer.receiver == id and transfer.date == day and forms(transfer, flocks)
+    }
+  } else {
+    every transfer in transfers { not (transfer.receiver == id and forms(transfer, flocks)) }
+  }
+
+  is_rightly_formed
+    and if flock.ended is some(day) {
+      any transfer in transfers {
+        transfer.giver == id and transfer.date == day and transfer.is_all
+      }
+    } else {
+      every transfer in transfers { not (transfer.giver == id and transfer.is_all) }
+    }
+}
+
+spec fn forms(transfer: Transfer, flocks: [Flock]) -> Bool {
+  giver = flocks.get(transfer.giver) else return false
+  receiver = flocks.get(transfer.receiver) else return false
+  (any stay in receiver.stays { stay.moved_in == transfer.date })
+    and (every stay in receiver.stays { stay.moved_in >= transfer.date })
+    and roosts(giver, transfer.date - 1)
+}
+
+spec fn roosts(flock: Flock, night: Int) -> Bool {
+  any stay in flock.stays { is_during(stay, night) and is_during(stay, night + 1) }
+}
+
+// The flock has the treatment by the date of each transfer that can bring it.
+spec fn carries(
+  held: [Treatment],
+  id: Int,
+  transfers: [Transfer],
+  dosed: Int,
+  treatment: Treatment,
+) -> Bool {
+  every transfer in transfers {
+    if transfer.receiver == id and brings(transfer, transfers, dosed, treatment) {
+      has_since(held, treatment, transfer.date)
+    }
+  }
+}
+
+spec fn has_since(held: [Treatment], treatment: Treatment, day: Int) -> Bool {
+  any each in held {
+    is_same_course(each, treatment) and each.carried is some(carried) and carried.arrived <= day
+  }
+}
+
+spec fn is_same_course(a: Treatment, b: Treatment) -> Bool {
+  a.line == b.line
+    and a.medicine == b.medicine
+    and a.first_dose == b.first_dose
+    and a.last_dose == b.last_dose
+    and a.withdrawal_days == b.withdrawal_days
+}
+
+// `held` is the treatment, marked with the first of the transfers that can bring it to the flock.
+spec fn is_carried(
+  held: Treatment,
+  id: Int,
+  transfers: [Transfer],
+  dosed: Int,
+  given_to: Str,
+  treatment: Treatment,
+) -> Bool {
+  opaque
+  is_same_course(held, treatment)
+    and held.carried is some(carried)
+    and carried.given_to == given_to
+    and any first in transfers {
+      first.receiver == id
+        and first.date == carried.arrived
+        and first.line == carried.line
+        and brings(first, transfers, dosed, treatment)
+        and every other in transfers {
+          if other.receiver == id and brings(other, transfers, dosed, treatment) {
+            is_no_later(first, other)
+          }
+        }
+    }
+}
+
+spec fn is_no_later(a: Transfer, b: Transfer) -> Bool {
+  a.date < b.date or (a.date == b.date and a.line <= b.line)
+}
+
+spec fn brings(
+  transfer: Transfer,
+  transfers: [Transfer],
+  dosed: Int,
+  treatment: Treatment,
+) -> Bool {
+  transfer.receiver != dosed
+    and may_have_hen(transfer.giver, transfer.date, transfers, dosed, treatment)
+}
+
+// The transfers that one hen was part of, in the order that she made them.
+spec data Route { steps: List<Transfer> }
+
+// A hen that got the treatment in flock `dosed` can be in flock `id` on the day, still restricted.
+spec fn may_have_hen(
+  id: Int,
+  day: Int,
+  transfers: [Transfer],
+  dosed: Int,
+  treatment: Treatment,
+) -> Bool {
+  opaque
+  is_restricted(treatment, day)
+    and any route: Route { leads_to(route.steps, id, day, transfers, dosed, treatment) }
+}
+
+spec fn leads_to(
+  steps: [Transfer],
+  id: Int,
+  day: Int,
+  transfers: [Transfer],
+  dosed: Int,
+  treatment: Treatment,
+) -> Bool {
+  claim if result { start_of(treatment) <= day }
+
+  last = steps.last() else return id == dosed and start_of(treatment) <= day
+  transfers.has(last)
+    and last.receiver == id
+    and last.date <= day
+    and leads_to(steps[..steps.size - 1], last.giver, last.date, transfers, dosed, treatment)
+}
+
+spec fn are_brought(
+  arrivals: Arrivals,
+  transfers: [Transfer],
+  dosed: Int,
+  treatment: Treatment,
+) -> Bool {
+  every id, transfer in arrivals {
+    transfer.receiver == id
+      and transfers.has(transfer)
+      and brings(transfer, transfers, dosed, treatment)
+  }
+}
+
+// The transfer adds nothing to the arrivals.
+spec fn is_settled(
+  transfer: Transfer,
+  arrivals: Arrivals,
+  dosed: Int,
+  treatment: Treatment,
+) -> Bool {
+  if transfer.receiver != dosed
+      and is_restricted(treatment, transfer.date)
+      and has_arrived(arrivals, dosed, transfer.giver, transfer.date) {
+    arrivals.get(transfer.receiver) is some(first) and is_no_later(first, transfer)
+  }
+}
+
+spec fn has_arrived(arrivals: Arrivals, dosed: Int, id: FlockId, day: Int) -> Bool {
+  id == dosed or (arrivals.get(id) is some(first) and first.date <= day)
+}
+
+proof fn newly_brought(
+  transfer: Transfer,
+  arrivals: Arrivals,
+  transfers: [Transfer],
+  dosed: FlockId,
+  treatment: Treatment,
+) {
+  require are_brought(arrivals, transfers, dosed, treatment),
+    not is_settled(transfer, arrivals, dosed, treatment)
+  claim brings(transfer, transfers, dosed, treatment)
+
+  if transfer.giver == dosed {
+    by_route(Route { steps: [] }, dosed, transfer.date, transfers, dosed, treatment)
+  } else if arrivals.get(transfer.giver) is some(first) {
+    one_more_step(first, transfer.date, transfers, dosed, treatment)
+  }
+}
+
+proof fn by_route(
+  route: Route,
+  id: Int,
+  day: Int,
+  transfers: [Transfer],
+  dosed: Int,
+  treatment: Treatment,
+) {
+  require is_restricted(treatment, day), leads_to(route.steps, id, day, transfers, dosed, treatment)
+  claim may_have_hen(id, day, transfers, dosed, treatment)
+}
+
+proof fn one_more_step(
+  step: Transfer,
+  day: Int,
+  transfers: [Transfer],
+  dosed: Int,
+  treatment: Treatment,
+) {
+  require transfers.has(step), may_have_hen(step.giver, step.date, transfers, dosed, treatment)
+  require step.date <= day, is_restricted(treatment, day)
+  claim may_have_hen(step.receiver, day, transfers, dosed, treatment)
+
+  prove every route: Route {
+    if leads_to(route.steps, step.giver, step.date, transfers, dosed, treatment) {
+      may_have_hen(step.receiver, day, transfers, dosed, treatment)
+    }
+  } by {
+    prove (route.steps + [step])[..route.steps.size] == route.steps
+    by_route(Route { steps: route.steps + [step] }, step.receiver, day, transfers, dosed, treatment)
+  }
+}
+
+// Once no transfer adds anything, the arrivals take in every route.
+proof fn none_is_missed(
+  arrivals: Arrivals,
+  transfers: [Transfer],
+  dosed: FlockId,
+  treatment: Treatment,
+) {
+  require every transfer in transfers { is_settled(transfer, arrivals, dosed, treatment) }
+  claim every transfer in transfers {
+    if brings(transfer, transfers, dosed, treatment) {
+      arrivals.get(transfer.receiver) is some(first) and is_no_later(first, transfer)
+    }
+  }
+
+  prove every transfer in transfers {
+    every route: Route {
+      if is_restricted(treatment, transfer.date)
+          and leads_to(route.steps, transfer.giver, transfer.date, transfers, dosed, treatment) {
+        has_arrived(arrivals, dosed, transfer.giver, transfer.date)
+      }
+    }
+  } by {
+    route_is_followed(
+      route.steps, transfer.giver, transfer.date, arrivals, transfers, dosed, treatment,
+    )
+  }
+}
+
+proof fn route_is_followed(
+  steps: [Transfer],
+  id: FlockId,
+  day: Int,
+  arrivals: Arrivals,
+  transfers: [Transfer],
+  dosed: FlockId,
+  treatment: Treatment,
+) {
+  require every transfer in transfers { is_settled(transfer, arrivals, dosed, treatment) }
+  require is_restricted(treatment, day), leads_to(steps, id, day, transfers, dosed, treatment)
+  claim has_arrived(arrivals, dosed, id, day)
+
+  if steps.last() is some(last) {
+    route_is_followed(
+      steps[..steps.size - 1],
+      last.giver,
+      last.date,
+      arrivals,
+      transfers,
+      dosed,
+      treatment,
+    )
+  }
 }

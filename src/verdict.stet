@@ -163,7 +163,7 @@ pub proof fn no_medicine_is_sold(
 ) {
   require flocks.has(flock), flock.treatments.has(treatment)
   require batch.laid_from <= day <= batch.collected
-  require treatment.first_day() <= day <= (treatment.last_dose else day) + treatment.withdrawal_days
+  require start_of(treatment) <= day <= (treatment.last_dose else day) + treatment.withdrawal_days
 
   claim if reasons_to_reject(flocks, batch, today).is_empty() and not flock.ends_by(day) {
     any stay in flock.stays { stay.moved_in <= day <= (stay.moved_out else day) }
@@ -188,7 +188,7 @@ pub proof fn no_half_move_is_trusted(
 ) {
   require flocks.has(flock), flock.treatments.has(treatment)
   require batch.laid_from <= day <= batch.collected
-  require treatment.first_day() <= day <= (treatment.last_dose else day) + treatment.withdrawal_days
+  require start_of(treatment) <= day <= (treatment.last_dose else day) + treatment.withdrawal_days
 
   claim if reasons_to_reject(flocks, batch, today).is_empty() and not flock.ends_by(day) {
     any stay in flock.stays { stay.moved_in <= day + 1 <= (stay.moved_out else (day + 1)) }
@@ -216,7 +216,7 @@ pub proof fn no_missing_stay_clears_eggs(
 ) {
   require flocks.has(flock), flock.treatments.has(treatment)
   require batch.laid_from <= day <= batch.collected
-  require treatment.first_day() <= day <= (treatment.last_dose else day) + treatment.withdrawal_days
+  require start_of(treatment) <= day <= (treatment.last_dose else day) + treatment.withdrawal_days
   require arrived < left, arrived <= day <= left
   require (flock.formed else arrived) <= arrived, left <= (flock.ended else left)
   require every stay in flock.stays {
@@ -312,8 +312,12 @@ spec fn is_vacant(flocks: [Flock], batch: Batch, day: Int) -> Bool {
     and every flock in flocks { not is_in_house(flock, batch, day) }
 }
 
+pub spec fn start_of(treatment: Treatment) -> Int {
+  if treatment.carried is some(carried) { carried.arrived } else { treatment.first_dose }
+}
+
 pub spec fn is_restricted(treatment: Treatment, day: Int) -> Bool {
-  (if treatment.carried is some(carried) { carried.arrived } else { treatment.first_dose }) <= day
+  start_of(treatment) <= day
     and if treatment.last_dose is some(last) {
       day <= last + treatment.withdrawal_days
     } else {
