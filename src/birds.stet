@@ -1,7 +1,7 @@
 // Follows birds from flock to flock, with the treatments that they carry. The spec functions at the
 // end say where a hen can get to, and deliberately call none of the code that they check.
-import ./farm { Carried, Day, Flock, FlockId, Transfer, Treatment }
-import ./verdict { is_during, is_restricted, start_of }
+import ./farm { Batch, Carried, Day, Flock, FlockId, Transfer, Treatment }
+import ./verdict { is_during, is_in_house, may_be_sold, is_restricted, start_of }
 
 // The transfers out of each flock.
 type Departures { by_giver: Map<FlockId, List<Transfer>>, all: ProofOnly<List<Transfer>> }
@@ -279,7 +279,175 @@ fn is_first_so_far(
   (transfer.date, transfer.line) < (first.date, first.line)
 }
 
+// The harm that must never happen. Take any hen that was dosed in one flock, and that transfers can
+// have taken to flock `id` by a day when she's still restricted. If a batch from that day is
+// cleared, that flock wasn't in its house, and the records account for the nights on both sides.
+pub proof fn no_hen_is_missed(
+  followed: [Flock],
+  flocks: [Flock],
+  transfers: [Transfer],
+  batch: Batch,
+  today: Day,
+  dosed: FlockId,
+  treatment: Treatment,
+  id: FlockId,
+  day: Day,
+) {
+  require is_followed(followed, flocks, transfers)  // `follow` claims it.
+  require dosed < flocks.size, flocks[dosed].treatments.has(treatment), id < flocks.size
+  require may_have_hen(id, day, transfers, dosed, treatment)
+  require batch.laid_from <= day <= batch.collected, may_be_sold(followed, batch, today)
+
+  claim not is_in_house(flocks[id], batch, day)
+  claim roosts(flocks[id], day) or has_given_all(id, day, transfers)
+  claim roosts(flocks[id], day - 1)
+    or has_given_all(id, day - 1, transfers)
+    or any transfer in transfers {
+      transfer.receiver == id and transfer.date == day and forms(transfer, flocks)
+    }
+
+  hen_restricts_flock(followed[id].treatments, id, day, flocks, transfers, dosed, treatment)
+  prove followed.has(followed[id])
+  if followed[id].treatments.first_where(held => is_restricted(held, day)) is some(held) {
+    prove not verdict.taints(followed[id], held, batch)
+      and verdict.is_tracked(followed[id], held, batch)
+    prove not is_in_house(followed[id], batch, day)
+  }
+}
+
+// Nor does ending her flock hide her. She goes on to each flock that it gave all of its birds to,
+// and the chain of them stops at one that has a stay for that night, outside the batch's house.
+pub proof fn no_ending_hides_a_hen(
+  followed: [Flock],
+  flocks: [Flock],
+  transfers: [Transfer],
+  batch: Batch,
+  today: Day,
+  dosed: FlockId,
+  treatment: Treatment,
+  ending: Transfer,
+  day: Day,
+) {
+  require is_followed(followed, flocks, transfers)
+  require are_sound(transfers, flocks)  // `read_records` claims it.
+  require dosed < flocks.size, flocks[dosed].treatments.has(treatment), treatment.carried is none
+  require may_have_hen(ending.giver, day, transfers, dosed, treatment)
+  require transfers.has(ending), ending.is_all, ending.date <= day
+  require batch.laid_from <= day <= batch.collected, may_be_sold(followed, batch, today)
+
+  claim may_have_hen(ending.receiver, day, transfers, dosed, treatment)
+  claim any id, flock in flocks {
+    may_have_hen(id, day, transfers, dosed, treatment)
+      and roosts(flock, day)
+      and not is_in_house(flock, batch, day)
+  }
+
+  decreases day - ending.date
+
+  hen_was_there_at_the_end(ending, day, flocks, transfers, dosed, treatment)
+  one_more_step(ending, day, transfers, dosed, treatment)
+  no_hen_is_missed(
+    followed, flocks, transfers, batch, today, dosed, treatment, ending.receiver, day,
+  )
+  if transfers.first_where(
+    next => next.giver == ending.receiver and next.is_all and next.date <= day
+  ) is some(next) {
+    prove next.date > ending.date
+    no_ending_hides_a_hen(followed, flocks, transfers, batch, today, dosed, treatment, next, day)
+  }
+}
+
+// Good eggs aren't thrown away either. On any day that a flock is restricted, a hen that got that
+// treatment can be in it.
+pub proof fn no_flock_is_restricted_early(
+  followed: [Flock],
+  flocks: [Flock],
+  transfers: [Transfer],
+  id: FlockId,
+  held: Treatment,
+  day: Day,
+) {
+  require is_followed(followed, flocks, transfers)
+  require id < followed.size, followed[id].treatments.has(held), is_restricted(held, day)
+
+  claim any dosed, flock in flocks {
+    any treatment in flock.treatments {
+      is_same_course(held, treatment) and may_have_hen(id, day, transfers, dosed, treatment)
+    }
+  }
+
+  prove every dosed, flock in flocks {
+    every treatment in flock.treatments {
+      if (dosed == id and held == treatment)
+          or is_carried(held, id, transfers, dosed, flock.name, treatment) {
+        is_same_course(held, treatment) and may_have_hen(id, day, transfers, dosed, treatment)
+      }
+    }
+  } by {
+    if dosed == id and held == treatment {
+      by_route(Route { steps: [] }, id, day, transfers, dosed, treatment)
+    } else if transfers.first_where(
+      step => step.receiver == id and step.date <= day and brings(step, transfers, dosed, treatment)
+    ) is some(step) {
+      one_more_step(step, day, transfers, dosed, treatment)
+    }
+  }
+}
+
+// No transfer clears eggs that the flock that was dosed may have laid.
+pub proof fn no_giver_is_let_off(
+  followed: [Flock],
+  flocks: [Flock],
+  transfers: [Transfer],
+  batch: Batch,
+  today: Day,
+  flock: Flock,
+  treatment: Treatment,
+) {
+  require is_followed(followed, flocks, transfers)
+  require flocks.has(flock),
+    flock.treatments.has(treatment),
+    verdict.taints(flock, treatment, batch)
+  claim not may_be_sold(followed, batch, today)
+
+  if flocks.find_where(each => each == flock) is some(id) {
+    prove followed[id].treatments.has(treatment) and verdict.taints(followed[id], treatment, batch)
+  }
+}
+
+// Both flocks of each transfer are housed on its date, and a flock that ends has nothing later.
+pub spec fn are_sound(transfers: [Transfer], flocks: [Flock]) -> Bool {
+  opaque
+  every transfer in transfers {
+    transfer.giver < flocks.size
+      and transfer.receiver < flocks.size
+      and has_stay_on(flocks[transfer.giver], transfer.date)
+      and has_stay_on(flocks[transfer.receiver], transfer.date)
+      and if transfer.is_all {
+        has_nothing_after(flocks[transfer.giver], transfer.date) and every other in transfers {
+          other.receiver != transfer.giver or other.date != transfer.date
+        }
+      }
+  }
+}
+
+pub spec fn has_stay_on(flock: Flock, day: Int) -> Bool {
+  any stay in flock.stays { is_during(stay, day) }
+}
+
+pub spec fn has_nothing_after(flock: Flock, day: Int) -> Bool {
+  (every stay in flock.stays { stay.moved_out is some(moved_out) and moved_out <= day })
+    and every treatment in flock.treatments { treatment.first_dose <= day }
+}
+
+spec fn has_given_all(id: Int, day: Int, transfers: [Transfer]) -> Bool {
+  any transfer in transfers {
+    transfer.giver == id and transfer.is_all and transfer.date <= day
+  }
+}
+
 pub spec fn is_followed(followed: [Flock], flocks: [Flock], transfers: [Transfer]) -> Bool {
+  opaque
   followed.size == flocks.size and every id, flock in followed {
     flock.name == flocks[id].name
       and flock.stays == flocks[id].stays
@@ -574,5 +742,84 @@ proof fn route_is_followed(
       dosed,
       treatment,
     )
+  }
+}
+
+proof fn hen_restricts_flock(
+  held: [Treatment],
+  id: FlockId,
+  day: Day,
+  flocks: [Flock],
+  transfers: [Transfer],
+  dosed: FlockId,
+  treatment: Treatment,
+) {
+  require has_all_due(held, id, flocks, transfers)
+  require dosed < flocks.size, flocks[dosed].treatments.has(treatment)
+  require may_have_hen(id, day, transfers, dosed, treatment)
+  claim any each in held { is_restricted(each, day) }
+
+  last_step(id, day, transfers, dosed, treatment)
+  prove carries(held, id, transfers, dosed, treatment)
+}
+
+proof fn last_step(
+  id: FlockId,
+  day: Day,
+  transfers: [Transfer],
+  dosed: FlockId,
+  treatment: Treatment,
+) {
+  require may_have_hen(id, day, transfers, dosed, treatment)
+  claim is_restricted(treatment, day)
+  claim id == dosed or has_come(id, day, transfers, dosed, treatment)
+
+  prove every route: Route {
+    if id != dosed and leads_to(route.steps, id, day, transfers, dosed, treatment) {
+      has_come(id, day, transfers, dosed, treatment)
+    }
+  } by {
+    if route.steps.last() is some(last) {
+      before = Route { steps: route.steps[..route.steps.size - 1] }
+      by_route(before, last.giver, last.date, transfers, dosed, treatment)
+    }
+  }
+}
+
+spec fn has_come(
+  id: Int,
+  day: Int,
+  transfers: [Transfer],
+  dosed: Int,
+  treatment: Treatment,
+) -> Bool {
+  any step in transfers {
+    step.receiver == id and step.date <= day and brings(step, transfers, dosed, treatment)
+  }
+}
+
+// An ended flock gains no hen and no treatment afterward.
+proof fn hen_was_there_at_the_end(
+  ending: Transfer,
+  day: Day,
+  flocks: [Flock],
+  transfers: [Transfer],
+  dosed: FlockId,
+  treatment: Treatment,
+) {
+  require are_sound(transfers, flocks), transfers.has(ending), ending.is_all, ending.date <= day
+  require dosed < flocks.size, flocks[dosed].treatments.has(treatment), treatment.carried is none
+  require may_have_hen(ending.giver, day, transfers, dosed, treatment)
+  claim may_have_hen(ending.giver, ending.date, transfers, dosed, treatment)
+
+  last_step(ending.giver, day, transfers, dosed, treatment)
+  if ending.giver == dosed {
+    by_route(Route { steps: [] }, dosed, ending.date, transfers, dosed, treatment)
+  } else if transfers.first_where(
+    step => step.receiver == ending.giver and brings(step, transfers, dosed, treatment)
+  ) is some(step) {
+    prove step.date <= ending.date
+    last_step(step.giver, step.date, transfers, dosed, treatment)
+    one_more_step(step, ending.date, transfers, dosed, treatment)
   }
 }

@@ -1,5 +1,6 @@
 // Turns the manager's files into flocks, transfers and batches, or refuses all of them. The spec
 // functions at the end say what the rows mean, and deliberately call none of the code above them.
+import ./birds
 import ./collections { Collections, latest_before }
 import ./farm { Batch, Day, Flock, Name, Stay, Transfer, Treatment, WithdrawalDays }
 import ./sheet { BadRow, Row, Sheet, Table, key_of }
@@ -48,6 +49,7 @@ fn tables_in(sheets: Sheets) -> Tables {
 pub fn read_records(sheets: Sheets) -> Records {
   claim succeeds == are_valid(tables_in(sheets))
   claim if succeeds { is_faithful(result, tables_in(sheets)) }
+  claim if succeeds { birds.are_sound(result.transfers, result.flocks) }
 
   // No verdict rests on a house that the manager didn't list, whichever row names it.
   claim if succeeds {
@@ -344,6 +346,7 @@ fn day_range(row: Row, first_column: Str, last_column: Str) -> (Day, Day?) {
 pub proof fn no_dosed_flock_is_missed(
   tables: Tables,
   known: Records,
+  flocks: [Flock],
   today: Day,
   medicine: Row,
   treatment: Row,
@@ -352,6 +355,7 @@ pub proof fn no_dosed_flock_is_missed(
   day: Day,
 ) {
   require are_valid(tables), is_faithful(known, tables)  // `read_records` claims both.
+  require birds.is_followed(flocks, known.flocks, known.transfers)
 
   require tables.medicines.rows.has(medicine), tables.treatments.rows.has(treatment)
   require tables.stays.rows.has(stay), batch_at < tables.batches.rows.size
@@ -367,34 +371,81 @@ pub proof fn no_dosed_flock_is_missed(
     and moved_in <= day <= (stay.date("moved_out") else day)
   require may_hold_eggs_from(batch, day, tables.batches.rows)
 
-  claim not verdict.may_be_sold(known.flocks, known.batches[batch_at], today)
+  claim not verdict.may_be_sold(flocks, known.batches[batch_at], today)
 
   laid = known.batches[batch_at]
-  any_listing_will_do(tables.medicines.rows, medicine)
   first_laying_day_is_early_enough(tables, batch, day)
   prove laid.laid_from <= day <= laid.collected and laid.house.key == stay.key("house")
+  prove stay.has_name("house") and treatment.has_name("medicine")
+  rows_share_a_flock(tables, known, treatment, stay)
+  prove every flock in known.flocks {
+    every dosed in flock.treatments {
+      if has_stay(flock, stay) and spells_treatment(treatment, dosed, tables) {
+        not verdict.may_be_sold(flocks, laid, today)
+      }
+    }
+  } by {
+    stay_row_houses_flock(flock, stay, laid, day)
+    treatment_row_restricts(tables, medicine, treatment, dosed, day)
+    birds.no_giver_is_let_off(flocks, known.flocks, known.transfers, laid, today, flock, dosed)
+  }
+}
+
+proof fn rows_share_a_flock(tables: Tables, known: Records, treatment: Row, stay: Row) {
+  require is_faithful(known, tables), treatment.key("flock") == stay.key("flock")
+  require tables.treatments.rows.has(treatment), tables.stays.rows.has(stay)
+  claim any flock in known.flocks {
+    has_treatment(flock, treatment, tables) and has_stay(flock, stay)
+  }
+
   prove every flock in known.flocks {
     if has_treatment(flock, treatment, tables) { has_stay(flock, stay) }
   }
+}
 
-  if known.flocks.first_where(each => has_treatment(each, treatment, tables)) is some(flock) {
-    // Naming the stay saves a long search.
-    if flock.stays.first_where(each => spells_stay(stay, each)) is some(housed) {
-      prove housed.house.key == laid.house.key
-        and housed.moved_in <= day <= (housed.moved_out else day)
-    }
+proof fn stay_row_houses_flock(flock: Flock, stay: Row, laid: Batch, day: Day) {
+  require has_stay(flock, stay), stay.has_name("house"), laid.house.key == stay.key("house")
+  require stay.date("moved_in") is some(moved_in)
+    and moved_in <= day <= (stay.date("moved_out") else day)
+  claim verdict.is_in_house(flock, laid, day)
 
-    prove verdict.is_in_house(flock, laid, day)
-    if flock.treatments.first_where(each => spells_treatment(treatment, each, tables))
-        is some(dosed) {
-      // So does spelling out the treatment's days.
-      prove listed_days(tables.medicines.rows, treatment.key("medicine")) == dosed.withdrawal_days
-        and treatment.date("last_dose") == dosed.last_dose
-        and medicine.count("withdrawal_days") == dosed.withdrawal_days
-      prove verdict.is_restricted(dosed, day)
-      prove verdict.taints(flock, dosed, laid)
-    }
+  if flock.stays.first_where(each => spells_stay(stay, each)) is some(housed) {
+    stay_row_covers(stay, housed, laid, day)
   }
+}
+
+proof fn stay_row_covers(row: Row, stay: Stay, laid: Batch, day: Day) {
+  require spells_stay(row, stay), row.has_name("house"), laid.house.key == row.key("house")
+  require row.date("moved_in") is some(moved_in)
+    and moved_in <= day <= (row.date("moved_out") else day)
+  claim stay.house.key == laid.house.key and verdict.is_during(stay, day)
+
+  unfold spells_stay(row, stay)
+  prove row.spells("house", stay.house)
+  prove stay.house.key == row.key("house")
+}
+
+proof fn treatment_row_restricts(
+  tables: Tables,
+  medicine: Row,
+  row: Row,
+  treatment: Treatment,
+  day: Day,
+) {
+  require are_valid_medicines(tables.medicines.rows), tables.medicines.rows.has(medicine)
+  require spells_treatment(row, treatment, tables), row.has_name("medicine")
+  require medicine.key("medicine") == row.key("medicine")
+  require row.date("first_dose") is some(first_dose) and first_dose <= day
+  require medicine.count("withdrawal_days") is some(days)
+    and day <= (row.date("last_dose") else day) + days
+  claim verdict.is_restricted(treatment, day)
+
+  any_listing_will_do(tables.medicines.rows, medicine)
+
+  // Spelling out the treatment's days saves a long search.
+  prove listed_days(tables.medicines.rows, row.key("medicine")) == treatment.withdrawal_days
+    and row.date("last_dose") == treatment.last_dose
+    and medicine.count("withdrawal_days") == treatment.withdrawal_days
 }
 
 // Listing other collections can only count against a batch. If it's cleared, it would also be
@@ -402,6 +453,7 @@ pub proof fn no_dosed_flock_is_missed(
 pub proof fn no_other_batch_clears_eggs(
   tables: Tables,
   known: Records,
+  flocks: [Flock],
   today: Day,
   batch_at: Size,
   alone: Batch,
@@ -413,11 +465,11 @@ pub proof fn no_other_batch_clears_eggs(
   require batch.spells("house", alone.house), batch.date("collected") == alone.collected
   require alone.laid_from == (batch.date("laid_from") else (alone.collected - 1))
 
-  claim if verdict.may_be_sold(known.flocks, known.batches[batch_at], today) {
-    verdict.may_be_sold(known.flocks, alone, today)
+  claim if verdict.may_be_sold(flocks, known.batches[batch_at], today) {
+    verdict.may_be_sold(flocks, alone, today)
   }
 
-  verdict.no_extra_day_clears_eggs(known.flocks, alone, known.batches[batch_at], today)
+  verdict.no_extra_day_clears_eggs(flocks, alone, known.batches[batch_at], today)
 }
 
 // An egg lies in its house until the next collection, unless the manager says otherwise.
@@ -465,7 +517,7 @@ proof fn flocks_stand_for_rows(flocks: Flocks, tables: Tables) {
 
 proof fn flock_stands_for_rows(flocks: Flocks, tables: Tables, key: Text, day: Int) {
   require are_filed(flocks, tables)
-  claim is_housed(flocks, key, day) == has_stay_on(tables.stays.rows, key, day)
+  claim is_housed(flocks, key, day) == has_stay_row(tables.stays.rows, key, day)
   claim is_done_by(flocks, key, day) == has_no_row_after(tables, key, day)
 }
 
@@ -626,14 +678,14 @@ spec fn is_valid_transfer(row: Row, tables: Tables) -> Bool {
   giver = row.key("from_flock")
   has_valid_cells(row)
     and row.date("date") is some(date)
-    and has_stay_on(tables.stays.rows, giver, date)
-    and has_stay_on(tables.stays.rows, row.key("to_flock"), date)
+    and has_stay_row(tables.stays.rows, giver, date)
+    and has_stay_row(tables.stays.rows, row.key("to_flock"), date)
     and if row.key("birds") == "all" {
       has_no_row_after(tables, giver, date) and not receives(tables.transfers.rows, giver, date)
     }
 }
 
-spec fn has_stay_on(rows: [Row], flock_key: Text, day: Int) -> Bool {
+spec fn has_stay_row(rows: [Row], flock_key: Text, day: Int) -> Bool {
   any row in rows {
     row.key("flock") == flock_key
       and row.date("moved_in") is some(moved_in)

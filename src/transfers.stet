@@ -1,8 +1,8 @@
 // Reads the transfers' rows, and checks them against the flocks' stays and treatments. The spec
 // functions at the end deliberately call none of the code above them.
+import ./birds { are_sound, has_nothing_after, has_stay_on }
 import ./farm { Day, Flock, FlockId, Name, Transfer }
 import ./sheet { BadRow, Row, Table }
-import ./verdict { is_during }
 
 // The flocks that receive birds, by their names' keys, with the days on which they do.
 type Receipts = Set<(Text, Day)>
@@ -21,12 +21,17 @@ pub fn read_transfers(
       and every at, row in table.rows { spells(row, transfers[at], flocks) }
   }
 
+  claim if result.is_empty() { are_sound(transfers, flocks.values()) }
+
   receipts = receipts_in(table.rows)
-  table.each_row(row => {
+  problems = table.each_row(row => {
     transfer = transfer_in(row, flocks, receipts)
     prove fits(row, table.rows, flocks)
     transfers.push(transfer)
   })
+
+  proof if problems.is_empty() { fitting_rows_are_sound(table.rows, flocks, transfers) }
+  problems
 }
 
 // A row with a bad receiver or date is left out, and refused later.
@@ -117,6 +122,22 @@ fn sign_of_life(flock: Flock, day: Day, receives_birds: Bool) -> Text? {
   if receives_birds { "receives birds that day" } else { none }
 }
 
+proof fn fitting_rows_are_sound(rows: [Row], flocks: Map<Text, Flock>, transfers: [Transfer]) {
+  require transfers.size == rows.size
+  require every at, row in rows {
+    fits(row, rows, flocks) and spells(row, transfers[at], flocks)
+  }
+
+  claim are_sound(transfers, flocks.values())
+
+  prove every at, transfer in transfers {
+    fits(rows[at], rows, flocks)
+      and spells(rows[at], transfer, flocks)
+      and flocks.get(rows[at].key("from_flock")) == flocks.values()[transfer.giver]
+      and flocks.get(rows[at].key("to_flock")) == flocks.values()[transfer.receiver]
+  }
+}
+
 pub spec fn has_valid_cells(row: Row) -> Bool {
   row.has_name("from_flock")
     and row.has_name("to_flock")
@@ -147,16 +168,11 @@ pub spec fn spells(row: Row, transfer: Transfer, flocks: Map<Text, Flock>) -> Bo
 }
 
 pub spec fn is_housed(flocks: Map<Text, Flock>, key: Text, day: Int) -> Bool {
-  flocks.get(key) is some(flock) and any stay in flock.stays { is_during(stay, day) }
+  flocks.get(key) is some(flock) and has_stay_on(flock, day)
 }
 
 pub spec fn is_done_by(flocks: Map<Text, Flock>, key: Text, day: Int) -> Bool {
   if flocks.get(key) is some(flock) { has_nothing_after(flock, day) }
-}
-
-pub spec fn has_nothing_after(flock: Flock, day: Int) -> Bool {
-  (every stay in flock.stays { stay.moved_out is some(moved_out) and moved_out <= day })
-    and every treatment in flock.treatments { treatment.first_dose <= day }
 }
 
 pub spec fn receives(rows: [Row], key: Text, day: Int) -> Bool {
