@@ -16,11 +16,7 @@ pub fn read_transfers(
   proved require transfers.is_empty()
   claim result.is_empty()
     == (table.is_whole() and every row in table.rows { fits(row, table.rows, flocks) })
-  claim if result.is_empty() {
-    transfers.size == table.rows.size
-      and every at, row in table.rows { spells(row, transfers[at], flocks) }
-  }
-
+  claim if result.is_empty() { are_spelled(transfers, table.rows, flocks) }
   claim if result.is_empty() { are_sound(transfers, flocks.values()) }
 
   receipts = receipts_in(table.rows)
@@ -29,6 +25,12 @@ pub fn read_transfers(
     prove fits(row, table.rows, flocks)
     transfers.push(transfer)
   })
+
+  // These save a long search.
+  prove if problems.is_empty() { are_spelled(transfers, table.rows, flocks) }
+  prove if problems.is_empty() {
+    every row in table.rows { fits(row, table.rows, flocks) }
+  }
 
   proof if problems.is_empty() { fitting_rows_are_sound(table.rows, flocks, transfers) }
   problems
@@ -123,11 +125,7 @@ fn sign_of_life(flock: Flock, day: Day, receives_birds: Bool) -> Text? {
 }
 
 proof fn fitting_rows_are_sound(rows: [Row], flocks: Map<Text, Flock>, transfers: [Transfer]) {
-  require transfers.size == rows.size
-  require every at, row in rows {
-    fits(row, rows, flocks) and spells(row, transfers[at], flocks)
-  }
-
+  require are_spelled(transfers, rows, flocks), every row in rows { fits(row, rows, flocks) }
   claim are_sound(transfers, flocks.values())
 
   prove every at, transfer in transfers {
@@ -155,6 +153,10 @@ pub spec fn fits(row: Row, rows: [Row], flocks: Map<Text, Flock>) -> Bool {
     and if row.key("birds") == "all" {
       is_done_by(flocks, giver, date) and not receives(rows, giver, date)
     }
+}
+
+pub spec fn are_spelled(transfers: [Transfer], rows: [Row], flocks: Map<Text, Flock>) -> Bool {
+  transfers.size == rows.size and every at, row in rows { spells(row, transfers[at], flocks) }
 }
 
 pub spec fn spells(row: Row, transfer: Transfer, flocks: Map<Text, Flock>) -> Bool {
