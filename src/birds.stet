@@ -86,11 +86,7 @@ fn all_treatments(flocks: [Flock], transfers: [Transfer]) -> List<List<Treatment
   departures = Departures.of(transfers)
   var lists = flocks.map(flock => copy flock.treatments)
   for dosed, flock in flocks {
-    invariant lists.size == flocks.size
     invariant every id, held in lists { has_only_due(held, id, flocks, transfers) }
-    invariant every id, held in lists {
-      every own in flocks[id].treatments { held.has(own) }
-    }
 
     invariant every id, held in lists {
       every source, done in flocks[..dosed] {
@@ -99,8 +95,6 @@ fn all_treatments(flocks: [Flock], transfers: [Transfer]) -> List<List<Treatment
     }
 
     for at, treatment in flock.treatments {
-      invariant lists.size == flocks.size
-      invariant every id, held in lists { has_only_due(held, id, flocks, transfers) }
       invariant every id, held in lists {
         every own in flocks[id].treatments { held.has(own) }
       }
@@ -145,18 +139,6 @@ fn add_carried(
   arrivals = first_arrivals(departures, dosed, treatment)
   proof none_is_missed(arrivals, departures.all, dosed, treatment)
   for receiver, transfer in arrivals {
-    invariant lists.size == (old lists).size
-    invariant every id, held in lists {
-      every before in (old lists)[id] { held.has(before) }
-    }
-
-    invariant every id, held in lists {
-      every each in held {
-        (old lists)[id].has(each)
-          or is_carried(each, id, departures.all, dosed, given_to, treatment)
-      }
-    }
-
     invariant every id, held in lists {
       if arrivals.get(id) is some(first) and not _rest.has(id) {
         has_since(held, treatment, first.date)
@@ -192,14 +174,12 @@ fn first_arrivals(departures: Departures, dosed: FlockId, treatment: Treatment) 
 
   var arrivals: Arrivals = Map(), reached = Set.of([dosed])
   while not reached.is_empty() {
-    invariant are_brought(arrivals, departures.all, dosed, treatment)
     invariant every transfer in departures.all {
       reached.has(transfer.giver) or is_settled(transfer, arrivals, dosed, treatment)
     }
 
     givers = replace(edit reached, Set())
     for giver in givers {
-      invariant are_brought(arrivals, departures.all, dosed, treatment)
       invariant every transfer in departures.all {
         reached.has(transfer.giver)
           or _rest.has(transfer.giver)
@@ -307,11 +287,9 @@ pub proof fn no_hen_is_missed(
     }
 
   hen_restricts_flock(followed[id].treatments, id, day, flocks, transfers, dosed, treatment)
-  prove followed.has(followed[id])
   if followed[id].treatments.first_where(held => is_restricted(held, day)) is some(held) {
     prove not verdict.taints(followed[id], held, batch)
       and verdict.is_tracked(followed[id], held, batch)
-    prove not is_in_house(followed[id], batch, day)
   }
 }
 
@@ -344,7 +322,9 @@ pub proof fn no_ending_hides_a_hen(
 
   decreases day - ending.date
 
-  hen_was_there_at_the_end(ending, day, flocks, transfers, dosed, treatment)
+  // An ended flock gains no hen and no treatment afterward, so she was there when it ended.
+  prove may_have_hen(ending.giver, ending.date, transfers, dosed, treatment)
+
   one_more_step(ending, day, transfers, dosed, treatment)
   no_hen_is_missed(
     followed, flocks, transfers, batch, today, dosed, treatment, ending.receiver, day,
@@ -352,6 +332,7 @@ pub proof fn no_ending_hides_a_hen(
   if transfers.first_where(
     next => next.giver == ending.receiver and next.is_all and next.date <= day
   ) is some(next) {
+    // A flock can't end on a day when it receives birds, so the chain can't go round in a circle.
     prove next.date > ending.date
     no_ending_hides_a_hen(followed, flocks, transfers, batch, today, dosed, treatment, next, day)
   }
@@ -758,68 +739,4 @@ proof fn hen_restricts_flock(
   require dosed < flocks.size, flocks[dosed].treatments.has(treatment)
   require may_have_hen(id, day, transfers, dosed, treatment)
   claim any each in held { is_restricted(each, day) }
-
-  last_step(id, day, transfers, dosed, treatment)
-  prove carries(held, id, transfers, dosed, treatment)
-}
-
-proof fn last_step(
-  id: FlockId,
-  day: Day,
-  transfers: [Transfer],
-  dosed: FlockId,
-  treatment: Treatment,
-) {
-  require may_have_hen(id, day, transfers, dosed, treatment)
-  claim is_restricted(treatment, day)
-  claim id == dosed or has_come(id, day, transfers, dosed, treatment)
-
-  prove every route: Route {
-    if id != dosed and leads_to(route.steps, id, day, transfers, dosed, treatment) {
-      has_come(id, day, transfers, dosed, treatment)
-    }
-  } by {
-    if route.steps.last() is some(last) {
-      before = Route { steps: route.steps[..route.steps.size - 1] }
-      by_route(before, last.giver, last.date, transfers, dosed, treatment)
-    }
-  }
-}
-
-spec fn has_come(
-  id: Int,
-  day: Int,
-  transfers: [Transfer],
-  dosed: Int,
-  treatment: Treatment,
-) -> Bool {
-  any step in transfers {
-    step.receiver == id and step.date <= day and brings(step, transfers, dosed, treatment)
-  }
-}
-
-// An ended flock gains no hen and no treatment afterward.
-proof fn hen_was_there_at_the_end(
-  ending: Transfer,
-  day: Day,
-  flocks: [Flock],
-  transfers: [Transfer],
-  dosed: FlockId,
-  treatment: Treatment,
-) {
-  require are_sound(transfers, flocks), transfers.has(ending), ending.is_all, ending.date <= day
-  require dosed < flocks.size, flocks[dosed].treatments.has(treatment), treatment.carried is none
-  require may_have_hen(ending.giver, day, transfers, dosed, treatment)
-  claim may_have_hen(ending.giver, ending.date, transfers, dosed, treatment)
-
-  last_step(ending.giver, day, transfers, dosed, treatment)
-  if ending.giver == dosed {
-    by_route(Route { steps: [] }, dosed, ending.date, transfers, dosed, treatment)
-  } else if transfers.first_where(
-    step => step.receiver == ending.giver and brings(step, transfers, dosed, treatment)
-  ) is some(step) {
-    prove step.date <= ending.date
-    last_step(step.giver, step.date, transfers, dosed, treatment)
-    one_more_step(step, ending.date, transfers, dosed, treatment)
-  }
 }

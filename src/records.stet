@@ -397,10 +397,6 @@ proof fn rows_share_a_flock(tables: Tables, known: Records, treatment: Row, stay
   claim any flock in known.flocks {
     has_treatment(flock, treatment, tables) and has_stay(flock, stay)
   }
-
-  prove every flock in known.flocks {
-    if has_treatment(flock, treatment, tables) { has_stay(flock, stay) }
-  }
 }
 
 proof fn stay_row_houses_flock(flock: Flock, stay: Row, laid: Batch, day: Day) {
@@ -408,21 +404,6 @@ proof fn stay_row_houses_flock(flock: Flock, stay: Row, laid: Batch, day: Day) {
   require stay.date("moved_in") is some(moved_in)
     and moved_in <= day <= (stay.date("moved_out") else day)
   claim verdict.is_in_house(flock, laid, day)
-
-  if flock.stays.first_where(each => spells_stay(stay, each)) is some(housed) {
-    stay_row_covers(stay, housed, laid, day)
-  }
-}
-
-proof fn stay_row_covers(row: Row, stay: Stay, laid: Batch, day: Day) {
-  require spells_stay(row, stay), row.has_name("house"), laid.house.key == row.key("house")
-  require row.date("moved_in") is some(moved_in)
-    and moved_in <= day <= (row.date("moved_out") else day)
-  claim stay.house.key == laid.house.key and verdict.is_during(stay, day)
-
-  unfold spells_stay(row, stay)
-  prove row.spells("house", stay.house)
-  prove stay.house.key == row.key("house")
 }
 
 proof fn treatment_row_restricts(

@@ -26,12 +26,8 @@ pub fn read_transfers(
     transfers.push(transfer)
   })
 
-  // These save a long search.
+  // This saves a long search.
   prove if problems.is_empty() { are_spelled(transfers, table.rows, flocks) }
-  prove if problems.is_empty() {
-    every row in table.rows { fits(row, table.rows, flocks) }
-  }
-
   proof if problems.is_empty() { fitting_rows_are_sound(table.rows, flocks, transfers) }
   problems
 }
@@ -41,9 +37,7 @@ fn receipts_in(rows: [Row]) -> Receipts {
   claim lists_receipts(result, rows)
 
   var receipts: Receipts = Set()
-  for at, row in rows {
-    invariant lists_receipts(receipts, rows[..at])
-
+  for row in rows {
     receiver = row.name("to_flock") catch _ { continue }
     date = row.day("date") catch _ { continue }
     receipts.add((copy receiver.key, date))
@@ -127,13 +121,6 @@ fn sign_of_life(flock: Flock, day: Day, receives_birds: Bool) -> Text? {
 proof fn fitting_rows_are_sound(rows: [Row], flocks: Map<Text, Flock>, transfers: [Transfer]) {
   require are_spelled(transfers, rows, flocks), every row in rows { fits(row, rows, flocks) }
   claim are_sound(transfers, flocks.values())
-
-  prove every at, transfer in transfers {
-    fits(rows[at], rows, flocks)
-      and spells(rows[at], transfer, flocks)
-      and flocks.get(rows[at].key("from_flock")) == flocks.values()[transfer.giver]
-      and flocks.get(rows[at].key("to_flock")) == flocks.values()[transfer.receiver]
-  }
 }
 
 pub spec fn has_valid_cells(row: Row) -> Bool {
