@@ -1,7 +1,8 @@
 # eggcheck
 
 Checks egg batches against flock medication records, and rejects any that may have been laid during
-a withdrawal period. The restriction follows the birds as they move between houses.
+a withdrawal period. The restriction follows the birds as they move between houses, and as flocks
+are split, merged or renamed.
 
 ## Running it
 Build it with `stet build`, and give it the five record files:
@@ -31,6 +32,8 @@ cleared   2026-03-16  South
 It exits with 0 if every batch is cleared, 1 if any is rejected, 2 if nothing could be checked, and
 3 if the report couldn't be written. It changes no files.
 
+If birds have passed from one flock to another, also give it `--transfers`, as shown below.
+
 ## The files
 Each is a UTF-8 CSV file, as a spreadsheet saves it. example/ has a set to copy.
 
@@ -41,6 +44,7 @@ Each is a UTF-8 CSV file, as a spreadsheet saves it. example/ has a set to copy.
 | stays | `flock,house,moved_in,moved_out` | `moved_out`, while the flock is still there |
 | batches | `house,collected,laid_from` | `laid_from`, if the house's previous collection is listed, or was the day before |
 | houses | `house` | Nothing |
+| transfers, which is optional | `from_flock,to_flock,date,birds` | Nothing |
 
 The houses file lists every place where birds may be, including ones such as `off farm`. Listing one
 twice is harmless.
@@ -67,16 +71,69 @@ A batch is rejected if, on any of its laying days:
 - a restricted flock was unaccounted for, and so could have been in any house. That's the days on
   both sides of any night that none of its stays covers, as when it moves out on March 6 and in on
   March 7. The night before its first stay is one, which matters if it's dosed on arrival. If it was
-  sold, culled or still at the supplier, add a stay in a listed house such as `off farm`.
+  sold, culled or still at the supplier, add a stay in a listed house such as `off farm`. A transfer
+  can also account for a night, as described below.
 - no flock is recorded in its house.
 - a flock in its house is also recorded in another, and wasn't moving between them that day.
 
 It's also rejected if its collection date is after today. Every other batch is cleared.
 
-The verdicts are only as good as the records, so the command warns on standard error of two possible
-typos: a first dose after today, and a treatment whose flock has no stay that begins on or before
-its first dose. Keep a flock's name for life. Birds under a new name need their treatments listed
-under it too.
+The verdicts are only as good as the records, so the command warns on standard error of three
+possible typos: a first dose after today, a transfer after today, and a treatment whose flock has no
+stay that begins on or before its first dose. Only the flock that was dosed is warned of.
+
+## Splitting, merging and renaming flocks
+A row of the transfers file says that birds left one flock, the giver, and joined another, the
+receiver. `birds` is `some`, or `all` if the giver has none left, which ends it that day. To rename
+a flock, give `all` of it to the new name. Stays still say where each flock lives.
+
+In example/hospital/, some Reds go to a hospital pen on March 2, are dosed there, and come back on
+March 10:
+
+```text
+flock,house,moved_in,moved_out
+Reds,North,2026-01-05,
+Sick,Pen,2026-03-02,2026-03-10
+
+from_flock,to_flock,date,birds
+Reds,Sick,2026-03-02,some
+Sick,Reds,2026-03-10,all
+
+flock,medicine,first_dose,last_dose
+Sick,Wormer,2026-03-02,2026-03-04
+```
+```sh
+cd example/hospital
+../../tmp/main --medicines ../medicines.csv --treatments treatments.csv --stays stays.csv \
+  --batches batches.csv --houses houses.csv --transfers transfers.csv
+```
+```text
+REJECTED  2026-03-03  Pen (laid 2026-03-02 to 2026-03-03)
+    flock Sick was in this house while restricted by Wormer (treatments line 2) from 2026-03-02 through 2026-03-14
+cleared   2026-03-09  North
+REJECTED  2026-03-10  North (laid 2026-03-09 to 2026-03-10)
+    flock Reds was in this house while restricted by Wormer (treatments line 2) from 2026-03-10 through 2026-03-14, given to flock Sick and carried by transfers line 3
+cleared   2026-03-16  North
+4 batches: 2 cleared, 2 rejected
+```
+
+**A dose that's given before the birds leave belongs under the giver,** even on the day that they
+go. Under the receiver, it wouldn't count against the house that they left.
+
+- **What birds carry.** The receiver carries each of the giver's treatments whose first dose is on
+  or before the transfer's date. That restricts the whole receiver from that date through the
+  treatment's usual final day, even if the birds left mid-course. The giver keeps its treatments,
+  and gets none from the receiver.
+- **Passing it on.** A carried treatment counts like the flock's own, and passes on by any transfer
+  on or after the day that it arrived. A reason names the flock that was dosed, and the transfer
+  that first brought the treatment: the earliest, and then the one on the lowest line.
+- **Gaps.** An ended flock needs no stay for the night after its last day, or later. The night
+  before a flock's first stay is no gap if, on the day that the stay begins, it receives birds from
+  a flock with a stay covering that night.
+- **Mistakes.** A transfer is refused if both flocks are the same, or either has no stay covering
+  the date. So is an `all` whose giver has a stay that's open or ends later, has a later first dose,
+  or receives birds that day. Once a pen's flock has ended, its next patients need a new name.
+  Repeated rows are harmless, and several rows may end one flock on one day.
 
 ## What it can't see
 Each of these slips can still clear medicated eggs, with no warning:
@@ -85,33 +142,53 @@ Each of these slips can still clear medicated eggs, with no warning:
 - **A written `laid_from` that's too late.** It's believed, even if the previous batch is earlier.
 - **A same-day visit that's left out.** If a flock goes to another house and is back that night, its
   stays have no gap to show it.
+- **A missing or misdated transfer.** Birds that join a flock without a row, or on another day than
+  the row says, may bring it a treatment that the records don't.
+- **A dose under the receiver that was given before the birds left.** It only gets a warning if it
+  comes before all of the receiver's stays.
 
 ## What's proved
 These hold for any input, on runs that end without a crash.
 
-**Reading the files** (src/sheet.stet, src/records.stet, src/collections.stet)
+**Reading the files** (src/sheet.stet, src/records.stet, src/collections.stet, src/transfers.stet)
 - Each file is the one that its option names. Unless it's refused, it's valid CSV, and all its rows
   are read, in order, apart from blank ones.
 - Once the files are split into rows, they're accepted exactly when none is damaged and every row is
   valid. A bad name, date or number, dates that run backward, an unlisted medicine or house, a line
-  break in a cell or two rows that disagree about a medicine or a batch always stops the check.
+  break in a cell or two rows that disagree about a medicine or a batch always stops the check. So
+  does each of the mistakes in a transfer that are listed above.
 - No batch is cleared while any stay or batch names a house that isn't listed.
 - Every treatment and stay reaches the one flock that has its name, with its own dates and its own
-  medicine's withdrawal days. No flock gets any other. Each batch row becomes one batch, and a blank
-  `laid_from` is the house's latest earlier collection, or the day before if there's none.
+  medicine's withdrawal days. No flock is read with any other. Each batch row becomes one batch, and
+  a blank `laid_from` is the house's latest earlier collection, or the day before if there's none.
+  Each transfer row becomes one transfer, between the two flocks that it names.
 - If the rows put a flock in a batch's house on a laying day when it was restricted, that batch
   isn't cleared, whatever the other rows say. With a blank `laid_from`, that covers every day from
   the house's previous listed collection through its own.
 - Reaching back to the previous collection never clears a batch that would be rejected on its
   collection day and the day before alone.
 
+**Following the birds** (src/birds.stet)
+- No batch is cleared if a dosed hen, by any chain of transfers in order of their dates, can have
+  been in a flock in its house on a laying day while she was restricted. The chain starts with the
+  flock that the treatment is listed under.
+- Nor is it cleared if any flock that she can be in that day is unaccounted for. If that flock has
+  ended, she's followed into each one that it gave `all` to, and some flock that she can be in has a
+  stay for that night and isn't in the batch's house.
+- On any day that a flock is restricted by a treatment, it's the flock that was dosed, or such a
+  chain leads to it by that day.
+- A flock keeps its own treatments and stays. Each treatment that it carries is marked with the
+  flock that was dosed, and the first transfer that can bring it.
+
 **Judging a batch** (src/verdict.stet)
 - A batch is cleared exactly when none of the reasons above applies.
-- If it's cleared, every flock that was restricted on one of its laying days is on record somewhere
-  that day, and never in the batch's house. It's also on record the day before and the next day.
-  Some flock is on record in the batch's house on each laying day.
+- If it's cleared, every flock that was restricted on one of its laying days is never on record in
+  the batch's house that day. It's on record somewhere that day and the next, unless it has ended,
+  and the day before, unless it had ended or was just formed by a transfer. Some flock is on record
+  in the batch's house on each laying day.
 - Leaving out a stay of one night or more never clears eggs that the flock laid there while it was
-  restricted, as long as no other row puts it somewhere during that stay.
+  restricted, as long as no other row puts it somewhere during that stay, and the stay isn't before
+  a transfer formed the flock or after one ended it.
 - Each treatment behind a rejection is among its reasons, with its flock, and every reason is true.
 
 **The report and the exit code** (src/report.stet, src/main.stet)
@@ -129,10 +206,12 @@ These hold for any input, on runs that end without a crash.
   name, line numbers, and that a sound file isn't called damaged. A row with any ASCII letter, digit
   or punctuation is proved not to count as blank, and the rest of that rule is tested.
 - **Today's date,** in time zones on both sides of UTC.
-- **The rest of a rejection's text:** its dates, which flock goes with which treatment, the reasons
-  that name no treatment, and that it says nothing more. Tests compare the whole report with a
-  simple model's, on generated farms and on each way to move a treated flock.
+- **The rest of a rejection's text:** its dates, which flock goes with which treatment, a carried
+  treatment's ending, that each treatment is given once and in order, the reasons that name no
+  treatment, and that it says nothing more. Tests compare the whole report with a simple model's, on
+  generated farms with and without transfers, and on each way to move a treated flock.
 - **Standard error:** the warnings, and the wording of refusals. The warnings of early treatments
   are compared with the model's too.
-- **That it doesn't crash,** on files with a damaged byte and at full size. A script checks ten
-  years of a 50-house farm, whose 168,000 batches take about six seconds and 60 MB.
+- **That it finishes and doesn't crash,** on files with a damaged byte and at full size. A script
+  checks ten years of a 50-house farm, whose 168,000 batches take a few seconds and 65 MB.
+  Another checks 67,200 batches with 7,180 transfers, in about the same time.

@@ -15,7 +15,7 @@ import ./warnings
 // Each file is a CSV with the headings below, and dates are written YYYY-MM-DD.
 // A move has one date, which is both the old stay's moved_out and the new one's moved_in.
 // A house's first listed batch is laid from the day before, unless its laid_from says otherwise.
-// Birds that join another flock carry their treatments to it, if a transfer says so.
+// Birds that join another flock carry their treatments to it, if --transfers has a row for them.
 // Exits with 0 if every batch is cleared, 1 if any is rejected, 2 if nothing could be checked, and
 // 3 if the report couldn't be written.
 data Options {
