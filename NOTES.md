@@ -1,11 +1,10 @@
 # Notes
 
 ## Open questions about the spec
-1. Should a new flock that's dosed *before* the day that it's formed still be excused the night
-   before? The ticket excuses that night whenever the giver has a stay for it, so the command does.
-   Such a dose gets a warning, and every house's batches are rejected up to the day before the
-   transfer. But if the dosed hens spent that morning in the giver's house, its batch that's laid
-   from that day is cleared, which strains rule 15. Keeping the gap would cost one more day's eggs.
+1. May a vet's withdrawal days be *fewer* than the medicine's? The ticket takes the number as it's
+   written, but speaks only of a longer period, and doesn't lift rule 1. So rule 1 is kept: with 2
+   written for a 10-day Wormer, the 10 days count. If a vet really has shortened the period, that
+   costs good eggs. Believing it would let a 2 that's typed for 28 clear medicated ones.
 
 ## Rules that must always hold
 1. No batch is cleared if a hen may have laid into it between her first dose and the end of that
@@ -31,21 +30,25 @@
     and in on the next. A gap in an unrestricted flock's stays doesn't affect other houses. Only a
     transfer excuses a night: those from the day that a flock gives `all` its birds, and the one
     before its first stay, if on that stay's first day it receives birds from a flock with a stay
-    covering that night.
+    covering that night, and it has no first dose of its own before that day.
 13. A flock in two houses at once, other than on a moving day, is a mistake and not a split flock.
     Neither house's batches are cleared for those days.
 14. No batch is cleared ahead of its collection date.
 15. No batch is cleared if a hen may have laid into it while restricted, however many flocks she has
     passed through. A transfer carries each treatment that the giver has by its date, and that
-    restricts the whole receiver from then through the usual final day, like one of its own.
+    restricts the whole receiver from then through that treatment's final day, like one of its own.
 16. A flock is never restricted by a treatment that no bird could yet have brought to it.
 17. Ending a flock never hides a restricted hen: on a day when the flock that now has her is
     unaccounted for, no batch is cleared.
+18. No batch is cleared if a hen may have laid into it between her first dose and the end of the
+    vet's days, whichever flock she's in by then. Those are the treatment's `withdrawal_days`,
+    counted from its last dose. A blank, or no such column, means the medicine's days.
+19. The days written for one treatment never change another's final day.
 
 ## Other rules that a user would notice
-- Every heading has to be there, even over a column of blanks. Its capitals don't matter, and a
-  space may stand for an underscore. No heading may be repeated, even over ignored columns, and only
-  empty lines may come above the headings.
+- Every heading but the treatments' `withdrawal_days` has to be there, even over a column of blanks.
+  A heading's capitals don't matter, and a space may stand for an underscore. No heading may be
+  repeated, even over ignored columns, and only empty lines may come above the headings.
 - Blank rows are skipped, but a line of only spaces has too few cells and is refused, unless the
   file has just one column. A file with only its headings is accepted, and an empty file isn't.
 - While the medicines file has a mistake, those in the treatments aren't listed. Nor are those in
@@ -63,6 +66,8 @@
 - Sharing a house doesn't restrict the other flocks once the treated one has gone.
 - One day's transfers have no order, so a treatment passes along all of them. A reason names the
   lowest line whose giver had the treatment that day, even if those birds were going back.
+- A flock's own dose before its first stay keeps the night before that stay a gap even if the dose
+  has worn off, so the gap counts for the treatments that the flock carries too.
 - A transfer with several mistakes is refused for the first that's found.
 - Naming a file option twice is refused. Today is the date in the machine's time zone.
 - Warnings change no verdict and no exit code. One treatment can get both kinds, and a flock is
