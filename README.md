@@ -129,7 +129,8 @@ go. Under the receiver, it wouldn't count against the house that they left.
   that first brought the treatment: the earliest, and then the one on the lowest line.
 - **Gaps.** An ended flock needs no stay for the night after its last day, or later. The night
   before a flock's first stay is no gap if, on the day that the stay begins, it receives birds from
-  a flock with a stay covering that night.
+  a flock with a stay covering that night. But it's still a gap if the flock has a first dose of its
+  own that's dated before that day.
 - **Mistakes.** A transfer is refused if both flocks are the same, or either has no stay covering
   the date. So is an `all` whose giver has a stay that's open or ends later, has a later first dose,
   or receives birds that day. Once a pen's flock has ended, its next patients need a new name.

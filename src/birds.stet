@@ -50,10 +50,13 @@ fn days_formed(flocks: [Flock], transfers: [Transfer]) -> Map<FlockId, Day> {
   days
 }
 
+// A flock that was dosed before its first stay already had birds, which no giver accounts for.
 fn forms_receiver(transfer: Transfer, flocks: [Flock]) -> Bool {
   claim result == forms(transfer, flocks)
 
-  flocks[transfer.receiver].first_moved_in() == transfer.date
+  receiver = flocks[transfer.receiver]
+  receiver.first_moved_in() == transfer.date
+    and not receiver.treatments.any(treatment => treatment.first_dose < transfer.date)
     and flocks[transfer.giver].stay_on_night_of(transfer.date - 1) is not none
 }
 
@@ -481,6 +484,7 @@ spec fn forms(transfer: Transfer, flocks: [Flock]) -> Bool {
   receiver = flocks.get(transfer.receiver) else return false
   (any stay in receiver.stays { stay.moved_in == transfer.date })
     and (every stay in receiver.stays { stay.moved_in >= transfer.date })
+    and (every treatment in receiver.treatments { treatment.first_dose >= transfer.date })
     and roosts(giver, transfer.date - 1)
 }
 

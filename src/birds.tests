@@ -100,6 +100,17 @@ test "a flock is formed on its first stay's first day, by a giver that was house
   expect day_formed(housed([(0, 5), (6, none)]), housed([(6, none)])) is none
 }
 
+test "no transfer forms a flock that has an earlier dose of its own, even one that has worn off" {
+  first_dose: Day = each(-99, 5, 6, 7)
+  receiver = Flock { ..housed([(6, none)]), treatments: [dose(8), dose(first_dose, line: 3)] }
+  expect day_formed(housed([(0, none)]), receiver) == if first_dose < 6 { none } else { 6 }
+}
+
+test "an earlier dose that a flock only carries doesn't stop it from being formed" {
+  giver = Flock { ..housed([(0, none)]), treatments: [dose(2)] }
+  expect day_formed(giver, housed([(6, none)])) == 6
+}
+
 test "a long chain is followed promptly, even if it's listed backward" {
   count = 50_000
   rows = List.filled_by(count - 1, n => (FlockId(count - n - 2), FlockId(count - n - 1), Day(6)))

@@ -28,7 +28,7 @@ pub data Flock {
   name: Text,
   stays: List<Stay>,
   treatments: List<Treatment>,
-  formed: Day? = none,  // Its first stay's first day, if another flock had its birds overnight.
+  formed: Day? = none,  // Its first stay's first day, if a transfer excuses the night before.
   ended: Day? = none,   // The day that it gave away the last of its birds.
 }
 

@@ -261,7 +261,9 @@ fn is_gap(farm: Farm, hen: Hen, night: Int) -> Bool {
   is_with_giver = farm.handovers.any(
     each => each.to == hen and each.day == night + 1 and is_housed_overnight(farm, each.from, night)
   )
-  not (is_housed_overnight(farm, hen, night) or has_ended or (is_with_giver and not has_begun))
+  was_dosed = farm.courses.any(course => course.hen == hen and course.start <= night)
+  is_excused = has_ended or (is_with_giver and not has_begun and not was_dosed)
+  not (is_housed_overnight(farm, hen, night) or is_excused)
 }
 
 fn is_unaccounted_for(farm: Farm, hen: Hen, day: Int) -> Bool {
@@ -938,6 +940,27 @@ test "a future transfer is warned of, and the treatment that it carries only onc
       stdout: "cleared   2026-03-07  North\n1 batch: 1 cleared, 0 rejected\n",
       stderr: "eggcheck: warning: treatments line 2: first_dose is after today. Check the date\n"
         + "eggcheck: warning: transfers line 2: date is after today. Check the date\n",
+    },
+  )
+}
+
+test "no transfer excuses the night before the first stay of a flock that's already dosed"
+    with scenarios {
+  reason = "    flock Sick could have been in any house on 2026-03-06, since its stays don't "
+    + "account for it, while restricted by Wormer (treatments line 2) from 2026-03-02 "
+    + "through 2026-03-14\n"
+  expect_with_transfers(
+    treatments: "Sick,Wormer,2026-03-02,2026-03-04\n",
+    stays: "Reds,North,2026-01-05,\nWhites,East,2026-01-05,\nSick,Pen,2026-03-06,\n",
+    transfers: "Reds,Sick,2026-03-06,some\n",
+    batches: "North,2026-03-07,\nEast,2026-03-07,\nNorth,2026-03-08,\n",
+    result: CommandResult {
+      exit_code: 1,
+      stdout: "REJECTED  2026-03-07  North (laid 2026-03-06 to 2026-03-07)\n{reason}"
+        + "REJECTED  2026-03-07  East (laid 2026-03-06 to 2026-03-07)\n{reason}"
+        + "cleared   2026-03-08  North\n3 batches: 1 cleared, 2 rejected\n",
+      stderr: "eggcheck: warning: treatments line 2: flock Sick has no stay that begins on or "
+        + "before first_dose. Check the date and the flock\n",
     },
   )
 }
