@@ -40,7 +40,7 @@ Each is a UTF-8 CSV file, as a spreadsheet saves it. example/ has a set to copy.
 | File | Headings | What may be blank |
 |-|-|-|
 | medicines | `medicine,withdrawal_days` | Nothing |
-| treatments | `flock,medicine,first_dose,last_dose` | `last_dose`, while dosing goes on. For a single dose, repeat the date |
+| treatments | `flock,medicine,first_dose,last_dose`, and optionally `withdrawal_days` | `last_dose`, while dosing goes on. For a single dose, repeat the date. `withdrawal_days`, for the medicine's days |
 | stays | `flock,house,moved_in,moved_out` | `moved_out`, while the flock is still there |
 | batches | `house,collected,laid_from` | `laid_from`, if the house's previous collection is listed, or was the day before |
 | houses | `house` | Nothing |
@@ -48,6 +48,12 @@ Each is a UTF-8 CSV file, as a spreadsheet saves it. example/ has a set to copy.
 
 The houses file lists every place where birds may be, including ones such as `off farm`. Listing one
 twice is harmless.
+
+If a vet's prescription has its own withdrawal, such as 28 days for a double dose, write that whole
+number in the treatment's `withdrawal_days`. It counts for that treatment alone, in every flock that
+carries it, and the medicine must still be listed. A blank, or a file without the column, means the
+medicine's days. So does a number below the medicine's, since its period is never cut short.
+**Check that heading's spelling: a misspelled one is ignored like any other column.**
 
 Dates are YYYY-MM-DD. Rows and columns may be in any order, and other columns are ignored. Capitals
 and extra spaces in names don't matter. If a row is wrong, or names a medicine or a house that isn't
@@ -60,9 +66,9 @@ listed, the command says where and clears nothing.
   one if the file leaves out some collections. If the house was emptied of birds and eggs since its
   previous collection, write the day that the new flock moved in.
 - **Final days.** A flock is restricted from its first dose through its last dose plus the
-  withdrawal days. A last dose on March 4 with 10 days restricts it through March 14, so with daily
-  collections the first batch that can be cleared is March 16's. With no last dose, it stays
-  restricted. Each treatment counts alone.
+  withdrawal days, which are the medicine's, or the vet's if those are more. A last dose on March 4
+  with 10 days restricts it through March 14, so with daily collections the first batch that can be
+  cleared is March 16's. With no last dose, it stays restricted. Each treatment counts alone.
 - **Moving days.** A flock is in both houses on the day that it moves. Write that one date in both
   rows, as the old stay's `moved_out` and the new one's `moved_in`.
 
@@ -122,7 +128,7 @@ go. Under the receiver, it wouldn't count against the house that they left.
 
 - **What birds carry.** The receiver carries each of the giver's treatments whose first dose is on
   or before the transfer's date. That restricts the whole receiver from that date through the
-  treatment's usual final day, even if the birds left mid-course. The giver keeps its treatments,
+  treatment's own final day, even if the birds left mid-course. The giver keeps its treatments,
   and gets none from the receiver.
 - **Passing it on.** A carried treatment counts like the flock's own, and passes on by any transfer
   on or after the day that it arrived. A reason names the flock that was dosed, and the transfer
@@ -140,6 +146,7 @@ go. Under the receiver, it wouldn't count against the house that they left.
 Each of these slips can still clear medicated eggs, with no warning:
 - **A wrong house that's on the list,** such as a stay in South for a flock that lives in North.
 - **A wrong date within a flock's recorded life,** such as a dose that's typed a month early.
+- **A misspelled `withdrawal_days` heading in the treatments.** The vet's days under it aren't read.
 - **A written `laid_from` that's too late.** It's believed, even if the previous batch is earlier.
 - **A same-day visit that's left out.** If a flock goes to another house and is back that night, its
   stays have no gap to show it.

@@ -13,6 +13,9 @@ import ./warnings
 
 // Marks each egg batch cleared or rejected, by the flocks' medicine withdrawal periods.
 // Each file is a CSV with the headings below, and dates are written YYYY-MM-DD.
+// The treatments may also have a withdrawal_days column, for a vet's days after the last dose.
+// If it's blank or left out, or has fewer days than the medicine, the medicine's days count.
+// A misspelled withdrawal_days heading is ignored there like any other column, so check it.
 // A move has one date, which is both the old stay's moved_out and the new one's moved_in.
 // A house's first listed batch is laid from the day before, unless its laid_from says otherwise.
 // Birds that join another flock carry their treatments to it, if --transfers has a row for them.

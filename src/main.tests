@@ -964,3 +964,137 @@ test "no transfer excuses the night before the first stay of a flock that's alre
     },
   )
 }
+
+const vet_headings = "flock,medicine,first_dose,last_dose,withdrawal_days\n"
+const double_dose = "Reds,Wormer,2026-03-02,2026-03-04,28\n"
+
+const reds_had_double_dose = "    flock Reds was in this house while restricted by Wormer "
+  + "(treatments line 2) from 2026-03-02 through 2026-04-01\n"
+
+// `treatments` is the whole file, with its headings.
+fn with_treatments_file(treatments: Str, batches: Str, scene: fn()) {
+  stays = "Reds,North,2026-01-05,\nWhites,East,2026-01-05,\n"
+  with_farm("Wormer,10\nTonic,2\n", "", stays, batches, () => {
+    write_file("t", treatments)
+    write_file("h", "house\nNorth\nSouth\nEast\nPen\n")
+    scene()
+  })
+}
+
+test "a treatment's final day is its last dose plus the vet's days" with scenarios {
+  batches = "North,2026-03-01,\nNorth,2026-03-16,2026-03-15\nNorth,2026-04-02,2026-04-01\n"
+    + "North,2026-04-03,\n"
+  with_treatments_file(vet_headings + double_dose, batches, () => {
+    expect run_command(command) == CommandResult {
+      exit_code: 1,
+      stdout: "cleared   2026-03-01  North\n"
+        + "REJECTED  2026-03-16  North (laid 2026-03-15 to 2026-03-16)\n{reds_had_double_dose}"
+        + "REJECTED  2026-04-02  North (laid 2026-04-01 to 2026-04-02)\n{reds_had_double_dose}"
+        + "cleared   2026-04-03  North\n4 batches: 2 cleared, 2 rejected\n",
+    }
+  })
+}
+
+test "a blank means the medicine's days, whatever is written for another treatment" with scenarios {
+  with_treatments_file(
+    "flock,Withdrawal Days,medicine,first_dose,last_dose\nReds,28,Wormer,2026-03-02,2026-03-04\n"
+      + "Whites,,Wormer,2026-03-02,2026-03-04\nReds,{each("", " ")},Wormer,2026-03-10,2026-03-10\n",
+    "East,2026-03-15,\nEast,2026-03-16,\nNorth,2026-03-21,\nNorth,2026-03-22,\n",
+    () => {
+      expect run_command(command) == CommandResult {
+        exit_code: 1,
+        stdout: "REJECTED  2026-03-15  East (laid 2026-03-14 to 2026-03-15)\n"
+          + "    flock Whites was in this house while restricted by Wormer (treatments line 3) "
+          + "from 2026-03-02 through 2026-03-14\n"
+          + "cleared   2026-03-16  East\n"
+          + "REJECTED  2026-03-21  North (laid 2026-03-20 to 2026-03-21)\n{reds_had_double_dose}"
+          + "    flock Reds was in this house while restricted by Wormer (treatments line 4) "
+          + "from 2026-03-10 through 2026-03-20\n"
+          + "REJECTED  2026-03-22  North (laid 2026-03-21 to 2026-03-22)\n{reds_had_double_dose}"
+          + "4 batches: 1 cleared, 3 rejected\n",
+      }
+    },
+  )
+}
+
+test "birds carry the vet's days, even if they leave after the medicine's" with scenarios {
+  batches = "East,2026-03-19,\nEast,2026-03-20,\nEast,2026-04-02,2026-04-01\nEast,2026-04-03,\n"
+  reason = "    flock Whites was in this house while restricted by Wormer (treatments line 2) "
+    + "from 2026-03-20 through 2026-04-01, given to flock Reds and carried by transfers line 2\n"
+  with_treatments_file(vet_headings + double_dose, batches, () => {
+    write_file("x", "{transfer_headings}Reds,Whites,2026-03-20,some\n")
+    expect run_command("{command} --transfers x") == CommandResult {
+      exit_code: 1,
+      stdout: "cleared   2026-03-19  East\n"
+        + "REJECTED  2026-03-20  East (laid 2026-03-19 to 2026-03-20)\n{reason}"
+        + "REJECTED  2026-04-02  East (laid 2026-04-01 to 2026-04-02)\n{reason}"
+        + "cleared   2026-04-03  East\n4 batches: 2 cleared, 2 rejected\n",
+    }
+  })
+}
+
+test "the vet's days don't end a treatment that has no last dose" with scenarios {
+  batches = "North,2026-06-01,\nEast,2026-06-01,\n"
+  with_treatments_file("{vet_headings}Reds,Tonic,2026-03-02,,7\n", batches, () => {
+    expect run_command(command) == CommandResult {
+      exit_code: 1,
+      stdout: "REJECTED  2026-06-01  North (laid 2026-05-31 to 2026-06-01)\n"
+        + "    flock Reds was in this house while restricted by Tonic (treatments line 2) "
+        + "from 2026-03-02 with no last dose yet\n"
+        + "cleared   2026-06-01  East\n2 batches: 1 cleared, 1 rejected\n",
+    }
+  })
+}
+
+test "fewer days than the medicine's don't cut its period short" with scenarios {
+  treatments = "{vet_headings}Reds,Wormer,2026-03-02,2026-03-04,{each(0, 2, 9, 10)}\n"
+  with_treatments_file(treatments, "North,2026-03-15,\nNorth,2026-03-16,\n", () => {
+    expect run_command(command) == CommandResult {
+      exit_code: 1,
+      stdout: "REJECTED  2026-03-15  North (laid 2026-03-14 to 2026-03-15)\n{reds_were_here}"
+        + "cleared   2026-03-16  North\n2 batches: 1 cleared, 1 rejected\n",
+    }
+  })
+}
+
+test "a vet's days that aren't a whole number stop the check" with scenarios {
+  cell = each("four weeks", "-1", "1.5", "28 days", "99999999999999999999")
+  row = "Whites,Wormer,2026-03-02,{each("2026-03-04", "")},{cell}\n"
+  with_treatments_file(vet_headings + double_dose + row, "East,2026-06-01,\n", () => {
+    expect run_command(command) == CommandResult {
+      exit_code: 2,
+      stderr: "eggcheck: t, line 3: withdrawal_days has to be a whole number of days, 0 or more, "
+        + "not \"{cell}\"\n{nothing_checked}",
+    }
+  })
+}
+
+test "a medicine has to be listed even if the vet gives its days" with scenarios {
+  treatments = "{vet_headings}Reds,Wormex,2026-03-02,2026-03-04,28\n"
+  with_treatments_file(treatments, "North,2026-06-01,\n", () => {
+    expect run_command(command) == CommandResult {
+      exit_code: 2,
+      stderr: "eggcheck: t, line 2: Wormex isn't in the medicines file\n{nothing_checked}",
+    }
+  })
+}
+
+test "a misspelled heading over the vet's days is ignored" with scenarios {
+  treatments = vet_headings.replace("withdrawal", "withdrawl") + double_dose
+  with_treatments_file(treatments, "North,2026-03-16,\n", () => {
+    expect run_command(command)
+      == CommandResult { stdout: "cleared   2026-03-16  North\n1 batch: 1 cleared, 0 rejected\n" }
+  })
+}
+
+test "a blank column can't hide the vet's days under a repeated heading" with scenarios {
+  with_treatments_file(
+    "Withdrawal Days,{vet_headings},{double_dose}",
+    "North,2026-03-16,\n",
+    () => {
+      result = run_command(command)
+      expect result.exit_code == 2 and result.stdout == ""
+      expect result.stderr.starts_with("eggcheck: t, line 1: ")
+    },
+  )
+}

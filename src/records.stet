@@ -148,7 +148,7 @@ fn read_treatments(tables: Tables, medicines: Medicines, edit flocks: Flocks) ->
 
     name = row.name("flock")
     treatment = treatment_in(row, medicines)
-    prove listed_days(tables.medicines.rows, row.key("medicine")) == treatment.withdrawal_days
+    prove days_due(row, tables) == treatment.withdrawal_days
     prove is_valid_treatment(row, tables)
     prove spells_treatment(row, treatment, tables)
     flock_named(edit flocks, name).treatments.push(treatment)
@@ -177,13 +177,21 @@ fn treatment_in(row: Row, medicines: Medicines) -> Treatment {
   claim succeeds
     == (row.has_name("medicine")
       and medicines.has(row.key("medicine"))
-      and is_valid_range(row, "first_dose", "last_dose"))
-  claim if succeeds { medicines.get(row.key("medicine")) == result.withdrawal_days }
+      and is_valid_range(row, "first_dose", "last_dose")
+      and row.has_count_or_blank("withdrawal_days"))
+  claim if succeeds {
+    medicines.get(row.key("medicine")) is some(listed)
+      and longer_days(row, listed) == result.withdrawal_days
+  }
 
   medicine = row.name("medicine")
-  withdrawal_days = medicines.get(medicine.key)
+  medicine_days = medicines.get(medicine.key)
     else fail BadRow { message: "{medicine.written} isn't in the medicines file" }
   (first_dose, last_dose) = day_range(row, "first_dose", "last_dose")
+
+  // A vet can lengthen the medicine's period, but nothing cuts it short (NOTES.md, rule 1).
+  written_days = row.optional_day_count("withdrawal_days") else medicine_days
+  withdrawal_days = max(written_days, medicine_days)
   Treatment { medicine: medicine.written, first_dose, last_dose, withdrawal_days, line: row.line }
 }
 
@@ -424,9 +432,8 @@ proof fn treatment_row_restricts(
   any_listing_will_do(tables.medicines.rows, medicine)
 
   // Spelling out the treatment's days saves a long search.
-  prove listed_days(tables.medicines.rows, row.key("medicine")) == treatment.withdrawal_days
+  prove days_due(row, tables) == treatment.withdrawal_days
     and row.date("last_dose") == treatment.last_dose
-    and medicine.count("withdrawal_days") == treatment.withdrawal_days
 }
 
 // Listing other collections can only count against a batch. If it's cleared, it would also be
@@ -575,6 +582,16 @@ spec fn listed_days(rows: [Row], medicine_key: Text) -> Int? {
   row.count("withdrawal_days")
 }
 
+// A treatment's withdrawal days come from its own row and its medicine's, and from no other.
+spec fn days_due(row: Row, tables: Tables) -> Int? {
+  listed = listed_days(tables.medicines.rows, row.key("medicine")) else return none
+  longer_days(row, listed)
+}
+
+spec fn longer_days(row: Row, listed: Int) -> Int {
+  if row.count("withdrawal_days") is some(written) and written > listed { written } else { listed }
+}
+
 spec fn are_valid_houses(rows: [Row]) -> Bool {
   every row in rows { row.has_name("house") }
 }
@@ -597,6 +614,7 @@ spec fn is_valid_treatment(row: Row, tables: Tables) -> Bool {
   row.has_name("flock")
     and row.has_name("medicine")
     and is_valid_range(row, "first_dose", "last_dose")
+    and row.has_count_or_blank("withdrawal_days")
     and listed_days(tables.medicines.rows, row.key("medicine")) is not none
 }
 
@@ -620,7 +638,7 @@ spec fn spells_treatment(row: Row, treatment: Treatment, tables: Tables) -> Bool
     and treatment.medicine == row.text("medicine")
     and row.date("first_dose") == treatment.first_dose
     and row.date("last_dose") == treatment.last_dose
-    and listed_days(tables.medicines.rows, row.key("medicine")) == treatment.withdrawal_days
+    and days_due(row, tables) == treatment.withdrawal_days
 }
 
 spec fn is_valid_stay(row: Row, tables: Tables) -> Bool {

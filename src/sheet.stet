@@ -191,6 +191,14 @@ pub fn Row.day_count(self, column: Str) -> WithdrawalDays {
   fail BadRow { message: "{column} has to be a whole number of days, 0 or more, not \"{cell}\"" }
 }
 
+// The file needn't have this column. Leaving it out is the same as leaving it blank.
+pub fn Row.optional_day_count(self, column: Str) -> WithdrawalDays? {
+  claim succeeds == @has_count_or_blank(column)
+  claim if succeeds { @count(column) == result }
+
+  if @headings.has(column) and not @cell(column).is_empty() { @day_count(column) } else { none }
+}
+
 // What a row says, for claims to use.
 pub spec fn Row.text(self, column: Str) -> Text {
   at = @headings.find(column) else return ""
@@ -235,6 +243,10 @@ pub spec fn Row.count(self, column: Str) -> Int? {
   } else {
     none
   }
+}
+
+pub spec fn Row.has_count_or_blank(self, column: Str) -> Bool {
+  @text(column) == "" or @count(column) is not none
 }
 
 pub spec fn Table.is_whole(self) -> Bool {

@@ -53,5 +53,7 @@ test ! -s out
 
 expect_exit 0 "$PROGRAM" --help
 expect_text out withdrawal_days
+expect_text out 'The treatments may also have a withdrawal_days column'
+expect_text out 'A misspelled withdrawal_days heading is ignored'
 expect_text out --houses
 expect_text out from_flock,to_flock,date,birds
