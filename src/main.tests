@@ -168,6 +168,7 @@ type Hen = reds | whites | browns
 type House = north | south
 type March = Int where 2 <= it <= 12
 type Few = Int where 0 <= it <= 4
+type VetDays = Int where 0 <= it <= 9
 
 table Drug   | withdrawal_days: Int {
   tonic      | 0
@@ -176,7 +177,7 @@ table Drug   | withdrawal_days: Int {
 }
 
 // A length of none is a blank last day.
-data Course { hen: Hen, drug: Drug, start: March, length: Few? }
+data Course { hen: Hen, drug: Drug, start: March, length: Few?, vet_days: VetDays? = none }
 data Visit { hen: Hen, house: House, start: March, length: Few? }
 data Handover { from: Hen, to: Hen, day: March, is_all: Bool }
 data Farm { courses: List<Course>, visits: List<Visit>, handovers: List<Handover> = [] }
@@ -244,7 +245,12 @@ fn holding(farm: Farm, course: Course, hen: Hen) -> (Int, Text)? {
 
 fn Visit.covers(self, day: Int) -> Bool { @start <= day <= @end() }
 
-fn Course.final_day(self) -> Int { @start + (@length else 99) + @drug.withdrawal_days }
+// Both the medicine's period and the vet's have to be over.
+fn Course.final_day(self) -> Int {
+  last_dose = @start + (@length else 99)
+  medicine_ends = last_dose + @drug.withdrawal_days
+  if @vet_days is some(days) { max(medicine_ends, last_dose + days) } else { medicine_ends }
+}
 
 // A flock goes by its first spelling, and the stays file is in capitals.
 fn flock_name(courses: [Course], hen: Hen) -> Text {
@@ -399,16 +405,31 @@ fn Pickup.laid_from(self, pickups: [Pickup]) -> Int {
   @day - 1
 }
 
+// It has the withdrawal_days column only if some course needs it.
+fn treatments_file(courses: [Course]) -> Text {
+  has_column = courses.any(course => course.vet_days is not none)
+  var file: Text = if has_column { vet_headings } else { "flock,medicine,first_dose,last_dose\n" }
+  for course in courses {
+    file += "{course.hen.name},{course.drug.name},{date_cells(course.start, course.length)}"
+    if has_column { file += "," }
+    if course.vet_days is some(days) { file += "{days}" }
+    file += "\n"
+  }
+
+  file
+}
+
 // Runs the command on the farm's rows, with --transfers only if it has some.
 fn run_on(farm: Farm, batches: Str, check: fn(CommandResult)) {
   with_farm(
     Drug.all.map(drug => "{drug.name},{drug.withdrawal_days}\n").join(""),
-    farm.courses.map(c => "{c.hen.name},{c.drug.name},{date_cells(c.start, c.length)}\n").join(""),
+    "",
     farm.visits
       .map(v => "{v.hen.name.upper_ascii()},{v.house.name},{date_cells(v.start, v.length)}\n")
       .join(""),
     batches,
     () => {
+      write_file("t", treatments_file(farm.courses))
       rows = farm.handovers.map(
         h => "{h.from.name},{h.to.name},{march(h.day)},{if h.is_all { "all" } else { "some" }}\n"
       )
@@ -569,6 +590,22 @@ test "each way to pass hens through a new flock matches the model" with scenario
       },
       House.north,
     ),
+  ])
+  expect_models_report(farm, daily_pickups(0))
+}
+
+test "each way to pass on a vet's days beside a plain course matches the model" with scenarios {
+  courses = [
+    Course { hen: :reds, drug: :wormer, start: 4, length: 1, vet_days: each(0, 3, 5, 9) },
+    Course { hen: each(:reds, :whites), drug: :wormer, start: 4, length: 1 },
+  ]
+  visits = [
+    Visit { hen: :reds, house: :north, start: 2, length: none },
+    Visit { hen: :whites, house: :south, start: 2, length: none },
+  ]
+  farm = farm_with(courses, visits, [
+    (Handover { from: :reds, to: :browns, day: each(7, 8, 9), is_all: false }, House.north),
+    (Handover { from: :browns, to: :whites, day: each(10, 11), is_all: true }, House.south),
   ])
   expect_models_report(farm, daily_pickups(0))
 }
