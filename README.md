@@ -166,10 +166,12 @@ These hold for any input, on runs that end without a crash.
   break in a cell or two rows that disagree about a medicine or a batch always stops the check. So
   does each of the mistakes in a transfer that are listed above.
 - No batch is cleared while any stay or batch names a house that isn't listed.
-- Every treatment and stay reaches the one flock that has its name, with its own dates and its own
-  medicine's withdrawal days. No flock is read with any other. Each batch row becomes one batch, and
-  a blank `laid_from` is the house's latest earlier collection, or the day before if there's none.
-  Each transfer row becomes one transfer, between the two flocks that it names.
+- Every treatment and stay reaches the one flock that has its name, with its own dates. No flock is
+  read with any other. Each batch row becomes one batch, and a blank `laid_from` is the house's
+  latest earlier collection, or the day before if there's none. Each transfer row becomes one
+  transfer, between the two flocks that it names.
+- A treatment's withdrawal days are its medicine's, or those in its own row if they're more, in
+  every flock that has it. So the days written for one never change another's final day.
 - If the rows put a flock in a batch's house on a laying day when it was restricted, that batch
   isn't cleared, whatever the other rows say. With a blank `laid_from`, that covers every day from
   the house's previous listed collection through its own.
@@ -179,7 +181,9 @@ These hold for any input, on runs that end without a crash.
 **Following the birds** (src/birds.stet)
 - No batch is cleared if a dosed hen, by any chain of transfers in order of their dates, can have
   been in a flock in its house on a laying day while she was restricted. The chain starts with the
-  flock that the treatment is listed under.
+  flock that the treatment is listed under. That covers all of a vet's days.
+- If a flock is dosed before the day that its first stay begins, and is still restricted by that
+  dose then, no house's batch from that day is cleared, whatever the transfers say.
 - Nor is it cleared if any flock that she can be in that day is unaccounted for. If that flock has
   ended, she's followed into each one that it gave `all` to, and some flock that she can be in has a
   stay for that night and isn't in the batch's house.
@@ -209,10 +213,11 @@ These hold for any input, on runs that end without a crash.
   printed and some batch isn't. If a file or a row is refused, nothing is printed and the code is 2.
 
 ## What's only tested
-- **Before the proofs begin:** the command line, which headings each file needs, matching them to
-  columns and refusing a line break in one, tidying a cell's spaces, which spellings are the same
-  name, line numbers, and that a sound file isn't called damaged. A row with any ASCII letter, digit
-  or punctuation is proved not to count as blank, and the rest of that rule is tested.
+- **Before the proofs begin:** the command line, which headings each file needs, matching headings
+  to columns (the vet's days' too) and refusing a line break in one, tidying a cell's spaces, which
+  spellings are the same name, line numbers, and that a sound file isn't called damaged. A row with
+  any ASCII letter, digit or punctuation is proved not to count as blank, and the rest of that rule
+  is tested.
 - **Today's date,** in time zones on both sides of UTC.
 - **The rest of a rejection's text:** its dates, which flock goes with which treatment, a carried
   treatment's ending, that each treatment is given once and in order, the reasons that name no

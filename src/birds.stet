@@ -378,6 +378,49 @@ pub proof fn no_flock_is_restricted_early(
   }
 }
 
+// Being carried changes none of a treatment's doses or days.
+pub proof fn no_course_is_changed(
+  followed: [Flock],
+  flocks: [Flock],
+  transfers: [Transfer],
+  id: FlockId,
+  held: Treatment,
+) {
+  require is_followed(followed, flocks, transfers)
+  require id < followed.size, followed[id].treatments.has(held)
+
+  claim any flock in flocks {
+    any treatment in flock.treatments { is_same_course(held, treatment) }
+  }
+}
+
+// A hen that was dosed before her flock's first stay may have woken in any house on its first day.
+// If she's still restricted, no batch from that day is cleared, whatever the transfers say.
+pub proof fn no_early_dose_is_excused(
+  followed: [Flock],
+  flocks: [Flock],
+  transfers: [Transfer],
+  batch: Batch,
+  today: Day,
+  dosed: FlockId,
+  treatment: Treatment,
+  day: Day,
+) {
+  require is_followed(followed, flocks, transfers), are_sound(transfers, flocks)
+  require dosed < flocks.size, flocks[dosed].treatments.has(treatment)
+  require has_stay_on(flocks[dosed], day),
+    every stay in flocks[dosed].stays { stay.moved_in >= day }
+  require treatment.first_dose < day, is_restricted(treatment, day)
+  require batch.laid_from <= day <= batch.collected
+
+  claim not may_be_sold(followed, batch, today)
+
+  by_route(Route { steps: [] }, dosed, day, transfers, dosed, treatment)
+  if may_be_sold(followed, batch, today) {
+    no_hen_is_missed(followed, flocks, transfers, batch, today, dosed, treatment, dosed, day)
+  }
+}
+
 // No transfer clears eggs that the flock that was dosed may have laid.
 pub proof fn no_giver_is_let_off(
   followed: [Flock],
@@ -562,7 +605,7 @@ spec fn brings(
 }
 
 // The transfers that one hen was part of, in the order that she made them.
-spec data Route { steps: List<Transfer> }
+pub spec data Route { steps: List<Transfer> }
 
 // A hen that got the treatment in flock `dosed` can be in flock `id` on the day, still restricted.
 spec fn may_have_hen(
@@ -577,7 +620,7 @@ spec fn may_have_hen(
     and any route: Route { leads_to(route.steps, id, day, transfers, dosed, treatment) }
 }
 
-spec fn leads_to(
+pub spec fn leads_to(
   steps: [Transfer],
   id: Int,
   day: Int,
@@ -643,7 +686,7 @@ proof fn newly_brought(
   }
 }
 
-proof fn by_route(
+pub proof fn by_route(
   route: Route,
   id: Int,
   day: Int,

@@ -2,7 +2,7 @@
 // functions at the end say what the rows mean, and deliberately call none of the code above them.
 import ./birds
 import ./collections { Collections, latest_before }
-import ./farm { Batch, Day, Flock, Name, Stay, Transfer, Treatment, WithdrawalDays }
+import ./farm { Batch, Day, Flock, FlockId, Name, Stay, Transfer, Treatment, WithdrawalDays }
 import ./sheet { BadRow, Row, Sheet, Table, key_of }
 import ./transfers { fits, has_valid_cells, is_done_by, is_housed, read_transfers, receives }
 import ./verdict
@@ -148,7 +148,7 @@ fn read_treatments(tables: Tables, medicines: Medicines, edit flocks: Flocks) ->
 
     name = row.name("flock")
     treatment = treatment_in(row, medicines)
-    prove days_due(row, tables) == treatment.withdrawal_days
+    prove days_due(row, tables.medicines.rows) == treatment.withdrawal_days
     prove is_valid_treatment(row, tables)
     prove spells_treatment(row, treatment, tables)
     flock_named(edit flocks, name).treatments.push(treatment)
@@ -432,8 +432,69 @@ proof fn treatment_row_restricts(
   any_listing_will_do(tables.medicines.rows, medicine)
 
   // Spelling out the treatment's days saves a long search.
-  prove days_due(row, tables) == treatment.withdrawal_days
+  prove days_due(row, tables.medicines.rows) == treatment.withdrawal_days
     and row.date("last_dose") == treatment.last_dose
+}
+
+// Nor are the vet's days missed. Take a hen that got the row's treatment in flock `dosed`, and that
+// the transfers in `steps` took to flock `id` by a day within those days. No batch that may have
+// been laid that day in that flock's house is cleared.
+pub proof fn no_vets_day_is_missed(
+  tables: Tables,
+  known: Records,
+  flocks: [Flock],
+  batch: Batch,
+  today: Day,
+  row: Row,
+  dosed: FlockId,
+  treatment: Treatment,
+  steps: [Transfer],
+  id: FlockId,
+  day: Day,
+) {
+  require birds.is_followed(flocks, known.flocks, known.transfers)
+
+  // `read_records` claims that each row has such a treatment.
+  require dosed < known.flocks.size, known.flocks[dosed].treatments.has(treatment)
+  require spells_treatment(row, treatment, tables)
+
+  require birds.leads_to(steps, id, day, known.transfers, dosed, treatment)
+  require row.count("withdrawal_days") is some(days)
+    and day <= (row.date("last_dose") else day) + days
+  require id < known.flocks.size, verdict.is_in_house(known.flocks[id], batch, day)
+  require batch.laid_from <= day <= batch.collected
+
+  claim not verdict.may_be_sold(flocks, batch, today)
+
+  birds.by_route(birds.Route { steps }, id, day, known.transfers, dosed, treatment)
+  if verdict.may_be_sold(flocks, batch, today) {
+    birds.no_hen_is_missed(
+      flocks, known.flocks, known.transfers, batch, today, dosed, treatment, id, day,
+    )
+  }
+}
+
+// Whichever flock has a treatment, its final day is settled by the row that it cites and by the
+// medicines. So the days that are written for another treatment can't change it.
+pub proof fn no_other_row_moves_a_final_day(
+  tables: Tables,
+  known: Records,
+  flocks: [Flock],
+  id: FlockId,
+  held: Treatment,
+) {
+  require is_faithful(known, tables), birds.is_followed(flocks, known.flocks, known.transfers)
+  require id < flocks.size, flocks[id].treatments.has(held)
+
+  spec as_given = Treatment { ..held, carried: none }
+  claim any row in tables.treatments.rows { spells_treatment(row, as_given, tables) }
+
+  birds.no_course_is_changed(flocks, known.flocks, known.transfers, id, held)
+  prove every flock in known.flocks {
+    every own in flock.treatments { own.carried is none }
+  }
+
+  prove any flock in known.flocks { flock.treatments.has(as_given) }
 }
 
 // Listing other collections can only count against a batch. If it's cleared, it would also be
@@ -583,8 +644,8 @@ spec fn listed_days(rows: [Row], medicine_key: Text) -> Int? {
 }
 
 // A treatment's withdrawal days come from its own row and its medicine's, and from no other.
-spec fn days_due(row: Row, tables: Tables) -> Int? {
-  listed = listed_days(tables.medicines.rows, row.key("medicine")) else return none
+spec fn days_due(row: Row, medicines: [Row]) -> Int? {
+  listed = listed_days(medicines, row.key("medicine")) else return none
   longer_days(row, listed)
 }
 
@@ -638,7 +699,7 @@ spec fn spells_treatment(row: Row, treatment: Treatment, tables: Tables) -> Bool
     and treatment.medicine == row.text("medicine")
     and row.date("first_dose") == treatment.first_dose
     and row.date("last_dose") == treatment.last_dose
-    and days_due(row, tables) == treatment.withdrawal_days
+    and days_due(row, tables.medicines.rows) == treatment.withdrawal_days
 }
 
 spec fn is_valid_stay(row: Row, tables: Tables) -> Bool {
