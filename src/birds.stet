@@ -378,22 +378,6 @@ pub proof fn no_flock_is_restricted_early(
   }
 }
 
-// Being carried changes none of a treatment's doses or days.
-pub proof fn no_course_is_changed(
-  followed: [Flock],
-  flocks: [Flock],
-  transfers: [Transfer],
-  id: FlockId,
-  held: Treatment,
-) {
-  require is_followed(followed, flocks, transfers)
-  require id < followed.size, followed[id].treatments.has(held)
-
-  claim any flock in flocks {
-    any treatment in flock.treatments { is_same_course(held, treatment) }
-  }
-}
-
 // A hen that was dosed before her flock's first stay may have woken in any house on its first day.
 // If she's still restricted, no batch from that day is cleared, whatever the transfers say.
 pub proof fn no_early_dose_is_excused(
@@ -605,7 +589,7 @@ spec fn brings(
 }
 
 // The transfers that one hen was part of, in the order that she made them.
-pub spec data Route { steps: List<Transfer> }
+spec data Route { steps: List<Transfer> }
 
 // A hen that got the treatment in flock `dosed` can be in flock `id` on the day, still restricted.
 spec fn may_have_hen(
@@ -686,7 +670,7 @@ proof fn newly_brought(
   }
 }
 
-pub proof fn by_route(
+proof fn by_route(
   route: Route,
   id: Int,
   day: Int,

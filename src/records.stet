@@ -466,7 +466,6 @@ pub proof fn no_vets_day_is_missed(
 
   claim not verdict.may_be_sold(flocks, batch, today)
 
-  birds.by_route(birds.Route { steps }, id, day, known.transfers, dosed, treatment)
   if verdict.may_be_sold(flocks, batch, today) {
     birds.no_hen_is_missed(
       flocks, known.flocks, known.transfers, batch, today, dosed, treatment, id, day,
@@ -488,13 +487,6 @@ pub proof fn no_other_row_moves_a_final_day(
 
   spec as_given = Treatment { ..held, carried: none }
   claim any row in tables.treatments.rows { spells_treatment(row, as_given, tables) }
-
-  birds.no_course_is_changed(flocks, known.flocks, known.transfers, id, held)
-  prove every flock in known.flocks {
-    every own in flock.treatments { own.carried is none }
-  }
-
-  prove any flock in known.flocks { flock.treatments.has(as_given) }
 }
 
 // Listing other collections can only count against a batch. If it's cleared, it would also be
