@@ -124,7 +124,7 @@ cleared   2026-03-16  North
 ```
 
 **A dose that's given before the birds leave belongs under the giver,** even on the day that they
-go. Under the receiver, it wouldn't count against the house that they left.
+go. Under the receiver, it might not count against the house that they left.
 
 - **What birds carry.** The receiver carries each of the giver's treatments whose first dose is on
   or before the transfer's date. That restricts the whole receiver from that date through the
