@@ -156,7 +156,9 @@ Each of these slips can still clear medicated eggs, with no warning:
   comes before all of the receiver's stays.
 
 ## What's proved
-These hold for any input, on runs that end without a crash.
+These hold for any input, on runs that end without a crash. They're about what the records say, and
+they start once each heading is matched to its column, which is only tested. So if the treatments'
+`withdrawal_days` heading isn't recognized, nothing here protects the vet's days.
 
 **Reading the files** (src/sheet.stet, src/records.stet, src/collections.stet, src/transfers.stet)
 - Each file is the one that its option names. Unless it's refused, it's valid CSV, and all its rows
@@ -179,25 +181,24 @@ These hold for any input, on runs that end without a crash.
   collection day and the day before alone.
 
 **Following the birds** (src/birds.stet)
-- No batch is cleared if a dosed hen, by any chain of transfers in order of their dates, can have
-  been in a flock in its house on a laying day while she was restricted. The chain starts with the
-  flock that the treatment is listed under. That covers all of a vet's days.
-- If a flock is dosed before the day that its first stay begins, and is still restricted by that
-  dose then, no house's batch from that day is cleared, whatever the transfers say.
-- Nor is it cleared if any flock that she can be in that day is unaccounted for. If that flock has
-  ended, she's followed into each one that it gave `all` to, and some flock that she can be in has a
-  stay for that night and isn't in the batch's house.
-- On any day that a flock is restricted by a treatment, it's the flock that was dosed, or such a
-  chain leads to it by that day.
+- No batch is cleared if a restricted hen can have been in its house on a laying day. She's followed
+  from the flock that her treatment is listed under, along any chain of transfers in order of their
+  dates, through the treatment's final day. That covers all of a vet's days.
+- No batch is cleared if, on a laying day, a flock that can have a restricted hen is unaccounted
+  for. Ending her flock doesn't hide her: she's followed into each flock that it gave `all` to.
+- If a flock is dosed before the day that its first stay begins, and that dose still restricts it on
+  that day, no batch with that laying day is cleared in any house, whatever the transfers say.
+- A treatment restricts only the flock that was dosed, and those that a dosed hen can have reached
+  by then.
 - A flock keeps its own treatments and stays. Each treatment that it carries is marked with the
   flock that was dosed, and the first transfer that can bring it.
 
 **Judging a batch** (src/verdict.stet)
-- A batch is cleared exactly when none of the reasons above applies.
-- If it's cleared, every flock that was restricted on one of its laying days is never on record in
-  the batch's house that day. It's on record somewhere that day and the next, unless it has ended,
-  and the day before, unless it had ended or was just formed by a transfer. Some flock is on record
-  in the batch's house on each laying day.
+- A batch is cleared exactly when none of the reasons under "How days are counted" applies.
+- On each laying day of a cleared batch, some flock is on record in its house, and no restricted
+  flock is.
+- Each flock that was restricted on such a day is also on record somewhere the day before, that day
+  and the next, unless a transfer formed it that day or had ended it by then.
 - Leaving out a stay of one night or more never clears eggs that the flock laid there while it was
   restricted, as long as no other row puts it somewhere during that stay, and the stay isn't before
   a transfer formed the flock or after one ended it.
@@ -207,10 +208,10 @@ These hold for any input, on runs that end without a crash.
 - The report has one entry for each batch, in order and with its date and house, and then the right
   totals. An entry begins with `cleared` exactly when there's no reason to reject the batch, and
   otherwise with `REJECTED`.
-- A rejection's text names each flock and each treatment behind it.
+- A rejection's text names each restricted flock and each treatment behind it.
 - Once the command line is accepted, that report is all that goes to standard output. The exit code
   is 0 exactly when all of it was printed and every batch is cleared, and 1 when all of it was
-  printed and some batch isn't. If a file or a row is refused, nothing is printed and the code is 2.
+  printed and some batch isn't. If a file or a row is refused, there's no report and the code is 2.
 
 ## What's only tested
 - **Before the proofs begin:** the command line, which headings each file needs, matching headings
