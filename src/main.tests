@@ -1135,3 +1135,35 @@ test "a blank column can't hide the vet's days under a repeated heading" with sc
     },
   )
 }
+
+test "a treatment that has run on from the headings stops the check" with scenarios {
+  // A single dose repeats its date, which mustn't pass for just a repeated heading.
+  row = each(double_dose, "Reds,Wormer,2026-03-02,2026-03-02,\n")
+  with_treatments_file(vet_headings.trim() + row, "North,2026-03-10,\n", () => {
+    expect run_command(command) == run_on_refusal("t", "2026-03-02")
+  })
+}
+
+test "so does a transfer or a batch that has run on from an ignored heading" with scenarios {
+  (path, text, heading) = each(
+    (
+      "x",
+      "date,from_flock,to_flock,birds,notes2026-03-06,Reds,Whites,some,lame\n",
+      "notes2026-03-06",
+    ),
+    ("b", "house,collected,laid_from,notesNorth,2026-03-10,,cracked\n", "2026-03-10"),
+  )
+  with_treatments_file(vet_headings + double_dose, "East,2026-03-10,\n", () => {
+    write_file("x", transfer_headings)
+    write_file(path, text)
+    expect run_command("{command} --transfers x") == run_on_refusal(path, heading)
+  })
+}
+
+fn run_on_refusal(path: Str, heading: Str) -> CommandResult {
+  CommandResult {
+    exit_code: 2,
+    stderr: "eggcheck: {path}, line 1: the heading \"{heading}\" has a date in it. If a row has run "
+      + "on from the headings, give it its own line\n{nothing_checked}",
+  }
+}
