@@ -1167,3 +1167,36 @@ fn run_on_refusal(path: Str, heading: Str) -> CommandResult {
       + "on from the headings, give it its own line\n{nothing_checked}",
   }
 }
+
+// A sound file of each kind, as its path, its headings and its one row.
+const one_row_files: List<(Text, Text, Text)> = [
+  ("m", "medicine,withdrawal_days", "Wormer,10"),
+  (
+    "t",
+    "flock,medicine,first_dose,last_dose,withdrawal_days",
+    "Reds,Wormer,2026-03-02,2026-03-04,28",
+  ),
+  ("s", "flock,house,moved_in,moved_out", "Reds,North,2026-01-05,"),
+  ("b", "house,collected,laid_from", "North,2026-03-20,"),
+  ("h", "house", "North"),
+  ("x", "from_flock,to_flock,date,birds", "Reds,Whites,2026-03-06,some"),
+]
+
+// Moves the first `count` cells of a line to its end.
+fn rotated(line: Str, count: Few) -> Text {
+  cells = line.split(',').list()
+  List.filled_by(cells.size, at => cells[(at + count) % cells.size]).join(",")
+}
+
+test "no row that has run on from the headings is lost, in any file or layout" with scenarios {
+  (path, headings, row) = one_row_files[each(0..one_row_files.size)]
+  turns: Few = each(0..headings.count(",") + 1)
+  (extra_heading, extra_cell) = each(("", ""), (",notes", ",lame"), (",", ","))
+  line = "{rotated(row, turns)}{extra_cell}\n"
+  with_treatments_file(vet_headings + double_dose, "North,2026-03-20,\n", () => {
+    write_file("x", transfer_headings)
+    write_file(path, rotated(headings, turns) + extra_heading + line.repeat(each(1, 2)))
+    result = run_command("{command} --transfers x")
+    expect result.exit_code == 2 and result.stdout == ""
+  })
+}

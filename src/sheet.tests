@@ -133,3 +133,25 @@ test "a file's mistakes are listed in order, up to the point where it's no longe
     "f.csv, line 6: a row has a different number of cells than the header",
   ]
 }
+
+test "a heading is refused for any date, wherever it is" (day: Day, before: u8, after: u8) {
+  texts = ["", "notes", "7", "-", "2026-", "é ", "-04"]
+  heading =
+    "{texts[before % texts.size]}{time.Date.from_day_number(day)}{texts[after % texts.size]}"
+  for line in [
+    "{heading},house,moved_in",
+    "house,moved_in,{heading},{heading}",
+    "house,{heading}",
+  ] {
+    problems = problems_in(line)
+    expect problems.size == 1
+    expect problems[0].starts_with("f.csv, line 1: the heading \"{heading}\" has a date in it")
+  }
+}
+
+test "a mistyped date is refused in a heading too, but other numbers aren't" {
+  expect problems_in("house,moved_in,notes2026-02-30").size == 1
+
+  heading = each("eggs 2026", "2026-03", "2025-2026", "26-03-04", "2026-3-4", "YYYY-MM-DD")
+  expect problems_in("house,moved_in,{heading}").is_empty()
+}
