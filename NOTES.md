@@ -44,6 +44,8 @@
     vet's days, whichever flock she's in by then. Those are the treatment's `withdrawal_days`,
     counted from its last dose. A blank, or no such column, means the medicine's days.
 19. The days written for one treatment never change another's final day.
+20. A row that has run on from the headings never lets a batch be cleared that it would have
+    rejected.
 
 ## Other rules that a user would notice
 - Every heading but the treatments' `withdrawal_days` has to be there, even over a column of blanks.

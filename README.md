@@ -59,6 +59,9 @@ Dates are YYYY-MM-DD. Rows and columns may be in any order, and other columns ar
 and extra spaces in names don't matter. If a row is wrong, or names a medicine or a house that isn't
 listed, the command says where and clears nothing.
 
+A file is refused if any heading, even an ignored one, has digits in the form YYYY-MM-DD. That's how
+a row looks when it has run on from the headings, for want of a newline.
+
 ## How days are counted
 - **Laying days.** A batch may hold eggs from every day from its `laid_from` through its collection.
   A blank is the latest earlier collection that's listed for the house, however long ago and

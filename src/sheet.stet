@@ -35,14 +35,15 @@ pub fn Sheet.table(self, columns: [Text]) -> Table {
 
   var table = Table { source: @source }
   {
-    var reader = csv.named_reader(@text, ',')
-    proof csv.table_splits_at_first_record(reader.names, contents, ',')
-    if has_line_break(reader.names) {
-      return Table { ..table, damage: "{@source}, line {reader.line}: {line_break_message}" }
+    // A named reader would refuse a repeated heading before any could be looked at.
+    var reader = csv.reader(@text, ',')
+    _ = reader.next()
+    if mistake_in_headings(reader.row) is some(mistake) {
+      return Table { ..table, damage: "{@source}, line {reader.line}: {mistake}" }
     }
 
-    reader.rename_columns(heading => single_spaced(heading).lower_ascii().replace(" ", "_"))
-    missing = columns.filter(column => not reader.names.has(column))
+    headings = Frozen.of(reader.row.map(heading => column_name(heading)))
+    missing = columns.filter(column => not headings.has(column))
     if not missing.is_empty() {
       return Table {
         ..table,
@@ -50,7 +51,6 @@ pub fn Sheet.table(self, columns: [Text]) -> Table {
       }
     }
 
-    headings = Frozen.of(copy reader.names)
     spec whole = csv.table_of(contents, ',')
     spec var seen = List<List<Text>>()
     while reader.next() {
@@ -64,6 +64,10 @@ pub fn Sheet.table(self, columns: [Text]) -> Table {
       invariant if whole.size > 0 { csv.has_same_cells(seen, whole[1..1 + seen.size]) }
       invariant table.rows.map(row => row.cells) == seen.filter(cells => not is_blank(cells))
 
+      if reader.row.size != headings.size {
+        fail csv.ParseError { line: reader.line, kind: :wrong_cell_count }
+      }
+
       spec seen += [reader.row]
       if not is_blank(reader.row) {
         table.rows.push(Row { line: reader.line, headings, cells: reader.row })
@@ -74,6 +78,27 @@ pub fn Sheet.table(self, columns: [Text]) -> Table {
   }
 
   table
+}
+
+fn mistake_in_headings(headings: [Text]) -> Text? {
+  if has_line_break(headings) { return line_break_message }
+
+  // A row that's appended to a file with no final newline would pass for more ignored headings.
+  if headings.first_where(heading => has_date(column_name(heading))) is some(heading) {
+    return "the heading \"{heading}\" has a date in it. If a row has run on from the headings, "
+      + "give it its own line"
+  }
+
+  names = headings.map(heading => column_name(heading)).filter(name => not name.is_empty())
+  if Set.of(names).size < names.size { return "{csv.ErrorKind.duplicate_column.message()}" }
+  none
+}
+
+fn column_name(heading: Str) -> Text { single_spaced(heading).lower_ascii().replace(" ", "_") }
+
+// It needn't be a real date, since a row with a mistyped one mustn't be lost either.
+fn has_date(text: Str) -> Bool {
+  text.bytes.map(byte => if byte.is_digit() { '0' } else { byte }).contains("0000-00-00")
 }
 
 // Calls `handle` with each row, and returns a message for each mistake in the file.
