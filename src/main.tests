@@ -1200,3 +1200,34 @@ test "no row that has run on from the headings is lost, in any file or layout" w
     expect result.exit_code == 2 and result.stdout == ""
   })
 }
+
+test "an invisible character in a heading doesn't lose the vet's days" with scenarios {
+  heading = each("withdrawal_days\u{200b}", "\u{feff}With\u{ad}drawal Days")
+  with_treatments_file(vet_headings.replace("withdrawal_days", heading) + double_dose, "", () => {
+    write_file(
+      "b",
+      "house,{each("collected,laid_from", "col\u{ad}lected,laid_from\u{200b}")}\n"
+        + "North,2026-03-20,\nEast,2026-03-20,\nNorth,2026-04-03,2026-04-02\n",
+    )
+    expect run_command(command) == CommandResult {
+      exit_code: 1,
+      stdout: "REJECTED  2026-03-20  North (laid 2026-03-19 to 2026-03-20)\n{reds_had_double_dose}"
+        + "cleared   2026-03-20  East\ncleared   2026-04-03  North\n"
+        + "3 batches: 2 cleared, 1 rejected\n",
+    }
+  })
+}
+
+test "a direction mark in a heading stops the check" with scenarios {
+  with_treatments_file(
+    "{vet_headings.trim()}\u{200f}\n{double_dose}",
+    "North,2026-03-20,\n",
+    () => {
+      expect run_command(command) == CommandResult {
+        exit_code: 2,
+        stderr: "eggcheck: t, line 1: the heading \"withdrawal_days\\u\{200f}\" has a control "
+          + "character in it\n{nothing_checked}",
+      }
+    },
+  )
+}
