@@ -155,3 +155,33 @@ test "a mistyped date is refused in a heading too, but other numbers aren't" {
   heading = each("eggs 2026", "2026-03", "2025-2026", "26-03-04", "2026-3-4", "YYYY-MM-DD")
   expect problems_in("house,moved_in,{heading}").is_empty()
 }
+
+// The columns that a line of headings stands for, or none if it's refused.
+fn columns_of(line: Str) -> List<Text>? {
+  table = sheet("{line}\n{"a,".repeat(line.count(","))}a\n").table([])
+  if table.damage is none { copy table.rows[0].headings[..] } else { none }
+}
+
+test "no invisible character changes what the headings mean, wherever it is" {
+  pattern = each(
+    "*house*,*withdrawal_days*",
+    "house,* With**drawal * Days *",
+    "house,house*",
+    "house,notes,no*tes",
+    "house,*,*",
+    "house,notes2026*-03-0*6",
+  )
+  plain = columns_of(pattern.replace("*", ""))
+  for char in invisible_chars() { expect columns_of(pattern.replace("*", "{char}")) == plain }
+}
+
+test "a heading is refused for just the characters that a name is" {
+  for code in 0..=0x10ffff {
+    char = Char.of(u32(code)) else continue
+    if code > 0xff and not (char.is_unsafe_to_print() or char.is_space()) { continue }
+
+    cell = "\"a{char}b\""
+    expect problems_in("house,moved_in,{cell}\n").is_empty()
+      == problems_in("house,moved_in\n{cell},2026-01-01\n").is_empty()
+  }
+}
