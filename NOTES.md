@@ -46,11 +46,12 @@
 19. The days written for one treatment never change another's final day.
 20. A row that has run on from the headings never lets a batch be cleared that it would have
     rejected.
+21. An invisible character in a heading never clears a batch that's rejected without it.
 
 ## Other rules that a user would notice
 - Every heading but the treatments' `withdrawal_days` has to be there, even over a column of blanks.
-  A heading's capitals don't matter, and a space may stand for an underscore. No heading may be
-  repeated, even over ignored columns, and only empty lines may come above the headings.
+  A heading's capitals don't matter, and a space may stand for an underscore. Only a blank heading
+  may be repeated, even over ignored columns, and only empty lines may come above the headings.
 - Blank rows are skipped, but a line of only spaces has too few cells and is refused, unless the
   file has just one column. A file with only its headings is accepted, and an empty file isn't.
 - While the medicines file has a mistake, those in the treatments aren't listed. Nor are those in
@@ -58,9 +59,9 @@
   or the stays file has one.
 - A cell with a line break or a lone carriage return is refused, even in an ignored column, since
   stray quotes could hide rows.
-- A name with a control character is refused, but a tab counts as a space. Punctuation counts, so
-  `Barn-2` isn't `Barn 2`. Invisible characters, such as a zero-width space, don't count, and a name
-  with nothing else in it is blank.
+- A name or a heading is refused if it has a control character, which includes a direction mark such
+  as U+200F, but a tab counts as a space. Punctuation counts, so `Barn-2` isn't `Barn 2`. A name or
+  a heading with only invisible characters is blank.
 - A medicine may be listed twice only with the same withdrawal days, and a house and collection date
   only with the same laying days, once blanks are worked out. Each batch row gets a verdict, in the
   file's order.

@@ -56,8 +56,9 @@ medicine's days. So does a number below the medicine's, since its period is neve
 **Check that heading's spelling: a misspelled one is ignored like any other column.**
 
 Dates are YYYY-MM-DD. Rows and columns may be in any order, and other columns are ignored. Capitals
-and extra spaces in names don't matter. If a row is wrong, or names a medicine or a house that isn't
-listed, the command says where and clears nothing.
+and extra spaces don't matter in names or headings, and nor do invisible characters, such as a
+zero-width space. If a row is wrong, or names a medicine or a house that isn't listed, the command
+says where and clears nothing.
 
 A file is refused if any heading, even an ignored one, has digits in the form YYYY-MM-DD. That's how
 a row looks when it has run on from the headings, for want of a newline.

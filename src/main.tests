@@ -1225,7 +1225,7 @@ test "a direction mark in a heading stops the check" with scenarios {
     () => {
       expect run_command(command) == CommandResult {
         exit_code: 2,
-        stderr: "eggcheck: t, line 1: the heading \"withdrawal_days\\u\{200f}\" has a control "
+        stderr: "eggcheck: t, line 1: the heading \"withdrawal_days\\xe2\\x80\\x8f\" has a control "
           + "character in it\n{nothing_checked}",
       }
     },

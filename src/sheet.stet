@@ -82,6 +82,9 @@ pub fn Sheet.table(self, columns: [Text]) -> Table {
 
 fn mistake_in_headings(headings: [Text]) -> Text? {
   if has_line_break(headings) { return line_break_message }
+  if headings.first_where(heading => has_control_char(single_spaced(heading))) is some(heading) {
+    return "the heading \"{heading}\" has a control character in it"
+  }
 
   // A row that's appended to a file with no final newline would pass for more ignored headings.
   if headings.first_where(heading => has_date(column_name(heading))) is some(heading) {
@@ -94,7 +97,7 @@ fn mistake_in_headings(headings: [Text]) -> Text? {
   none
 }
 
-fn column_name(heading: Str) -> Text { single_spaced(heading).lower_ascii().replace(" ", "_") }
+fn column_name(heading: Str) -> Text { visible_text(heading).lower_ascii().replace(" ", "_") }
 
 // It needn't be a real date, since a row with a mistyped one mustn't be lost either.
 fn has_date(text: Str) -> Bool {
@@ -151,15 +154,20 @@ fn single_spaced(text: Str) -> Text {
   spaced
 }
 
-// Pasted text can carry invisible characters, which mustn't turn one house into two.
-fn visible_key(name: Str) -> Text {
+// Pasted text can carry invisible characters, which mustn't turn one house into two, or hide a
+// column.
+fn visible_text(text: Str) -> Text {
   var visible = ""
-  for char in name.chars {
+  for char in text.chars {
     if not unicode.is_default_ignorable(char) { visible.push_char(char) }
   }
 
-  unicode.name_key(single_spaced(visible))
+  single_spaced(visible)
 }
+
+fn visible_key(name: Str) -> Text { unicode.name_key(visible_text(name)) }
+
+fn has_control_char(text: Str) -> Bool { text.chars.any(char => char.is_unsafe_to_print()) }
 
 fn Row.cell(self, column: Str) -> Text {
   claim result == @text(column)
@@ -181,7 +189,7 @@ pub fn Row.name(self, column: Str) -> Name {
   written = @filled_cell(column)
 
   // Names go in the report, where an escape code could hide a rejection.
-  if written.chars.any(char => char.is_unsafe_to_print()) {
+  if has_control_char(written) {
     fail BadRow { message: "{column} has a control character in it" }
   }
 
