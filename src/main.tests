@@ -1231,3 +1231,56 @@ test "a direction mark in a heading stops the check" with scenarios {
     },
   )
 }
+
+// `here` and `there` are each a stay's house and line.
+fn clash_message(flock: Str, here: (Str, Int), there: (Str, Int)) -> Text {
+  "eggcheck: s, line {here.1}: flock {flock} can't be in both {here.0} and {there.0} "
+    + "(stays line {there.1}) at once"
+}
+
+test "an open stay can't hide that a flock left another house for who knows where" with scenarios {
+  stays = "Reds,North,2026-01-05,\nReds,Pen,2026-03-06,2026-03-07\nWhites,South,2026-01-05,\n"
+  with_wormed_reds(stays, "South,2026-03-10,\n", () => {
+    write_file("h", "house\nNorth\nSouth\nPen\n")
+    expect run_command(command) == CommandResult {
+      exit_code: 2,
+      stderr: "{clash_message("Reds", ("North", 2), ("Pen", 3))}\n"
+        + "{clash_message("Reds", ("Pen", 3), ("North", 2))}\n{nothing_checked}",
+    }
+  })
+}
+
+test "a clash stops the check even if it touches no treatment and no batch" with scenarios {
+  stays = "Reds,North,2026-01-05,\nWhites,South,2026-01-05,\nWhites,Pen,2026-02-01,2026-02-01\n"
+  with_wormed_reds(stays, "North,2026-03-20,\n", () => {
+    write_file("h", "house\nNorth\nSouth\nPen\n")
+    expect run_command(command) == CommandResult {
+      exit_code: 2,
+      stderr: "{clash_message("Whites", ("South", 3), ("Pen", 4))}\n"
+        + "{clash_message("Whites", ("Pen", 4), ("South", 3))}\n{nothing_checked}",
+    }
+  })
+}
+
+test "a same-day visit and overlapping stays in one house aren't clashes" with scenarios {
+  stays = "Reds,North,2026-01-05,2026-03-06\nReds,Pen,2026-03-06,2026-03-06\n"
+    + "Reds,North,2026-03-06,\nReds,North,2026-02-01,2026-02-10\nWhites,South,2026-01-05,\n"
+    + "Browns,Pen,2026-01-05,\n"
+  with_wormed_reds(stays, "", () => {
+    write_file("t", "{vet_headings}Reds,Wormer,2026-03-02,2026-03-04,2\n")
+    write_file("h", "house\nNorth\nSouth\nPen\n")
+    write_file(
+      "b",
+      "house,collected,laid_from,eggs 2026\nPen,2026-03-05,,40\nPen,2026-03-06,,41\n"
+        + "South,2026-03-10,,300\nNorth,2026-03-15,,280\nNorth,2026-03-16,,290\n",
+    )
+    expect run_command(command) == CommandResult {
+      exit_code: 1,
+      stdout: "cleared   2026-03-05  Pen\n"
+        + "REJECTED  2026-03-06  Pen (laid 2026-03-05 to 2026-03-06)\n{reds_were_here}"
+        + "cleared   2026-03-10  South\n"
+        + "REJECTED  2026-03-15  North (laid 2026-03-14 to 2026-03-15)\n{reds_were_here}"
+        + "cleared   2026-03-16  North\n5 batches: 3 cleared, 2 rejected\n",
+    }
+  })
+}
