@@ -1284,3 +1284,22 @@ test "a same-day visit and overlapping stays in one house aren't clashes" with s
     }
   })
 }
+
+test "stays that were never closed get one line each, in order" with scenarios {
+  // Four flocks go round four houses, a week in each, for two years.
+  rows = List.filled_by(4 * 104, at => {
+    "F{at % 4},H{(at + at / 4) % 4},{time.Date.from_day_number(17_000 + at / 4 * 7)},\n"
+  })
+
+  with_farm("", "", rows.join(""), "H0,2016-09-01,\n", () => {
+    write_file("h", "house\nH0\nH1\nH2\nH3\n")
+    result = run_command(command)
+    expect result.exit_code == 2 and result.stdout == ""
+
+    lines = result.stderr.trim_suffix(nothing_checked).lines()
+    expect lines.size == rows.size
+    for at, line in lines {
+      expect line.starts_with("eggcheck: s, line {at + 2}: flock F{at % 4} can't be in both ")
+    }
+  })
+}
