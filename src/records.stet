@@ -56,6 +56,9 @@ pub fn read_records(sheets: Sheets) -> Records {
     has_only_listed_houses(result, tables_in(sheets).houses.rows)
   }
 
+  // Nor is there any verdict while the rows put a flock in two houses at once.
+  claim if succeeds { has_one_house_a_night(tables_in(sheets).stays.rows) }
+
   tables = tables_in(sheets)
   var medicines: Medicines = Map(), houses: Houses = Set()
   var flocks: Flocks = Map(), transfers = List<Transfer>(), batches = List<Batch>()
@@ -613,6 +616,26 @@ spec fn has_only_listed_houses(records: Records, rows: [Row]) -> Bool {
     and every flock in records.flocks {
       every stay in flock.stays { is_listed(rows, stay.house.key) }
     }
+}
+
+// Wherever a row has a flock spend a night, every other row that covers that night agrees.
+spec fn has_one_house_a_night(rows: [Row]) -> Bool {
+  every row in rows {
+    every other in rows {
+      every night: Day {
+        if row.key("flock") == other.key("flock")
+            and covers_night(row, night)
+            and covers_night(other, night) {
+          row.key("house") == other.key("house")
+        }
+      }
+    }
+  }
+}
+
+spec fn covers_night(stay: Row, night: Int) -> Bool {
+  stay.date("moved_in") is some(moved_in)
+    and moved_in <= night < (stay.date("moved_out") else (night + 1))
 }
 
 spec fn are_valid_medicines(rows: [Row]) -> Bool {
