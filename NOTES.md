@@ -31,8 +31,8 @@
     transfer excuses a night: those from the day that a flock gives `all` its birds, and the one
     before its first stay, if on that stay's first day it receives birds from a flock with a stay
     covering that night, and it has no first dose of its own before that day.
-13. A flock in two houses at once, other than on a moving day, is a mistake and not a split flock.
-    Neither house's batches are cleared for those days.
+13. No batch is cleared while any flock is recorded in two houses at once. That's a mistake, and not
+    a split flock.
 14. No batch is cleared ahead of its collection date.
 15. No batch is cleared if a hen may have laid into it while restricted, however many flocks she has
     passed through. A transfer carries each treatment that the giver has by its date, and that
@@ -57,6 +57,8 @@
 - While the medicines file has a mistake, those in the treatments aren't listed. Nor are those in
   the stays and batches, while the houses file has one, or those in the transfers, while the houses
   or the stays file has one.
+- A stay with a bad name or date, or an unlisted house, is in no clash until it's mended. Of the
+  stays that one clashes with, its message names the one that ends last.
 - A cell with a line break or a lone carriage return is refused, even in an ignored column, since
   stray quotes could hide rows.
 - A name or a heading is refused if it has a control character, which includes a direction mark such

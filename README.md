@@ -63,6 +63,16 @@ says where and clears nothing.
 A file is refused if any heading, even an ignored one, has digits in the form YYYY-MM-DD. That's how
 a row looks when it has run on from the headings, for want of a newline.
 
+Stays that put one flock in two houses at once are refused too, even if it was never treated. Two
+stays clash if their houses differ and each begins before the other ends, and a blank `moved_out`
+never ends. So a move on one shared date is fine, as are a same-day visit that's written as three
+stays, and overlapping stays in one house. Each stay in a clash gets one line, in the file's order:
+
+```text
+eggcheck: stays.csv, line 2: flock Reds can't be in both North and Pen (stays line 3) at once
+eggcheck: stays.csv, line 3: flock Reds can't be in both Pen and North (stays line 2) at once
+```
+
 ## How days are counted
 - **Laying days.** A batch may hold eggs from every day from its `laid_from` through its collection.
   A blank is the latest earlier collection that's listed for the house, however long ago and
@@ -84,7 +94,6 @@ A batch is rejected if, on any of its laying days:
   sold, culled or still at the supplier, add a stay in a listed house such as `off farm`. A transfer
   can also account for a night, as described below.
 - no flock is recorded in its house.
-- a flock in its house is also recorded in another, and wasn't moving between them that day.
 
 It's also rejected if its collection date is after today. Every other batch is cleared.
 

@@ -4,6 +4,8 @@ import time
 pub type Day = time.DayNumber
 pub type WithdrawalDays = Int where it >= 0
 
+pub const end_of_time = 2_932_897  // This is just after the last Day, which is 9999-12-31.
+
 // Two spellings mean the same thing if their keys are equal.
 pub data Name { written: Text, key: Text }
 
@@ -59,6 +61,8 @@ pub fn Stay.covers(self, day: Int) -> Bool {
 }
 
 pub fn Stay.is_in(self, house: Name) -> Bool { @house.key == house.key }
+
+pub fn Stay.end(self) -> Int { @moved_out else end_of_time }
 
 pub fn Stay.ends_by(self, day: Int) -> Bool { @moved_out is some(moved_out) and moved_out <= day }
 

@@ -192,16 +192,8 @@ fn Visit.end(self) -> Int { @start + (@length else 99) }
 
 // The model, written from README.md's rules. It asks where each flock is on one day.
 fn is_good_day(farm: Farm, house: House, day: Int) -> Bool {
-  current = farm.visits.filter(visit => visit.start <= day <= visit.end())
-  here = current.filter(visit => visit.house == house)
+  here = farm.visits.filter(visit => visit.house == house and visit.start <= day <= visit.end())
   if here.is_empty() { return false }
-
-  for visit in here {
-    for other in current {
-      is_move = (visit.end(), other.start) == (day, day) or (other.end(), visit.start) == (day, day)
-      if other.hen == visit.hen and other.house != house and not is_move { return false }
-    }
-  }
 
   for course in farm.courses {
     if day < course.start or day > course.final_day() { continue }
@@ -318,26 +310,10 @@ fn treatment_reasons(farm: Farm, hen: Hen, house: House, days: [Int]) -> List<Te
 }
 
 // The model's reasons that only concern who lived in the house.
-fn stay_reasons(courses: [Course], visits: [Visit], house: House, days: [Int]) -> List<Text> {
-  var reasons = List<Text>()
-  for here_at, here in visits {
-    for there_at, there in visits {
-      if here.house != house or there.house == house or here.hen != there.hen { continue }
-      if here.end() == there.start or there.end() == here.start { continue }
-      if not days.any(day => here.covers(day) and there.covers(day)) { continue }
-      reasons.push(
-        "flock {flock_name(courses, here.hen)} is recorded in two houses at once: "
-          + "{house.name} (stays line {here_at + 2}) and {there.house.name} (stays line {there_at + 2})"
-      )
-    }
-  }
-
+fn stay_reasons(visits: [Visit], house: House, days: [Int]) -> List<Text> {
   residents = visits.filter(visit => visit.house == house)
-  if days.first_where(day => not residents.any(visit => visit.covers(day))) is some(day) {
-    reasons.push("no flock is recorded in this house on {march(day)}")
-  }
-
-  reasons
+  day = days.first_where(each => not residents.any(visit => visit.covers(each))) else return []
+  ["no flock is recorded in this house on {march(day)}"]
 }
 
 // A line at the report's margin, and the reasons below it. They're sorted, since no rule orders
@@ -347,7 +323,7 @@ data Entry { heading: Text, reasons: List<Text> = [] }
 fn models_entry(farm: Farm, house: House, laid_from: Int, collected: Int) -> Entry {
   days = List.filled_by(collected - laid_from + 1, n => laid_from + n)
   reasons = Hen.all.flat_map(hen => treatment_reasons(farm, hen, house, days))
-    + stay_reasons(farm.courses, farm.visits, house, days)
+    + stay_reasons(farm.visits, house, days)
   label = "{march(collected)}  {house.name}"
   if reasons.is_empty() { return Entry { heading: "cleared   {label}" } }
 
@@ -439,8 +415,41 @@ fn run_on(farm: Farm, batches: Str, check: fn(CommandResult)) {
   )
 }
 
+fn Farm.is_in_clash(self, visit: Visit) -> Bool {
+  elsewhere = @visits.filter(other => other.hen == visit.hen and other.house != visit.house)
+  elsewhere.any(other => visit.start < other.end() and other.start < visit.end())
+}
+
+// Expects any clashing stays to be refused. Most drawn farms have some, so it returns the farm with
+// each flock's clashes moved into one house, to be tried further.
+fn refused_and_mended(drawn: Farm) -> Farm {
+  clashing = drawn.visits.count(visit => drawn.is_in_clash(visit))
+  if clashing > 0 {
+    run_on(drawn, "north,{march(9)},\n", result => {
+      expect result.exit_code == 2 and result.stdout == ""
+      expect result.stderr.trim_suffix(nothing_checked).lines().size == clashing
+      for at, visit in drawn.visits {
+        expect result.stderr.contains("eggcheck: s, line {at + 2}: ") == drawn.is_in_clash(visit)
+      }
+    })
+  }
+
+  var farm = drawn
+  loop {
+    at = farm.visits.find_where(
+      visit => visit.house != visit.hen.home() and farm.is_in_clash(visit)
+    ) else return farm
+    farm.visits[at].house = farm.visits[at].hen.home()
+  }
+}
+
+fn Hen.home(self) -> House {
+  if self == :whites { :south } else { :north }
+}
+
 // Compares the command's whole report and its warnings.
-fn expect_models_report(farm: Farm, pickups: [Pickup]) {
+fn expect_models_report(drawn: Farm, pickups: [Pickup]) {
+  farm = refused_and_mended(drawn)
   var batches = "", expected = List<Text>(), entries = List<Entry>()
   for pickup in pickups {
     Pickup { house, day, days_uncollected } = pickup
@@ -559,7 +568,7 @@ test "the transfers that the model refuses are refused, and no others" (
   drawn: Farm,
   handovers: List<(Handover, House)>,
 ) with scenarios {
-  var farm = farm_with(drawn.courses, drawn.visits, handovers)
+  var farm = refused_and_mended(farm_with(drawn.courses, drawn.visits, handovers))
   farm.handovers += drawn.handovers
   run_on(farm, "", result => {
     for at, handover in farm.handovers {

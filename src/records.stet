@@ -1,6 +1,7 @@
 // Turns the manager's files into flocks, transfers and batches, or refuses all of them. The spec
 // functions at the end say what the rows mean, and deliberately call none of the code above them.
 import ./birds
+import ./clashes { clash, clashes_among }
 import ./collections { Collections, latest_before }
 import ./farm { Batch, Day, Flock, FlockId, Name, Stay, Transfer, Treatment, WithdrawalDays }
 import ./sheet { BadRow, Row, Sheet, Table, key_of }
@@ -71,7 +72,8 @@ pub fn read_records(sheets: Sheets) -> Records {
   house_problems = read_houses(tables.houses, edit houses)
   if not house_problems.is_empty() { fail BadRecords { problems: problems + house_problems } }
 
-  stay_problems = read_stays(tables, houses, edit flocks)
+  read_stays(tables, houses, edit flocks)
+  stay_problems = check_stays(tables, houses, flocks)
   problems += stay_problems
   problems += read_batches(tables, houses, edit batches)
 
@@ -218,20 +220,11 @@ fn house_in(row: Row, houses: Houses) -> Name {
   house
 }
 
-fn read_stays(tables: Tables, houses: Houses, edit flocks: Flocks) -> List<Text> {
+// A bad row is left out, for `check_stays` to refuse.
+fn read_stays(tables: Tables, houses: Houses, edit flocks: Flocks) {
   proved require lists_houses(houses, tables.houses.rows)
   proved require every key, flock in flocks { key_of(flock.name) == key and flock.stays.is_empty() }
-  claim result.is_empty()
-    == (tables.stays.is_whole() and every row in tables.stays.rows { is_valid_stay(row, tables) })
-  claim every key, flock in flocks {
-    key_of(flock.name) == key and has_only_own_stays(flock, tables.stays.rows)
-  }
-
-  claim if result.is_empty() {
-    every row in tables.stays.rows {
-      flocks.get(row.key("flock")) is some(flock) and has_stay(flock, row)
-    }
-  }
+  claim are_stays_filed(flocks, tables)
 
   // The treatments are left alone.
   claim every key, _ in old flocks { flocks.has(key) }
@@ -243,18 +236,40 @@ fn read_stays(tables: Tables, houses: Houses, edit flocks: Flocks) -> List<Text>
     }
   }
 
-  table = tables.stays
-  problems = table.each_row(row => {
+  rows = tables.stays.rows
+  for at, row in rows {
     invariant every key, flock in flocks { key_of(flock.name) == key }
-    invariant every _, flock in flocks { has_only_own_stays(flock, table.rows) }
+    invariant every _, flock in flocks { has_only_own_stays(flock, rows) }
+    invariant every done in rows[..at] {
+      if is_valid_stay(done, tables) {
+        flocks.get(done.key("flock")) is some(flock) and has_stay(flock, done)
+      }
+    }
 
-    name = row.name("flock")
-    stay = stay_in(row, houses)
+    name = row.name("flock") catch _ { continue }
+    stay = stay_in(row, houses) catch _ { continue }
     flock_named(edit flocks, name).stays.push(stay)
     prove flocks.get(row.key("flock")) is some(flock) and has_stay(flock, row)
-  })
+  }
+}
 
-  problems
+// Returns one message for each stay that's a bad row or is in a clash, in the file's order.
+fn check_stays(tables: Tables, houses: Houses, flocks: Flocks) -> List<Text> {
+  proved require lists_houses(houses, tables.houses.rows), are_stays_filed(flocks, tables)
+  claim result.is_empty() == (tables.stays.is_whole() and are_valid_stays(tables))
+
+  clashes = flocks.map((_, flock) => clashes_among(flock.stays))
+  tables.stays.each_row(row => {
+    name = row.name("flock")
+    stay = stay_in(row, houses)
+    id = flocks.position(name.key) else panic("every stay that could be read has its flock")
+    if clashes[id].get(stay) is some(other) {
+      fail BadRow {
+        message: "flock {name.written} can't be in both {stay.house.written} and "
+          + "{other.house.written} (stays line {other.line}) at once",
+      }
+    }
+  })
 }
 
 fn stay_in(row: Row, houses: Houses) -> Stay {
@@ -579,7 +594,7 @@ spec fn are_valid(tables: Tables) -> Bool {
     and are_valid_medicines(tables.medicines.rows)
     and are_valid_houses(tables.houses.rows)
     and (every row in tables.treatments.rows { is_valid_treatment(row, tables) })
-    and (every row in tables.stays.rows { is_valid_stay(row, tables) })
+    and are_valid_stays(tables)
     and are_valid_batches(tables)
     and are_valid_transfers(tables)
 }
@@ -715,6 +730,37 @@ spec fn spells_treatment(row: Row, treatment: Treatment, tables: Tables) -> Bool
     and row.date("first_dose") == treatment.first_dose
     and row.date("last_dose") == treatment.last_dose
     and days_due(row, tables.medicines.rows) == treatment.withdrawal_days
+}
+
+spec fn are_valid_stays(tables: Tables) -> Bool {
+  rows = tables.stays.rows
+  every row in rows {
+    is_valid_stay(row, tables) and every other in rows { not rows_clash(row, other) }
+  }
+}
+
+spec fn rows_clash(a: Row, b: Row) -> Bool {
+  a.key("flock") == b.key("flock")
+    and a.key("house") != b.key("house")
+    and begins_before_end(a, b)
+    and begins_before_end(b, a)
+}
+
+spec fn begins_before_end(stay: Row, other: Row) -> Bool {
+  stay.date("moved_in") is some(moved_in)
+    and if other.date("moved_out") is some(moved_out) { moved_in < moved_out }
+}
+
+spec fn are_stays_filed(flocks: Flocks, tables: Tables) -> Bool {
+  has_nothing_else = every key, flock in flocks {
+    key_of(flock.name) == key and has_only_own_stays(flock, tables.stays.rows)
+  }
+
+  has_nothing_else and every row in tables.stays.rows {
+    if is_valid_stay(row, tables) {
+      flocks.get(row.key("flock")) is some(flock) and has_stay(flock, row)
+    }
+  }
 }
 
 spec fn is_valid_stay(row: Row, tables: Tables) -> Bool {

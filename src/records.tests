@@ -113,7 +113,8 @@ test "each row reaches its own flock, with its own medicine's withdrawal days" {
   records = read_rows(
     medicines: "Wormer,7\nTonic,2\n",
     treatments: "reds,tonic,1970-01-03,\nwhites,wormer,1970-01-03,\nreds,wormer,1970-01-03,\n",
-    stays: "browns,a,1970-01-01,\nwhites,b,1970-01-01,\nreds,c,1970-01-01,\nwhites,d,1970-01-01,\n",
+    stays: "browns,a,1970-01-01,\nwhites,b,1970-01-01,1970-01-02\nreds,c,1970-01-01,\n"
+      + "whites,d,1970-01-02,\n",
   )
   expect records.flocks.map(flock => flock.name) == ["reds", "whites", "browns"]
   expect records.flocks.map(flock => flock.treatments.map(treatment => treatment.withdrawal_days))
