@@ -1,6 +1,6 @@
 // Words the verdicts for the farm manager.
 import time
-import ./farm { Batch, Day, Flock, Stay, Treatment }
+import ./farm { Batch, Day, Flock, Treatment }
 import ./verdict { Reason }
 
 // `entries` is the part of the text that's about each batch.
@@ -54,8 +54,6 @@ fn explain(reason: Reason) -> Text {
     :unaccounted_for(flock, treatment, day) =>
       "flock {flock} could have been in any house on {date(day)}, since its stays don't account "
         + "for it, while {restriction(treatment)}"
-    :in_two_houses(flock, here, there) =>
-      "flock {flock} is recorded in two houses at once: {place(here)} and {place(there)}"
     :no_flock(day) => "no flock is recorded in this house on {date(day)}"
     :not_collected_yet => "the collection date is after today"
   }
@@ -80,8 +78,6 @@ fn period_end(treatment: Treatment) -> Text {
     date(last_dose).plus_days(treatment.withdrawal_days) else return "until after the year 9999"
   "through {final_day}"
 }
-
-fn place(stay: Stay) -> Text { "{stay.house.written} (stays line {stay.line})" }
 
 fn days(first: Day, last: Day) -> Text {
   if first == last { "{date(first)}" } else { "{date(first)} to {date(last)}" }
@@ -130,7 +126,7 @@ spec fn names_cause(text: [u8], reason: Reason) -> Bool {
   match reason {
     :restricted(flock, treatment) | :unaccounted_for(flock, treatment, _) =>
       names(text, flock, treatment)
-    :in_two_houses(_, _, _) | :no_flock(_) | :not_collected_yet => true
+    :no_flock(_) | :not_collected_yet => true
   }
 }
 

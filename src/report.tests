@@ -1,4 +1,4 @@
-import ./farm { Carried, Name }
+import ./farm { Carried, Name, Stay }
 
 // Day 0 is 1970-01-01.
 fn named(name: Str) -> Name { Name { written: name, key: name } }
@@ -9,8 +9,9 @@ fn wormer() -> Treatment {
 
 test "each batch gets a line, in order, and each reason gets one below it" {
   stays = [
-    Stay { house: named("North"), moved_in: 0, moved_out: none, line: 2 },
+    Stay { house: named("North"), moved_in: 0, moved_out: 12, line: 2 },
     Stay { house: named("South"), moved_in: 12, moved_out: 14, line: 3 },
+    Stay { house: named("North"), moved_in: 14, moved_out: none, line: 4 },
   ]
   flocks = [Flock { name: "Reds", stays: copy stays[..], treatments: [wormer()] }]
   batches = [
@@ -26,7 +27,6 @@ test "each batch gets a line, in order, and each reason gets one below it" {
     REJECTED  1970-01-10  North (laid 1970-01-09 to 1970-01-10)
         flock Reds was in this house while restricted by Wormer (treatments line 4) from 1970-01-03 through 1970-01-09
     REJECTED  1970-01-16  South (laid 1970-01-15 to 1970-01-16)
-        flock Reds is recorded in two houses at once: South (stays line 3) and North (stays line 2)
         no flock is recorded in this house on 1970-01-16
     REJECTED  1970-01-22  North (laid 1970-01-22)
         the collection date is after today

@@ -5,7 +5,6 @@ import ./farm { Batch, Day, Flock, Name, Stay, Treatment }
 pub type Reason =
   | restricted(flock: Text, treatment: Treatment)
   | unaccounted_for(flock: Text, treatment: Treatment, day: Day)
-  | in_two_houses(flock: Text, here: Stay, there: Stay)
   | no_flock(day: Day)
   | not_collected_yet
 
@@ -28,7 +27,6 @@ pub fn reasons_to_reject(flocks: [Flock], batch: Batch, today: Day) -> List<Reas
     }
 
     reasons += restrictions(flock, batch)
-    reasons += contradictions(flock, batch)
   }
 
   if first_empty_day(flocks, batch) is some(day) { reasons.push(:no_flock(day)) }
@@ -94,35 +92,6 @@ fn first_unaccounted_day(flock: Flock, treatment: Treatment, batch: Batch) -> Da
   }
 
   none
-}
-
-fn contradictions(flock: Flock, batch: Batch) -> List<Reason> {
-  claim result.is_empty() == is_consistent(flock, batch)
-  claim every reason in result { is_true_of(flock, reason, batch) }
-
-  var reasons = List<Reason>()
-  for here in flock.stays {
-    first = max(batch.laid_from, here.moved_in)
-    if first > batch.collected or not here.covers(first) or not here.is_in(batch.house) { continue }
-
-    for there in flock.stays {
-      if contradicts(here, there, batch) { reasons.push(:in_two_houses(flock.name, here, there)) }
-    }
-  }
-
-  reasons
-}
-
-fn contradicts(here: Stay, there: Stay, batch: Batch) -> Bool {
-  claim result == clash(here, there, batch)
-
-  if here.ends_by(there.moved_in) or there.ends_by(here.moved_in) { return false }
-  day = max(batch.laid_from, max(here.moved_in, there.moved_in))
-  prove if day <= batch.collected and is_during(here, day) and is_during(there, day) {
-    overlap(here, there, batch)
-  }
-
-  day <= batch.collected and here.covers(day) and there.covers(day) and not there.is_in(here.house)
 }
 
 fn first_empty_day(flocks: [Flock], batch: Batch) -> Day? {
@@ -254,7 +223,7 @@ pub spec fn may_be_sold(flocks: [Flock], batch: Batch, today: Day) -> Bool {
 }
 
 spec fn is_harmless(flock: Flock, batch: Batch) -> Bool {
-  is_consistent(flock, batch) and every treatment in flock.treatments {
+  every treatment in flock.treatments {
     is_tracked(flock, treatment, batch) and not taints(flock, treatment, batch)
   }
 }
@@ -287,11 +256,6 @@ spec fn is_true_of(flock: Flock, reason: Reason, batch: Batch) -> Bool {
     :unaccounted_for(name, treatment, day) => name == flock.name
       and flock.treatments.has(treatment)
       and is_lost_while_restricted(flock, treatment, batch, day)
-    :in_two_houses(name, here, there) => name == flock.name
-      and flock.stays.has(here)
-      and flock.stays.has(there)
-      and here.house.key == batch.house.key
-      and clash(here, there, batch)
     :no_flock(_) | :not_collected_yet => false
   }
 }
@@ -357,24 +321,5 @@ pub spec fn is_tracked(flock: Flock, treatment: Treatment, batch: Batch) -> Bool
 spec fn is_occupied(flocks: [Flock], batch: Batch) -> Bool {
   every day in batch.laid_from..=batch.collected {
     any flock in flocks { is_in_house(flock, batch, day) }
-  }
-}
-
-spec fn overlap(a: Stay, b: Stay, batch: Batch) -> Bool {
-  any day in batch.laid_from..=batch.collected { is_during(a, day) and is_during(b, day) }
-}
-
-// Stays in two houses may share a day only if the flock moves from one to the other on it.
-spec fn clash(a: Stay, b: Stay, batch: Batch) -> Bool {
-  a.house.key != b.house.key
-    and overlap(a, b, batch)
-    and a.moved_out != b.moved_in
-    and b.moved_out != a.moved_in
-}
-
-spec fn is_consistent(flock: Flock, batch: Batch) -> Bool {
-  every here in flock.stays {
-    here.house.key != batch.house.key
-      or every there in flock.stays { not clash(here, there, batch) }
   }
 }

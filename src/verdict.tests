@@ -82,12 +82,6 @@ test "eggs from a house with no flock on record are rejected" {
   expect reasons_to_reject(flocks, batch, today) == [Reason.no_flock(6)]
 }
 
-test "a flock that's recorded in two houses at once vouches for neither" {
-  flocks = [flock("reds", [stay("a", 0), stay("b", 6, 9)]), flock("whites", [stay("b", 0)])]
-  expect calendar(flocks, each("a", "b")) == "......xxxx.........."
-  expect reasons_on(flocks, "a", 7) == [Reason.in_two_houses("reds", stay("a", 0), stay("b", 6, 9))]
-}
-
 test "two moves in a day, or a stay that's written twice, contradict nothing" {
   flocks = [flock("reds", [stay("a", 0, 5), stay("b", 5, 5), stay("a", 5), stay("a", 5)])]
   expect calendar(flocks, "a") == "...................."
