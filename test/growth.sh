@@ -1,0 +1,83 @@
+#!/bin/sh
+# Checks that ten times the days take about ten times as long, on farms of several shapes.
+set -e
+set -u
+
+# Writes a farm with $1 houses and $2 days of daily batches, whose flocks behave as the words in $3
+# say. Unless they say otherwise, each house has one flock, which stays there and isn't treated.
+write_farm() {
+  awk -v houses="$1" -v days="$2" -v shape="$3" '
+  function stay(flock, house, first, last) {
+    print flock, house, date[first], (last < days ? date[last] : "") > "s.csv"
+  }
+  function course(flock, day, vet_days) {
+    print flock, "Wormer", date[day], date[day + 2], vet_days > "t.csv"
+  }
+  function transfer(from, to, day, birds) { print from, to, date[day], birds > "x.csv" }
+  BEGIN {
+    OFS = ","
+    split("31 28 31 30 31 30 31 31 30 31 30 31", month_days, " ")
+    for (year = 1901; count < days + 30; year++) for (month = 1; month <= 12; month++)
+      for (day = 1; day <= month_days[month] + (month == 2 && year % 4 == 0); day++)
+        date[count++] = sprintf("%d-%02d-%02d", year, month, day)
+
+    print "medicine,withdrawal_days\nWormer,10" > "m.csv"
+    print "flock,medicine,first_dose,last_dose,withdrawal_days" > "t.csv"
+    print "flock,house,moved_in,moved_out" > "s.csv"
+    print "from_flock,to_flock,date,birds" > "x.csv"
+    print "house,collected,laid_from" > "b.csv"
+    print "house\nPen" > "h.csv"
+
+    step = shape ~ /weekly/ ? 7 : days
+    for (house = 0; house < houses; house++) {
+      print "H" house > "h.csv"
+      for (day = 1; day <= days; day++) print "H" house, date[day], "" > "b.csv"
+      for (day = 0; day < days; day += step)
+        stay("F" house, "H" (house + day / step) % houses, day, day + step)
+      if (shape ~ /courses/) for (day = 1; day < days; day += 90) course("F" house, day, "")
+    }
+
+    # Each day, one flock sends hens to the pen, where they are dosed. They go back a week later.
+    if (shape ~ /pen/) {
+      stay("Sick", "Pen", 0, days)
+      for (day = 1; day <= days; day++) {
+        transfer("F" day % houses, "Sick", day, "some")
+        course("Sick", day, 28)
+        transfer("Sick", "F" day % houses, day + 7, "some")
+      }
+    }
+  }'
+}
+
+# Runs the program with at most $1 seconds of processor time, which other load hardly affects. It
+# saves the last line that's printed, the exit code and the time that was used.
+run_within() (
+  ulimit -t "$1"
+  {
+    code=0
+    "$PROGRAM" --medicines m.csv --treatments t.csv --stays s.csv --batches b.csv --houses h.csv \
+      --transfers x.csv 2>&1 || code=$?
+    echo "$code" > code
+  } | tail -n 1 > last
+  times > used
+)
+
+# Takes a shape, houses, days, and the exit code and last line to expect. The farm gets 25 times as
+# long as a tenth of its days took, where a cost that grew with their square would need 100.
+check() {
+  write_farm "$2" $(($3 / 10)) "$1"
+  run_within 60
+  limit=$(awk -F '[ms ]+' 'NR == 2 { print int(25 * ($1 * 60 + $2 + $3 * 60 + $4)) + 2 }' used)
+
+  write_farm "$2" "$3" "$1"
+  run_within "$limit"
+  if [ "$(cat code)" != "$4" ] || [ "$(cat last)" != "$5" ]; then
+    echo "$1: given $limit s for $3 days, it exited with $(cat code) after: $(cat last)"
+    failed=1
+  fi
+}
+
+failed=0
+check 'weekly moves, courses' 50 3650 1 '182,500 batches: 153,800 cleared, 28,700 rejected'
+check 'pen' 50 3650 1 '182,500 batches: 66,420 cleared, 116,080 rejected'
+exit "$failed"
