@@ -28,12 +28,20 @@ write_farm() {
     print "house,collected,laid_from" > "b.csv"
     print "house\nPen" > "h.csv"
 
-    step = shape ~ /weekly/ ? 7 : days
+    step = shape ~ /daily/ ? 1 : shape ~ /weekly/ ? 7 : days
     for (house = 0; house < houses; house++) {
       print "H" house > "h.csv"
       for (day = 1; day <= days; day++) print "H" house, date[day], "" > "b.csv"
-      for (day = 0; day < days; day += step)
-        stay("F" house, "H" (house + day / step) % houses, day, day + step)
+      flock = "F" house
+      if (shape ~ /endless course/) print flock, "Wormer", date[1], "", "" > "t.csv"
+      for (day = 0; day < days; day += step) {
+        if (shape ~ /renames/ && day > 0) {
+          transfer(flock, "F" house "-" day, day, "all")
+          flock = "F" house "-" day
+        }
+        place = shape ~ /moves/ ? (house + day / step) % houses : house
+        stay(flock, "H" place, day, shape ~ /never closed/ ? days : day + step - (shape ~ /gaps/))
+      }
       if (shape ~ /courses/) for (day = 1; day < days; day += 90) course("F" house, day, "")
     }
 
@@ -45,6 +53,14 @@ write_farm() {
         course("Sick", day, 28)
         transfer("Sick", "F" day % houses, day + 7, "some")
       }
+    }
+
+    # The same, with a new flock for the hens of each day.
+    if (shape ~ /splits/) for (day = 1; day < days - 7; day++) {
+      stay("S" day, "Pen", day, day + 7)
+      transfer("F" day % houses, "S" day, day, "some")
+      course("S" day, day, "")
+      transfer("S" day, "F" day % houses, day + 7, "all")
     }
   }'
 }
@@ -80,4 +96,12 @@ check() {
 failed=0
 check 'weekly moves, courses' 50 3650 1 '182,500 batches: 153,800 cleared, 28,700 rejected'
 check 'pen' 50 3650 1 '182,500 batches: 66,420 cleared, 116,080 rejected'
+
+# A century of two houses shows up even a small cost that grows with the square of the days.
+check 'daily moves, courses' 2 36000 1 '72,000 batches: 60,800 cleared, 11,200 rejected'
+check 'weekly moves, gaps, courses' 2 36000 1 '72,000 batches: 60,800 cleared, 11,200 rejected'
+check 'daily stays, never closed, courses' 2 36000 1 '72,000 batches: 60,800 cleared, 11,200 rejected'
+check 'daily renames, endless course' 2 36000 1 '72,000 batches: 0 cleared, 72,000 rejected'
+check 'daily moves, splits' 2 36000 1 '72,000 batches: 14 cleared, 71,986 rejected'
+check 'daily moves, never closed' 2 36000 2 'eggcheck: nothing was checked, so no batch is cleared'
 exit "$failed"
