@@ -42,22 +42,26 @@ fn days_formed(flocks: [Flock], transfers: [Transfer]) -> Map<FlockId, Day> {
     if forms(transfer, flocks) { result.has(transfer.receiver) }
   }
 
+  beginnings = flocks.map(flock => day_begun(flock))
+  nights_housed = flocks.map(flock => flock.nights_housed())
   var days = Map<FlockId, Day>()
   for transfer in transfers {
-    if forms_receiver(transfer, flocks) { days[transfer.receiver] = transfer.date }
+    Transfer { giver, receiver, date, .. } = transfer
+    is_formed = beginnings[receiver] == date and nights_housed[giver].has(date - 1)
+    prove is_formed == forms(transfer, flocks)
+    if is_formed { days[receiver] = date }
   }
 
   days
 }
 
-// A flock that was dosed before its first stay already had birds, which no giver accounts for.
-fn forms_receiver(transfer: Transfer, flocks: [Flock]) -> Bool {
-  claim result == forms(transfer, flocks)
+// The only day on which a transfer can form the flock. One that was dosed before its first stay
+// already had birds, which no giver accounts for.
+fn day_begun(flock: Flock) -> Day? {
+  claim every day: Day { (result == day) == begins_on(flock, day) }
 
-  receiver = flocks[transfer.receiver]
-  receiver.first_moved_in() == transfer.date
-    and not receiver.treatments.any(treatment => treatment.first_dose < transfer.date)
-    and flocks[transfer.giver].stay_on_night_of(transfer.date - 1) is not none
+  day = try flock.first_moved_in()
+  if flock.treatments.any(treatment => treatment.first_dose < day) { none } else { day }
 }
 
 fn days_ended(transfers: [Transfer]) -> Map<FlockId, Day> {
@@ -509,10 +513,13 @@ spec fn has_right_life(flock: Flock, id: Int, flocks: [Flock], transfers: [Trans
 spec fn forms(transfer: Transfer, flocks: [Flock]) -> Bool {
   giver = flocks.get(transfer.giver) else return false
   receiver = flocks.get(transfer.receiver) else return false
-  (any stay in receiver.stays { stay.moved_in == transfer.date })
-    and (every stay in receiver.stays { stay.moved_in >= transfer.date })
-    and (every treatment in receiver.treatments { treatment.first_dose >= transfer.date })
-    and roosts(giver, transfer.date - 1)
+  begins_on(receiver, transfer.date) and roosts(giver, transfer.date - 1)
+}
+
+spec fn begins_on(flock: Flock, day: Int) -> Bool {
+  (any stay in flock.stays { stay.moved_in == day })
+    and (every stay in flock.stays { stay.moved_in >= day })
+    and every treatment in flock.treatments { treatment.first_dose >= day }
 }
 
 spec fn roosts(flock: Flock, night: Int) -> Bool {

@@ -1,5 +1,6 @@
 // What the farm's records say. Every range of days includes both of its ends.
 import time
+import ./days { Days, Span }
 
 pub type Day = time.DayNumber
 pub type WithdrawalDays = Int where it >= 0
@@ -64,9 +65,30 @@ pub fn Stay.is_in(self, house: Name) -> Bool { @house.key == house.key }
 
 pub fn Stay.end(self) -> Int { @moved_out else end_of_time }
 
+pub fn Stay.days(self) -> Span { Span { first: @moved_in, last: @end() } }
+
+// A night goes by the day before it. Moving out on one day and in on the next leaves one uncovered.
+pub fn Stay.nights(self) -> Span { Span { first: @moved_in, last: @end() - 1 } }
+
 pub fn Stay.ends_by(self, day: Int) -> Bool { @moved_out is some(moved_out) and moved_out <= day }
 
 pub fn Flock.first_moved_in(self) -> Day? { @stays.map(stay => stay.moved_in).min() }
+
+pub fn Flock.days_housed(self) -> Days {
+  claim every day: Day {
+    result.holds(day) == any stay in @stays { stay.days().has(day) }
+  }
+
+  Days.of(@stays.map(stay => stay.days()))
+}
+
+pub fn Flock.nights_housed(self) -> Days {
+  claim every night: Int {
+    result.holds(night) == any stay in @stays { stay.nights().has(night) }
+  }
+
+  Days.of(@stays.map(stay => stay.nights()))
+}
 
 pub fn Flock.ends_by(self, day: Int) -> Bool { @ended is some(ended) and ended <= day }
 

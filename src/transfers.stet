@@ -1,6 +1,7 @@
 // Reads the transfers' rows, and checks them against the flocks' stays and treatments. The spec
 // functions at the end deliberately call none of the code above them.
 import ./birds { are_sound, has_nothing_after, has_stay_on }
+import ./days { Days }
 import ./farm { Day, Flock, FlockId, Name, Transfer }
 import ./sheet { BadRow, Row, Table }
 
@@ -20,8 +21,9 @@ pub fn read_transfers(
   claim if result.is_empty() { are_sound(transfers, flocks.values()) }
 
   receipts = receipts_in(table.rows)
+  housed = days_housed(flocks)
   problems = table.each_row(row => {
-    transfer = transfer_in(row, flocks, receipts)
+    transfer = transfer_in(row, flocks, housed, receipts)
     prove fits(row, table.rows, flocks)
     transfers.push(transfer)
   })
@@ -46,7 +48,15 @@ fn receipts_in(rows: [Row]) -> Receipts {
   receipts
 }
 
-fn transfer_in(row: Row, flocks: Map<Text, Flock>, receipts: Receipts) -> Transfer {
+// The days that each flock's stays cover.
+fn days_housed(flocks: Map<Text, Flock>) -> List<Days> {
+  claim lists_days_housed(result, flocks)
+
+  List.filled_by(flocks.size, id => flocks.value_at(id).days_housed())
+}
+
+fn transfer_in(row: Row, flocks: Map<Text, Flock>, housed: [Days], receipts: Receipts) -> Transfer {
+  proved require lists_days_housed(housed, flocks)
   claim succeeds
     == (has_valid_cells(row)
       and row.date("date") is some(date)
@@ -67,7 +77,8 @@ fn transfer_in(row: Row, flocks: Map<Text, Flock>, receipts: Receipts) -> Transf
     fail BadRow { message: "from_flock and to_flock are the same flock" }
   }
 
-  (giver, receiver) = match (housed_flock(flocks, from, date), housed_flock(flocks, to, date)) {
+  ids = (housed_flock(flocks, housed, from, date), housed_flock(flocks, housed, to, date))
+  (giver, receiver) = match ids {
     (some(giver), some(receiver)) => (giver, receiver)
     (none, some(_)) => fail no_stay(from.written)
     (some(_), none) => fail no_stay(to.written)
@@ -91,12 +102,13 @@ fn gives_all(row: Row) -> Bool {
   birds.key == "all"
 }
 
-fn housed_flock(flocks: Map<Text, Flock>, name: Name, day: Day) -> FlockId? {
+fn housed_flock(flocks: Map<Text, Flock>, housed: [Days], name: Name, day: Day) -> FlockId? {
+  proved require lists_days_housed(housed, flocks)
   claim (result is not none) == is_housed(flocks, name.key, day)
   claim if result is some(id) { id < flocks.size and flocks.key_at(id) == name.key }
 
   id = try flocks.position(name.key)
-  if flocks.value_at(id).stays.any(stay => stay.covers(day)) { id } else { none }
+  if housed[id].has(day) { id } else { none }
 }
 
 fn no_stay(flock: Str) -> BadRow {
@@ -173,5 +185,12 @@ pub spec fn receives(rows: [Row], key: Text, day: Int) -> Bool {
 spec fn lists_receipts(receipts: Receipts, rows: [Row]) -> Bool {
   every receipt: (Text, Day) {
     receipts.has(receipt) == receives(rows, receipt.0, receipt.1)
+  }
+}
+
+spec fn lists_days_housed(housed: [Days], flocks: Map<Text, Flock>) -> Bool {
+  opaque
+  housed.size == flocks.size and every id, days in housed {
+    every day: Day { days.holds(day) == has_stay_on(flocks.value_at(id), day) }
   }
 }

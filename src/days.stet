@@ -1,0 +1,59 @@
+// Sets of days. Nothing here goes a day at a time, since a mistyped year can span millions of them.
+
+// It includes both of its ends, and is empty if `last` is before `first`.
+pub data Span { first: Int, last: Int }
+
+pub fn Span.has(self, day: Int) -> Bool { @first <= day <= @last }
+
+pub fn Span.is_empty(self) -> Bool { @last < @first }
+
+// Its spans are in order, with at least a day between them, so a day is found by a binary search.
+pub type Days { spans: List<Span> }
+  claim are_apart(@spans)
+
+// The spans may overlap, and be in any order.
+pub fn Days.of(spans: [Span]) -> Days {
+  claim every day: Int { result.holds(day) == covers(spans, day) }
+
+  sorted = spans.sorted_by(span => span.first)
+  var merged = List<Span>()
+  for at, span in sorted {
+    invariant are_apart(merged)
+    invariant every day: Int { covers(merged, day) == covers(sorted[..at], day) }
+    invariant every done in merged {
+      every later in sorted[at..] { done.first <= later.first }
+    }
+
+    if span.is_empty() { continue }
+    if edit merged.last() is some(previous) and span.first <= previous.last + 1 {
+      previous.last = max(previous.last, span.last)
+    } else {
+      merged.push(span)
+    }
+  }
+
+  Days { spans: merged }
+}
+
+// Its spans that end on the day or later.
+fn Days.spans_from(self, day: Int) -> [Span] {
+  @spans[@spans.partition_point(span => span.last < day)..]
+}
+
+pub fn Days.has(self, day: Int) -> Bool {
+  claim result == @holds(day)
+
+  @spans_from(day).first() is some(span) and span.has(day)
+}
+
+pub spec fn Days.holds(self, day: Int) -> Bool { covers(@spans, day) }
+
+pub spec fn covers(spans: [Span], day: Int) -> Bool {
+  any span in spans { span.first <= day <= span.last }
+}
+
+spec fn are_apart(spans: [Span]) -> Bool {
+  every at, span in spans {
+    span.first <= span.last and every earlier in spans[..at] { earlier.last + 1 < span.first }
+  }
+}
