@@ -1,9 +1,10 @@
 // Follows birds from flock to flock, with the treatments that they carry. The spec functions at the
 // end say where a hen can get to, and deliberately call none of the code that they check.
+import ./days { Span }
 import ./farm { Batch, Carried, Day, Flock, FlockId, Transfer, Treatment }
 import ./verdict { is_during, is_in_house, may_be_sold, is_restricted, start_of }
 
-// The transfers out of each flock.
+// The transfers out of each flock, in order of their dates.
 type Departures { by_giver: Map<FlockId, List<Transfer>>, all: ProofOnly<List<Transfer>> }
   claim every transfer in @all {
     @by_giver.get(transfer.giver) is some(leaving) and leaving.has(transfer)
@@ -11,6 +12,7 @@ type Departures { by_giver: Map<FlockId, List<Transfer>>, all: ProofOnly<List<Tr
   claim every giver, leaving in @by_giver {
     every transfer in leaving { transfer.giver == giver and @all.has(transfer) }
   }
+  claim every _, leaving in @by_giver { is_by_date(leaving) }
 
 // The transfer that first brought one treatment to each flock that carries it.
 type Arrivals = Map<FlockId, Transfer>
@@ -168,10 +170,20 @@ fn add_carried(
 fn Departures.of(transfers: [Transfer]) -> Departures {
   claim identical(result.all, transfers)
 
-  Departures {
-    by_giver: transfers.group_by(transfer => transfer.giver),
-    all: proof_only(transfers),
+  var by_giver = transfers.group_by(transfer => transfer.giver)
+  for _, edit leaving in by_giver { leaving.sort_by(transfer => transfer.date) }
+  Departures { by_giver, all: proof_only(transfers) }
+}
+
+fn Departures.during(self, giver: FlockId, span: Span) -> [Transfer] {
+  claim every transfer in result { transfer.giver == giver and @all.has(transfer) }
+  claim every transfer in @all {
+    if transfer.giver == giver and span.has(transfer.date) { result.has(transfer) }
   }
+
+  leaving = @by_giver.get(giver) else return []
+  later = leaving[leaving.partition_point(transfer => transfer.date < span.first)..]
+  later[..later.partition_point(transfer => transfer.date <= span.last)]
 }
 
 // A flock's departures are looked at again whenever an earlier way to reach it is found.
@@ -221,7 +233,7 @@ fn pass_on(
     }
   }
 
-  leaving = departures.by_giver.get(giver) else return
+  leaving = departures.during(giver, treatment.period())
   for at, transfer in leaving {
     invariant are_brought(arrivals, departures.all, dosed, treatment)
     invariant every id: FlockId {
@@ -579,6 +591,12 @@ spec fn is_carried(
           }
         }
     }
+}
+
+spec fn is_by_date(transfers: [Transfer]) -> Bool {
+  every at, transfer in transfers {
+    every earlier in transfers[..at] { earlier.date <= transfer.date }
+  }
 }
 
 spec fn is_no_later(a: Transfer, b: Transfer) -> Bool {

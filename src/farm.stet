@@ -48,11 +48,16 @@ pub data Batch { house: Name, laid_from: Day, collected: Day } where laid_from <
 pub fn Treatment.first_day(self) -> Day { @carried?.arrived else @first_dose }
 
 // The withdrawal days are counted from the day after the last dose, and the final one is included.
-pub fn Treatment.restricts(self, day: Day) -> Bool {
-  if day < @first_day() { return false }
-  last_dose = @last_dose else return true
-  day - last_dose <= @withdrawal_days
+pub fn Treatment.period(self) -> Span {
+  first = @first_day()
+  if @last_dose is some(last_dose) and @withdrawal_days < end_of_time - last_dose {
+    Span { first, last: last_dose + @withdrawal_days }
+  } else {
+    Span { first, last: end_of_time }
+  }
 }
+
+pub fn Treatment.restricts(self, day: Day) -> Bool { @period().has(day) }
 
 // On a moving day, a flock is in both houses.
 pub fn Stay.covers(self, day: Int) -> Bool {
