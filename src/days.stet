@@ -7,6 +7,12 @@ pub fn Span.has(self, day: Int) -> Bool { @first <= day <= @last }
 
 pub fn Span.is_empty(self) -> Bool { @last < @first }
 
+pub fn Span.overlap(self, other: Span) -> Span {
+  Span { first: max(@first, other.first), last: min(@last, other.last) }
+}
+
+pub fn Span.meets(self, other: Span) -> Bool { not @overlap(other).is_empty() }
+
 // Its spans are in order, with at least a day between them, so a day is found by a binary search.
 pub type Days { spans: List<Span> }
   claim are_apart(@spans)
