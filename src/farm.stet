@@ -6,6 +6,7 @@ pub type Day = time.DayNumber
 pub type WithdrawalDays = Int where it >= 0
 
 pub const end_of_time = 2_932_897  // This is just after the last Day, which is 9999-12-31.
+pub const all_time = Span { first: -719_528, last: end_of_time }  // It begins on 0000-01-01.
 
 // Two spellings mean the same thing if their keys are equal.
 pub data Name { written: Text, key: Text }

@@ -303,7 +303,7 @@ pub spec fn taints(flock: Flock, treatment: Treatment, batch: Batch) -> Bool {
   }
 }
 
-spec fn is_lost(flock: Flock, day: Int) -> Bool {
+pub spec fn is_lost(flock: Flock, day: Int) -> Bool {
   wakes_somewhere = any stay in flock.stays { is_during(stay, day) and stay.moved_in != day }
   roosts_somewhere = any stay in flock.stays { is_during(stay, day) and stay.moved_out != day }
   last_day = flock.ended else (day + 1)

@@ -1,0 +1,105 @@
+// Arranges one flock's records by date, so that a question about some days needn't read the rest.
+import ./days { Days, Span, covers }
+import ./farm { Day, Flock, Stay, all_time, end_of_time }
+import ./timeline { Entry, Timeline }
+import ./verdict { is_during, is_lost, is_restricted }
+
+// A house goes by its name's key. A flock that its stays don't account for could be anywhere.
+pub type Place = house(key: Text) | anywhere
+
+// `restricted_at` has the days that the flock spent in each place while any treatment restricted
+// it.
+pub type History {
+  pub readonly flock: ProofOnly<Flock>,
+  pub readonly restricted_at: Map<Place, Days>,
+  treatments: Timeline,
+}
+  claim lists_restricted_days(@restricted_at, @flock)
+  claim every id, treatment in @flock.treatments {
+    @treatments.holds(Entry { span: treatment.period(), id })
+  }
+
+pub fn History.of(flock: Flock) -> History {
+  claim result.flock == flock
+
+  periods = flock.treatments.map(treatment => treatment.period())
+  restricted = Days.of(periods)
+  var restricted_at = Map<Place, Days>()
+  for key, days in days_by_house(flock.stays) {
+    restricted_at[:house(key)] = days.shared_with(restricted)
+  }
+
+  restricted_at[:anywhere] = unaccounted_days(flock).shared_with(restricted)
+
+  treatments = Timeline.of(List.filled_by(periods.size, id => Entry { span: periods[id], id }))
+  History { flock: proof_only(flock), restricted_at, treatments }
+}
+
+// The days that the stays cover in each house, by its name's key.
+pub fn days_by_house(stays: [Stay]) -> Map<Text, Days> {
+  claim every key: Text {
+    every day: Day {
+      (result.get(key) is some(days) and days.holds(day)) == has_stay_in(stays, key, day)
+    }
+  }
+
+  var by_house = Map<Text, Days>()
+  for key, group in stays.group_by(stay => copy stay.house.key) {
+    by_house[key] = Days.of(group.map(stay => stay.days()))
+  }
+
+  by_house
+}
+
+// The days on both sides of each night that no stay covers and no transfer excuses.
+fn unaccounted_days(flock: Flock) -> Days {
+  claim every day: Day { result.holds(day) == is_lost(flock, day) }
+
+  var evenings = flock.stays.map(stay => stay.nights())
+  if flock.ended is some(day) { evenings.push(Span { first: day, last: end_of_time }) }
+
+  var mornings = evenings.map(span => Span { first: span.first + 1, last: span.last + 1 })
+  if flock.formed is some(day) { mornings.push(Span { first: day, last: day }) }
+
+  Days.of(Days.of(mornings).gaps_in(all_time) + Days.of(evenings).gaps_in(all_time))
+}
+
+// The positions of the treatments that restrict the flock during the span, in order.
+pub fn History.treatments_during(self, span: Span) -> List<Size> {
+  claim every at, treatment in @flock.treatments {
+    if treatment.period().meets(span) { result.has(at) }
+  }
+
+  @treatments.during(span).sorted()
+}
+
+pub fn History.first_restricted_day(self, place: Place, span: Span) -> Day? {
+  claim if result is some(day) { span.has(day) and is_restricted_at(@flock, place, day) }
+  claim if result is none {
+    every day: Day { not (span.has(day) and is_restricted_at(@flock, place, day)) }
+  }
+
+  Day(try @restricted_at.get(place)?.first_in(span))
+}
+
+pub spec fn lists_restricted_days(restricted_at: Map<Place, Days>, flock: Flock) -> Bool {
+  every place: Place {
+    every day: Day {
+      (restricted_at.get(place) is some(days) and days.holds(day))
+        == is_restricted_at(flock, place, day)
+    }
+  }
+}
+
+pub spec fn is_restricted_at(flock: Flock, place: Place, day: Int) -> Bool {
+  is_there = match place {
+    :house(key) => has_stay_in(flock.stays, key, day)
+    :anywhere => is_lost(flock, day)
+  }
+
+  is_there and any treatment in flock.treatments { is_restricted(treatment, day) }
+}
+
+pub spec fn has_stay_in(stays: [Stay], house_key: Text, day: Int) -> Bool {
+  any stay in stays { stay.house.key == house_key and is_during(stay, day) }
+}
