@@ -60,17 +60,11 @@ pub fn Treatment.period(self) -> Span {
 
 pub fn Treatment.restricts(self, day: Day) -> Bool { @period().has(day) }
 
-// On a moving day, a flock is in both houses.
-pub fn Stay.covers(self, day: Int) -> Bool {
-  if day < @moved_in { return false }
-  moved_out = @moved_out else return true
-  day <= moved_out
-}
-
 pub fn Stay.is_in(self, house: Name) -> Bool { @house.key == house.key }
 
 pub fn Stay.end(self) -> Int { @moved_out else end_of_time }
 
+// On a moving day, a flock is in both houses.
 pub fn Stay.days(self) -> Span { Span { first: @moved_in, last: @end() } }
 
 // A night goes by the day before it. Moving out on one day and in on the next leaves one uncovered.
@@ -96,13 +90,6 @@ pub fn Flock.nights_housed(self) -> Days {
   Days.of(@stays.map(stay => stay.nights()))
 }
 
-pub fn Flock.ends_by(self, day: Int) -> Bool { @ended is some(ended) and ended <= day }
+pub spec fn Flock.ends_by(self, day: Int) -> Bool { @ended is some(ended) and ended <= day }
 
-pub fn Flock.stay_in(self, house: Name, day: Day) -> read Stay? {
-  @stays.first_where(stay => stay.covers(day) and stay.is_in(house))
-}
-
-// It takes one stay to cover a night. Moving out on one day and in on the next leaves a gap.
-pub fn Flock.stay_on_night_of(self, day: Int) -> read Stay? {
-  @stays.first_where(stay => stay.covers(day) and not stay.ends_by(day))
-}
+pub fn Batch.laying_days(self) -> Span { Span { first: @laid_from, last: @collected } }

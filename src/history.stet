@@ -79,6 +79,8 @@ pub fn History.first_restricted_day(self, place: Place, span: Span) -> Day? {
     every day: Day { not (span.has(day) and is_restricted_at(@flock, place, day)) }
   }
 
+  claim terminates
+
   Day(try @restricted_at.get(place)?.first_in(span))
 }
 

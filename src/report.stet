@@ -1,6 +1,7 @@
 // Words the verdicts for the farm manager.
 import time
 import ./farm { Batch, Day, Flock, Treatment }
+import ./index { Index }
 import ./verdict { Reason }
 
 // `entries` is the part of the text that's about each batch.
@@ -9,13 +10,14 @@ pub data Report { text: Text, rejected: Int, entries: ProofOnly<List<Text>> }
 pub fn check_batches(flocks: [Flock], batches: [Batch], today: Day) -> Report {
   claim is_report_on(result, flocks, batches, today)
 
+  index = Index.of(flocks)
   var text = "", rejected = 0, entries: ProofOnly<List<Text>> = proof_only([])
   for at, batch in batches {
     invariant text == entries.flat_map(entry => entry.bytes)
     invariant are_entries_for(entries, flocks, batches[..at], today)
     invariant rejected == batches[..at].count(done => not verdict.may_be_sold(flocks, done, today))
 
-    reasons = verdict.reasons_to_reject(flocks, batch, today)
+    reasons = verdict.reasons_to_reject(index, batch, today)
     if not reasons.is_empty() { rejected += 1 }
     entry = entry_for(batch, reasons)
     text.add(entry)

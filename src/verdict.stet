@@ -1,6 +1,8 @@
 // Decides whether a batch may be sold. The spec functions at the end restate the rules a day at a
 // time, and deliberately call none of the code that they check.
-import ./farm { Batch, Day, Flock, Name, Stay, Treatment }
+import ./farm { Batch, Day, Flock, Stay, Treatment }
+import ./history { History, Place }
+import ./index { Index }
 
 pub type Reason =
   | restricted(flock: Text, treatment: Treatment)
@@ -9,7 +11,8 @@ pub type Reason =
   | not_collected_yet
 
 // Returns every reason to reject the batch. It's cleared if there are none.
-pub fn reasons_to_reject(flocks: [Flock], batch: Batch, today: Day) -> List<Reason> {
+pub fn reasons_to_reject(index: Index, batch: Batch, today: Day) -> List<Reason> {
+  spec flocks = index.flocks
   claim result.is_empty() == may_be_sold(flocks, batch, today)
 
   // Every flock and treatment behind a rejection is named, and nothing is blamed falsely.
@@ -19,22 +22,30 @@ pub fn reasons_to_reject(flocks: [Flock], batch: Batch, today: Day) -> List<Reas
 
   claim every reason in result { is_true(reason, flocks, batch, today) }
 
+  suspects = index.suspects(batch)
+  prove every id, flock in flocks { suspects.has(id) or is_harmless(flock, batch) }
+
   var reasons = List<Reason>()
-  for at, flock in flocks {
-    invariant reasons.is_empty() == every done in flocks[..at] { is_harmless(done, batch) }
-    invariant every done in flocks[..at] {
-      every treatment in done.treatments { is_reported(reasons, done, treatment, batch) }
+  for at, id in suspects {
+    invariant every done in suspects[..at] { done < flocks.size }
+    invariant reasons.is_empty()
+      == every done in suspects[..at] { is_harmless(flocks[done], batch) }
+    invariant every done in suspects[..at] {
+      every treatment in flocks[done].treatments {
+        is_reported(reasons, flocks[done], treatment, batch)
+      }
     }
 
-    reasons += restrictions(flock, batch)
+    reasons += restrictions(index.flocks[id], index.histories[id], batch)
   }
 
-  if first_empty_day(flocks, batch) is some(day) { reasons.push(:no_flock(day)) }
+  if index.first_empty_day(batch) is some(day) { reasons.push(:no_flock(day)) }
   if batch.collected > today { reasons.push(:not_collected_yet) }
   reasons
 }
 
-fn restrictions(flock: Flock, batch: Batch) -> List<Reason> {
+fn restrictions(flock: Flock, history: History, batch: Batch) -> List<Reason> {
+  proved require history.flock == flock
   claim result.is_empty() == every treatment in flock.treatments {
     is_tracked(flock, treatment, batch) and not taints(flock, treatment, batch)
   }
@@ -42,13 +53,18 @@ fn restrictions(flock: Flock, batch: Batch) -> List<Reason> {
   claim every treatment in flock.treatments { is_reported(result, flock, treatment, batch) }
   claim every reason in result { is_true_of(flock, reason, batch) }
 
+  here = Place.house(batch.house.key)
+  current = history.treatments_during(batch.laying_days())
   var reasons = List<Reason>()
-  for treatment in flock.treatments {
-    if laid_while_restricted(flock, treatment, batch) {
+  for id in current {
+    treatment = flock.treatments[id]
+    days = treatment.period().overlap(batch.laying_days())
+    if history.first_restricted_day(here, days) is not none {
       reasons.push(:restricted(flock.name, treatment))
     }
 
-    if first_unaccounted_day(flock, treatment, batch) is some(day) {
+    // A restricted flock that the records have lost track of could be in any house.
+    if history.first_restricted_day(:anywhere, days) is some(day) {
       reasons.push(:unaccounted_for(flock.name, treatment, day))
     }
   }
@@ -56,89 +72,27 @@ fn restrictions(flock: Flock, batch: Batch) -> List<Reason> {
   reasons
 }
 
-fn laid_while_restricted(flock: Flock, treatment: Treatment, batch: Batch) -> Bool {
-  claim result == taints(flock, treatment, batch)
-
-  first = max(batch.laid_from, treatment.first_day())
-  if first > batch.collected or not treatment.restricts(first) { return false }
-
-  for stay in flock.stays {
-    // If ranges of days overlap at all, they do so on the latest of their first days.
-    day = max(first, stay.moved_in)
-    if day > batch.collected or not stay.covers(day) or not treatment.restricts(day) { continue }
-    if stay.is_in(batch.house) {
-      prove is_restricted(treatment, day) and is_in_house(flock, batch, day)
-      return true
-    }
-  }
-
-  false
-}
-
-// A restricted flock that the records have lost track of could be in any house.
-fn first_unaccounted_day(flock: Flock, treatment: Treatment, batch: Batch) -> Day? {
-  claim (result is none) == is_tracked(flock, treatment, batch)
-  claim if result is some(day) { is_lost_while_restricted(flock, treatment, batch, day) }
-  claim terminates
-
-  // This goes a stay at a time, since a mistyped year can give a batch millions of days.
-  var day: Day = max(batch.laid_from, treatment.first_day())
-  while day <= batch.collected and treatment.restricts(day) {
-    if flock.ends_by(day - 1) { return none }
-    if flock.stay_on_night_of(day - 1) is none and flock.formed != day { return day }
-    if flock.ends_by(day) { return none }
-    stay = flock.stay_on_night_of(day) else return day
-    day = stay.moved_out else return none
-  }
-
-  none
-}
-
-fn first_empty_day(flocks: [Flock], batch: Batch) -> Day? {
-  claim (result is none) == is_occupied(flocks, batch)
-  claim if result is some(day) { is_vacant(flocks, batch, day) }
-  claim terminates
-
-  var day = batch.laid_from
-  loop {
-    invariant every earlier in batch.laid_from..day { not is_vacant(flocks, batch, earlier) }
-
-    stay = any_stay_in(flocks, batch.house, day) else return day
-    moved_out = stay.moved_out else return none
-    if moved_out >= batch.collected { return none }
-    day = moved_out + 1
-  }
-}
-
-fn any_stay_in(flocks: [Flock], house: Name, day: Day) -> read Stay? {
-  for flock in flocks {
-    if flock.stay_in(house, day) is some(stay) { return stay }
-  }
-
-  none
-}
-
 // The harm that must never happen, in the records' own terms. Take any hen on any day from her
 // first dose to the end of its withdrawal. If a batch from that day is cleared, she's on record as
 // living somewhere unless her flock has ended, and none of the places is the batch's house. Other
 // treatments make no difference.
 pub proof fn no_medicine_is_sold(
-  flocks: [Flock],
+  index: Index,
   batch: Batch,
   today: Day,
   flock: Flock,
   treatment: Treatment,
   day: Day,
 ) {
-  require flocks.has(flock), flock.treatments.has(treatment)
+  require index.flocks.has(flock), flock.treatments.has(treatment)
   require batch.laid_from <= day <= batch.collected
   require start_of(treatment) <= day <= (treatment.last_dose else day) + treatment.withdrawal_days
 
-  claim if reasons_to_reject(flocks, batch, today).is_empty() and not flock.ends_by(day) {
+  claim if reasons_to_reject(index, batch, today).is_empty() and not flock.ends_by(day) {
     any stay in flock.stays { stay.moved_in <= day <= (stay.moved_out else day) }
   }
 
-  claim if reasons_to_reject(flocks, batch, today).is_empty() {
+  claim if reasons_to_reject(index, batch, today).is_empty() {
     every stay in flock.stays {
       if stay.moved_in <= day <= (stay.moved_out else day) { stay.house.key != batch.house.key }
     }
@@ -148,22 +102,22 @@ pub proof fn no_medicine_is_sold(
 // Half of a move is never enough to clear her eggs. The records also say where she was the next
 // day, and the day before, unless a transfer says that another flock had her then.
 pub proof fn no_half_move_is_trusted(
-  flocks: [Flock],
+  index: Index,
   batch: Batch,
   today: Day,
   flock: Flock,
   treatment: Treatment,
   day: Day,
 ) {
-  require flocks.has(flock), flock.treatments.has(treatment)
+  require index.flocks.has(flock), flock.treatments.has(treatment)
   require batch.laid_from <= day <= batch.collected
   require start_of(treatment) <= day <= (treatment.last_dose else day) + treatment.withdrawal_days
 
-  claim if reasons_to_reject(flocks, batch, today).is_empty() and not flock.ends_by(day) {
+  claim if reasons_to_reject(index, batch, today).is_empty() and not flock.ends_by(day) {
     any stay in flock.stays { stay.moved_in <= day + 1 <= (stay.moved_out else (day + 1)) }
   }
 
-  claim if reasons_to_reject(flocks, batch, today).is_empty() {
+  claim if reasons_to_reject(index, batch, today).is_empty() {
     flock.formed == day
       or flock.ends_by(day - 1)
       or any stay in flock.stays { stay.moved_in <= day - 1 <= (stay.moved_out else day) }
@@ -174,7 +128,7 @@ pub proof fn no_half_move_is_trusted(
 // house from `arrived` until a later day, `left`, all within her flock's life. Then no egg that
 // she'd have laid there while she was restricted is cleared.
 pub proof fn no_missing_stay_clears_eggs(
-  flocks: [Flock],
+  index: Index,
   batch: Batch,
   today: Day,
   flock: Flock,
@@ -183,7 +137,7 @@ pub proof fn no_missing_stay_clears_eggs(
   arrived: Day,
   left: Day,
 ) {
-  require flocks.has(flock), flock.treatments.has(treatment)
+  require index.flocks.has(flock), flock.treatments.has(treatment)
   require batch.laid_from <= day <= batch.collected
   require start_of(treatment) <= day <= (treatment.last_dose else day) + treatment.withdrawal_days
   require arrived < left, arrived <= day <= left
@@ -192,15 +146,15 @@ pub proof fn no_missing_stay_clears_eggs(
     left <= stay.moved_in or (stay.moved_out is some(moved_out) and moved_out <= arrived)
   }
 
-  claim not reasons_to_reject(flocks, batch, today).is_empty()
+  claim not reasons_to_reject(index, batch, today).is_empty()
 }
 
 // Nor is an egg sold that no known hen could have laid.
-pub proof fn no_stranger_is_trusted(flocks: [Flock], batch: Batch, today: Day, day: Day) {
+pub proof fn no_stranger_is_trusted(index: Index, batch: Batch, today: Day, day: Day) {
   require batch.laid_from <= day <= batch.collected
 
-  claim if reasons_to_reject(flocks, batch, today).is_empty() {
-    any flock in flocks {
+  claim if reasons_to_reject(index, batch, today).is_empty() {
+    any flock in index.flocks {
       any stay in flock.stays {
         stay.house.key == batch.house.key and stay.moved_in <= day <= (stay.moved_out else day)
       }
@@ -271,7 +225,7 @@ spec fn is_lost_while_restricted(
     and is_lost(flock, day)
 }
 
-spec fn is_vacant(flocks: [Flock], batch: Batch, day: Int) -> Bool {
+pub spec fn is_vacant(flocks: [Flock], batch: Batch, day: Int) -> Bool {
   batch.laid_from <= day <= batch.collected
     and every flock in flocks { not is_in_house(flock, batch, day) }
 }
@@ -318,7 +272,7 @@ pub spec fn is_tracked(flock: Flock, treatment: Treatment, batch: Batch) -> Bool
   }
 }
 
-spec fn is_occupied(flocks: [Flock], batch: Batch) -> Bool {
+pub spec fn is_occupied(flocks: [Flock], batch: Batch) -> Bool {
   every day in batch.laid_from..=batch.collected {
     any flock in flocks { is_in_house(flock, batch, day) }
   }

@@ -1,4 +1,4 @@
-import ./farm { Carried, WithdrawalDays }
+import ./farm { Carried, Name, WithdrawalDays }
 
 const today = 100
 
@@ -18,7 +18,11 @@ fn flock(name: Str, take stays: List<Stay>, take treatments: List<Treatment> = [
 
 // Judges a batch whose eggs were all laid on one day.
 fn reasons_on(flocks: [Flock], house: Str, day: Day) -> List<Reason> {
-  reasons_to_reject(flocks, Batch { house: named(house), laid_from: day, collected: day }, today)
+  reasons_to_reject(
+    Index.of(flocks),
+    Batch { house: named(house), laid_from: day, collected: day },
+    today,
+  )
 }
 
 // Draws days 0 to 19, with an x for each one whose eggs are rejected.
@@ -69,7 +73,8 @@ test "the restriction moves with the birds, and spoils a shared house" {
 test "a restriction in the middle of a batch's laying days rejects it" {
   flocks = [flock("reds", [stay("a", 0)], [dosed(5, 5, 1)])]
   batch = Batch { house: named("a"), laid_from: 2, collected: 9 }
-  expect reasons_to_reject(flocks, batch, today) == [Reason.restricted("reds", dosed(5, 5, 1))]
+  expect reasons_to_reject(Index.of(flocks), batch, today)
+    == [Reason.restricted("reds", dosed(5, 5, 1))]
 }
 
 test "eggs from a house with no flock on record are rejected" {
@@ -79,7 +84,7 @@ test "eggs from a house with no flock on record are rejected" {
   expect reasons_on([], "a", 3) == [Reason.no_flock(3)]
 
   batch = Batch { house: named("a"), laid_from: 4, collected: 10 }
-  expect reasons_to_reject(flocks, batch, today) == [Reason.no_flock(6)]
+  expect reasons_to_reject(Index.of(flocks), batch, today) == [Reason.no_flock(6)]
 }
 
 test "two moves in a day, or a stay that's written twice, contradict nothing" {
@@ -174,9 +179,10 @@ const far_future = 2_900_000  // This is in the year 9909.
 
 test "a batch with a mistyped year is rejected promptly" {
   flocks = List.filled(5000, flock("reds", [stay("a", 0)], [dosed(3, 4, 10)]))
+  index = Index.of(flocks)
   for laid_from in 20..120 {
     batch = Batch { house: named("a"), laid_from, collected: far_future }
-    expect reasons_to_reject(flocks, batch, today) == [Reason.not_collected_yet]
+    expect reasons_to_reject(index, batch, today) == [Reason.not_collected_yet]
   }
 }
 
@@ -186,8 +192,9 @@ test "the time that a batch takes doesn't depend on how many days anything spans
   moved_out: Day? = each(none, far_future + 1)
   flocks = List.filled(1000, flock("reds", [stay("b", first, moved_out)], [treatment]))
     + [flock("whites", [stay("a", first, moved_out)])]
+  index = Index.of(flocks)
   for laid_from in first..first + 100 {
     batch = Batch { house: named("a"), laid_from, collected: far_future }
-    expect reasons_to_reject(flocks, batch, today) == [Reason.not_collected_yet]
+    expect reasons_to_reject(index, batch, today) == [Reason.not_collected_yet]
   }
 }
