@@ -4,24 +4,36 @@ import ./farm { Name, Stay }
 // Of some stays, the one that ends last, and the one that ends last outside that one's house.
 data Latest { overall: Stay, elsewhere: Stay? = none }
 
-// Takes one flock's stays, and pairs each that's in a clash with one that it clashes with.
-pub fn clashes_among(stays: [Stay]) -> Map<Stay, Stay> {
-  claim every stay, other in result { stays.has(other) and clash(stay, other) }
-  claim every stay in stays {
-    every other in stays {
-      if clash(stay, other) { result.has(stay) }
-    }
-  }
+// Each stay that's in a clash, and one that it clashes with.
+pub type Clashes = Map<Stay, Stay>
+
+// `stays` are all one flock's.
+pub fn clashes_among(stays: [Stay]) -> Clashes {
+  claim are_clashes_among(result, stays)
 
   by_start = stays.sorted_by(stay => stay.moved_in)
   latest = running_latest(by_start)
-  var clashes = Map<Stay, Stay>()
-  for stay in stays {
+  var clashes: Clashes = Map()
+  for at, stay in stays {
+    invariant every found, other in clashes { stays.has(other) and clash(found, other) }
+    invariant every done in stays[..at] {
+      every other in stays {
+        if clash(done, other) { clashes.has(done) }
+      }
+    }
+
     // Of the stays elsewhere that begin before this one ends, only the last to end need be tried.
     begun = by_start.partition_point(other => other.moved_in < stay.end())
+    prove every other in stays {
+      if clash(stay, other) { by_start[..begun].has(other) }
+    }
+
+    prove if begun > 0 { is_latest_of(latest[begun - 1], by_start[..begun]) }
     if begun > 0
         and latest[begun - 1].outside(stay.house) is some(other)
         and stay.moved_in < other.end() {
+      prove by_start[..begun].has(other)
+      prove stays.has(other) and clash(stay, other)
       clashes[stay] = other
     }
   }
@@ -53,6 +65,15 @@ fn Latest.including(self, stay: Stay) -> Latest {
 
 fn Latest.outside(self, house: Name) -> Stay? {
   if @overall.is_in(house) { @elsewhere } else { @overall }
+}
+
+pub spec fn are_clashes_among(clashes: Clashes, stays: [Stay]) -> Bool {
+  are_real = every stay, other in clashes { stays.has(other) and clash(stay, other) }
+  are_real and every stay in stays {
+    every other in stays {
+      if clash(stay, other) { clashes.has(stay) }
+    }
+  }
 }
 
 // Their houses differ, and each begins before the other ends.

@@ -15,37 +15,83 @@ pub type History {
   treatments: Timeline,
 }
   claim lists_restricted_days(@restricted_at, @flock)
-  claim every id, treatment in @flock.treatments {
-    @treatments.holds(Entry { span: treatment.period(), id })
-  }
+  claim @treatments.entries.size == @flock.treatments.size
+    and every id, entry in @treatments.entries {
+      entry.id == id and entry.span == @flock.treatments[id].period()
+    }
 
 pub fn History.of(flock: Flock) -> History {
   claim result.flock == flock
 
-  periods = flock.treatments.map(treatment => treatment.period())
-  restricted = Days.of(periods)
-  var restricted_at = Map<Place, Days>()
-  for key, days in days_by_house(flock.stays) {
-    restricted_at[:house(key)] = days.shared_with(restricted)
+  entries =
+    List.filled_by(flock.treatments.size, id => Entry { span: flock.treatments[id].period(), id })
+  History {
+    flock: proof_only(flock),
+    restricted_at: restricted_days_by_place(flock),
+    treatments: Timeline.of(entries),
+  }
+}
+
+fn restricted_days_by_place(flock: Flock) -> Map<Place, Days> {
+  claim lists_restricted_days(result, flock)
+
+  restricted = restricted_days(flock)
+  by_house = days_by_house(flock.stays)
+  var by_place = Map<Place, Days>()
+  for house, days in by_house {
+    invariant every key: Text {
+      every day: Day {
+        has_day(by_place.get(:house(key)), day)
+          == (not _rest.has(key) and has_day(by_house.get(key), day) and restricted.holds(day))
+      }
+    }
+
+    by_place[:house(house)] = days.shared_with(restricted)
   }
 
-  restricted_at[:anywhere] = unaccounted_days(flock).shared_with(restricted)
+  by_place[:anywhere] = unaccounted_days(flock).shared_with(restricted)
+  by_place
+}
 
-  treatments = Timeline.of(List.filled_by(periods.size, id => Entry { span: periods[id], id }))
-  History { flock: proof_only(flock), restricted_at, treatments }
+fn restricted_days(flock: Flock) -> Days {
+  claim every day: Day {
+    result.holds(day) == any treatment in flock.treatments { is_restricted(treatment, day) }
+  }
+
+  Days.of(flock.treatments.map(treatment => treatment.period()))
 }
 
 // The days that the stays cover in each house, by its name's key.
 pub fn days_by_house(stays: [Stay]) -> Map<Text, Days> {
   claim every key: Text {
     every day: Day {
-      (result.get(key) is some(days) and days.holds(day)) == has_stay_in(stays, key, day)
+      has_day(result.get(key), day) == has_stay_in(stays, key, day)
     }
   }
 
+  var spans = Map<Text, List<Span>>()
+  for at, stay in stays {
+    invariant every done in stays[..at] {
+      spans.get(done.house.key) is some(listed) and listed.has(done.days())
+    }
+
+    invariant every key, listed in spans {
+      every span in listed {
+        any each in stays { each.house.key == key and each.days() == span }
+      }
+    }
+
+    spans.get_or_insert(stay.house.key, []).push(stay.days())
+  }
+
   var by_house = Map<Text, Days>()
-  for key, group in stays.group_by(stay => copy stay.house.key) {
-    by_house[key] = Days.of(group.map(stay => stay.days()))
+  for house, listed in spans {
+    invariant every key, _ in spans { _rest.has(key) or by_house.has(key) }
+    invariant every key, days in by_house {
+      spans.get(key) is some(own) and every day: Int { days.holds(day) == covers(own, day) }
+    }
+
+    by_house[house] = Days.of(listed)
   }
 
   by_house
@@ -70,6 +116,8 @@ pub fn History.treatments_during(self, span: Span) -> List<Size> {
     if treatment.period().meets(span) { result.has(at) }
   }
 
+  claim every at in result { at < @flock.treatments.size }
+
   @treatments.during(span).sorted()
 }
 
@@ -84,11 +132,12 @@ pub fn History.first_restricted_day(self, place: Place, span: Span) -> Day? {
   Day(try @restricted_at.get(place)?.first_in(span))
 }
 
+pub spec fn has_day(days: Days?, day: Int) -> Bool { days is some(listed) and listed.holds(day) }
+
 pub spec fn lists_restricted_days(restricted_at: Map<Place, Days>, flock: Flock) -> Bool {
   every place: Place {
     every day: Day {
-      (restricted_at.get(place) is some(days) and days.holds(day))
-        == is_restricted_at(flock, place, day)
+      has_day(restricted_at.get(place), day) == is_restricted_at(flock, place, day)
     }
   }
 }

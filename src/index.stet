@@ -1,7 +1,7 @@
 // Finds the few flocks that can bear on a batch, so that its time doesn't grow with the records.
 import ./days { Days, Span }
 import ./farm { Batch, Day, Flock, FlockId }
-import ./history { History, Place, days_by_house, has_stay_in, is_restricted_at }
+import ./history { History, Place, days_by_house, has_day, has_stay_in, is_restricted_at }
 import ./timeline { Entry, Timeline }
 import ./verdict { is_occupied, is_vacant }
 
@@ -13,8 +13,10 @@ pub type Index {
 }
   claim @histories.size == @flocks.size
     and every id, each in @histories { each.flock == @flocks[id] }
-  claim every id, each in @histories { is_listed(each, id, @restricted_at) }
+  claim lists_histories(@restricted_at, @histories)
   claim lists_occupied_days(@occupied, @flocks)
+
+type Entries = Map<Place, List<Entry>>
 
 pub fn Index.of(flocks: [Flock]) -> Index {
   claim identical(result.flocks, flocks)
@@ -26,23 +28,56 @@ pub fn Index.of(flocks: [Flock]) -> Index {
 }
 
 fn timelines_by_place(histories: [History]) -> Map<Place, Timeline> {
-  claim every id, each in histories { is_listed(each, id, result) }
+  claim lists_histories(result, histories)
 
-  var entries = Map<Place, List<Entry>>()
+  var entries: Entries = Map()
   for id, each in histories {
-    for place, days in each.restricted_at {
-      entries.get_or_insert(place, []) += days.spans.map(span => Entry { span, id })
+    invariant every earlier, done in histories[..id] { has_entries_for(entries, done, earlier) }
+    invariant every _, listed in entries {
+      every entry in listed { entry.id < histories.size }
     }
+
+    add_entries(edit entries, each, id)
   }
 
   var timelines = Map<Place, Timeline>()
-  for place, listed in entries { timelines[place] = Timeline.of(listed) }
+  for place, listed in entries {
+    invariant every done, _ in entries { _rest.has(done) or timelines.has(done) }
+    invariant every done, built in timelines {
+      entries.get(done) is some(own) and built.entries == own
+    }
+
+    timelines[place] = Timeline.of(listed)
+  }
+
   timelines
+}
+
+fn add_entries(edit entries: Entries, history: History, id: FlockId) {
+  claim has_entries_for(entries, history, id)
+  claim every place, before in old entries {
+    entries.get(place) is some(listed) and every entry in before { listed.has(entry) }
+  }
+
+  claim every place, listed in entries {
+    every entry in listed {
+      entry.id == id or ((old entries).get(place) is some(before) and before.has(entry))
+    }
+  }
+
+  for place, days in history.restricted_at {
+    invariant every done, own in history.restricted_at {
+      _rest.has(done) or (entries.get(done) is some(listed) and lists_days(listed, own, id))
+    }
+
+    entries.get_or_insert(place, []) += days.spans.map(span => Entry { span, id })
+  }
 }
 
 // The flocks that were in the batch's house or unaccounted for, on a laying day when they were
 // restricted. They're in order.
 pub fn Index.suspects(self, batch: Batch) -> List<FlockId> {
+  claim every id in result { id < @flocks.size }
   claim every id, flock in @flocks {
     every day in batch.laid_from..=batch.collected {
       if is_restricted_at(flock, :house(batch.house.key), day)
@@ -61,6 +96,7 @@ pub fn Index.suspects(self, batch: Batch) -> List<FlockId> {
 }
 
 fn Index.restricted_flocks(self, place: Place, span: Span) -> List<FlockId> {
+  claim every id in result { id < @flocks.size }
   claim every id, flock in @flocks {
     every day: Day {
       if span.has(day) and is_restricted_at(flock, place, day) { result.has(id) }
@@ -79,18 +115,34 @@ pub fn Index.first_empty_day(self, batch: Batch) -> Day? {
   Day(try occupied.first_missing_in(batch.laying_days()))
 }
 
-spec fn is_listed(history: History, id: FlockId, timelines: Map<Place, Timeline>) -> Bool {
+spec fn lists_histories(timelines: Map<Place, Timeline>, histories: [History]) -> Bool {
+  has_only_flocks = every _, listed in timelines {
+    every entry in listed.entries { entry.id < histories.size }
+  }
+
+  has_only_flocks and every id, each in histories {
+    every place, days in each.restricted_at {
+      timelines.get(place) is some(listed) and lists_days(listed.entries, days, id)
+    }
+  }
+}
+
+spec fn has_entries_for(entries: Entries, history: History, id: Int) -> Bool {
   every place, days in history.restricted_at {
-    timelines.get(place) is some(listed)
-      and every span in days.spans { listed.holds(Entry { span, id }) }
+    entries.get(place) is some(listed) and lists_days(listed, days, id)
+  }
+}
+
+spec fn lists_days(entries: [Entry], days: Days, id: Int) -> Bool {
+  every span in days.spans {
+    any entry in entries { entry.span == span and entry.id == id }
   }
 }
 
 spec fn lists_occupied_days(occupied: Map<Text, Days>, flocks: [Flock]) -> Bool {
   every key: Text {
     every day: Day {
-      (occupied.get(key) is some(days) and days.holds(day))
-        == any flock in flocks { has_stay_in(flock.stays, key, day) }
+      has_day(occupied.get(key), day) == any flock in flocks { has_stay_in(flock.stays, key, day) }
     }
   }
 }

@@ -1,7 +1,7 @@
 // Turns the manager's files into flocks, transfers and batches, or refuses all of them. The spec
 // functions at the end say what the rows mean, and deliberately call none of the code above them.
 import ./birds
-import ./clashes { clash, clashes_among }
+import ./clashes { Clashes, are_clashes_among, clash, clashes_among }
 import ./collections { Collections, latest_before }
 import ./farm { Batch, Day, Flock, FlockId, Name, Stay, Transfer, Treatment, WithdrawalDays }
 import ./sheet { BadRow, Row, Sheet, Table, key_of }
@@ -90,6 +90,7 @@ pub fn read_records(sheets: Sheets) -> Records {
     flocks.get(row.key("flock")) is some(flock) and has_treatment(flock, row, tables)
   }
 
+  proof valid_stays_agree(tables)
   prove every _, flock in flocks { flocks.values().has(flock) }
   Records { flocks: flocks.values(), transfers, batches }
 }
@@ -239,7 +240,7 @@ fn read_stays(tables: Tables, houses: Houses, edit flocks: Flocks) {
   rows = tables.stays.rows
   for at, row in rows {
     invariant every key, flock in flocks { key_of(flock.name) == key }
-    invariant every _, flock in flocks { has_only_own_stays(flock, rows) }
+    invariant every _, flock in flocks { has_only_own_stays(flock, tables) }
     invariant every done in rows[..at] {
       if is_valid_stay(done, tables) {
         flocks.get(done.key("flock")) is some(flock) and has_stay(flock, done)
@@ -258,18 +259,33 @@ fn check_stays(tables: Tables, houses: Houses, flocks: Flocks) -> List<Text> {
   proved require lists_houses(houses, tables.houses.rows), are_stays_filed(flocks, tables)
   claim result.is_empty() == (tables.stays.is_whole() and are_valid_stays(tables))
 
-  clashes = flocks.map((_, flock) => clashes_among(flock.stays))
-  tables.stays.each_row(row => {
-    name = row.name("flock")
-    stay = stay_in(row, houses)
-    id = flocks.position(name.key) else panic("every stay that could be read has its flock")
-    if clashes[id].get(stay) is some(other) {
-      fail BadRow {
-        message: "flock {name.written} can't be in both {stay.house.written} and "
-          + "{other.house.written} (stays line {other.line}) at once",
-      }
+  table = tables.stays
+  clashes = List.filled_by(flocks.size, id => clashes_among(flocks.value_at(id).stays))
+  prove lists_clashes(clashes, flocks)
+  problems = table.each_row(row => check_stay(row, tables, houses, flocks, clashes))
+
+  prove if problems.is_empty() { table.is_whole() }
+  prove if problems.is_empty() { are_valid_stays(tables) }
+  prove if table.is_whole() and are_valid_stays(tables) { problems.is_empty() }
+  problems
+}
+
+// `clashes` has each flock's, by its position.
+fn check_stay(row: Row, tables: Tables, houses: Houses, flocks: Flocks, clashes: [Clashes]) {
+  proved require lists_houses(houses, tables.houses.rows), are_stays_filed(flocks, tables)
+  proved require lists_clashes(clashes, flocks), tables.stays.rows.has(row)
+  claim succeeds == (is_valid_stay(row, tables) and not is_in_clash(row, tables))
+
+  name = row.name("flock")
+  stay = stay_in(row, houses)
+  id = flocks.position(name.key) else panic("every stay that could be read has its flock")
+  proof stay_stands_for_row(flocks, tables, row, stay)
+  if clashes[id].get(stay) is some(other) {
+    fail BadRow {
+      message: "flock {name.written} can't be in both {stay.house.written} and "
+        + "{other.house.written} (stays line {other.line}) at once",
     }
-  })
+  }
 }
 
 fn stay_in(row: Row, houses: Houses) -> Stay {
@@ -580,6 +596,30 @@ proof fn flock_stands_for_rows(flocks: Flocks, tables: Tables, key: Text, day: I
   claim is_done_by(flocks, key, day) == has_no_row_after(tables, key, day)
 }
 
+// A stay clashes with another of its flock's just when its row clashes with another row.
+proof fn stay_stands_for_row(flocks: Flocks, tables: Tables, row: Row, stay: Stay) {
+  require are_stays_filed(flocks, tables), tables.stays.rows.has(row)
+  require is_valid_stay(row, tables), spells_stay(row, stay)
+  claim flocks.get(row.key("flock")) is some(flock)
+    and flock.stays.has(stay)
+    and is_in_clash(row, tables) == any other in flock.stays { clash(stay, other) }
+
+  if flocks.get(row.key("flock")) is some(flock) {
+    prove every other in flock.stays {
+      every other_row in tables.stays.rows {
+        if other_row.key("flock") == row.key("flock") and spells_stay(other_row, other) {
+          rows_clash(row, other_row) == clash(stay, other)
+        }
+      }
+    }
+  }
+}
+
+proof fn valid_stays_agree(tables: Tables) {
+  require are_valid_stays(tables)
+  claim has_one_house_a_night(tables.stays.rows)
+}
+
 proof fn any_listing_will_do(rows: [Row], medicine: Row) {
   require are_valid_medicines(rows), rows.has(medicine)
   claim listed_days(rows, medicine.key("medicine")) == medicine.count("withdrawal_days")
@@ -615,7 +655,7 @@ spec fn is_faithful(records: Records, tables: Tables) -> Bool {
   }
 
   has_nothing_else = every flock in flocks {
-    has_only_own_treatments(flock, tables) and has_only_own_stays(flock, tables.stays.rows)
+    has_only_own_treatments(flock, tables) and has_only_own_stays(flock, tables)
   }
 
   has_unique_names
@@ -635,6 +675,7 @@ spec fn has_only_listed_houses(records: Records, rows: [Row]) -> Bool {
 
 // Wherever a row has a flock spend a night, every other row that covers that night agrees.
 spec fn has_one_house_a_night(rows: [Row]) -> Bool {
+  opaque
   every row in rows {
     every other in rows {
       every night: Day {
@@ -733,10 +774,17 @@ spec fn spells_treatment(row: Row, treatment: Treatment, tables: Tables) -> Bool
 }
 
 spec fn are_valid_stays(tables: Tables) -> Bool {
-  rows = tables.stays.rows
-  every row in rows {
-    is_valid_stay(row, tables) and every other in rows { not rows_clash(row, other) }
-  }
+  every row in tables.stays.rows { is_valid_stay(row, tables) and not is_in_clash(row, tables) }
+}
+
+spec fn is_in_clash(row: Row, tables: Tables) -> Bool {
+  any other in tables.stays.rows { is_valid_stay(other, tables) and rows_clash(row, other) }
+}
+
+spec fn lists_clashes(clashes: [Clashes], flocks: Flocks) -> Bool {
+  opaque
+  clashes.size == flocks.size
+    and every id, found in clashes { are_clashes_among(found, flocks.value_at(id).stays) }
 }
 
 spec fn rows_clash(a: Row, b: Row) -> Bool {
@@ -753,7 +801,7 @@ spec fn begins_before_end(stay: Row, other: Row) -> Bool {
 
 spec fn are_stays_filed(flocks: Flocks, tables: Tables) -> Bool {
   has_nothing_else = every key, flock in flocks {
-    key_of(flock.name) == key and has_only_own_stays(flock, tables.stays.rows)
+    key_of(flock.name) == key and has_only_own_stays(flock, tables)
   }
 
   has_nothing_else and every row in tables.stays.rows {
@@ -774,10 +822,12 @@ spec fn has_stay(flock: Flock, row: Row) -> Bool {
   key_of(flock.name) == row.key("flock") and any stay in flock.stays { spells_stay(row, stay) }
 }
 
-spec fn has_only_own_stays(flock: Flock, rows: [Row]) -> Bool {
+spec fn has_only_own_stays(flock: Flock, tables: Tables) -> Bool {
   every stay in flock.stays {
-    any row in rows {
-      row.key("flock") == key_of(flock.name) and spells_stay(row, stay)
+    any row in tables.stays.rows {
+      row.key("flock") == key_of(flock.name)
+        and is_valid_stay(row, tables)
+        and spells_stay(row, stay)
     }
   }
 }
@@ -849,7 +899,7 @@ spec fn are_filed(flocks: Flocks, tables: Tables) -> Bool {
   has_nothing_else = every key, flock in flocks {
     key_of(flock.name) == key
       and has_only_own_treatments(flock, tables)
-      and has_only_own_stays(flock, tables.stays.rows)
+      and has_only_own_stays(flock, tables)
   }
 
   has_every_treatment = every row in tables.treatments.rows {

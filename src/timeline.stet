@@ -4,7 +4,11 @@ import ./days { Span }
 // `id` is the thing's position in a list that the caller keeps. One thing may have several entries.
 pub data Entry { span: Span, id: Size }
 
-pub type Timeline { root: Node? }
+pub type Timeline { root: Node?, pub readonly entries: ProofOnly<List<Entry>> }
+  claim every entry in @entries { @root is some(root) and root.entries.has(entry) }
+  claim if @root is some(root) {
+    every entry in root.entries { @entries.has(entry) }
+  }
 
 // Its `bounds` take in all of its entries, so a search for other days can skip it.
 type Node { bounds: Span, contents: Contents, entries: ProofOnly<List<Entry>> }
@@ -19,12 +23,13 @@ type Node { bounds: Span, contents: Contents, entries: ProofOnly<List<Entry>> }
 type Contents = one(id: Size) | halves(early: Node, late: Node)
 
 pub fn Timeline.of(entries: [Entry]) -> Timeline {
-  claim every entry: Entry { result.holds(entry) == entries.has(entry) }
+  claim result.entries == entries
 
-  if entries.is_empty() { return Timeline { root: none } }
+  if entries.is_empty() { return Timeline { root: none, entries: proof_only(entries) } }
 
   // Sorting keeps each node's bounds narrow.
-  Timeline { root: Node.of(entries.sorted_by(entry => entry.span.first)) }
+  root = Node.of(entries.sorted_by(entry => entry.span.first))
+  Timeline { root, entries: proof_only(entries) }
 }
 
 fn Node.of(entries: [Entry]) -> Node {
@@ -47,9 +52,12 @@ fn Node.of(entries: [Entry]) -> Node {
 
 // The ids of the entries that share a day with the span, in no set order.
 pub fn Timeline.during(self, span: Span) -> List<Size> {
-  claim every entry: Entry {
-    if @holds(entry) and entry.span.meets(span) { result.has(entry.id) }
+  claim every entry in @entries {
+    if entry.span.meets(span) { result.has(entry.id) }
   }
+
+  claim every id in result { is_met(@entries, id, span) }
+  claim terminates
 
   var ids = List<Size>()
   if @root is some(root) { root.search(span, edit ids) }
@@ -62,6 +70,9 @@ fn Node.search(self, span: Span, edit ids: List<Size>) {
     if entry.span.meets(span) { ids.has(entry.id) }
   }
 
+  claim every id in ids { (old ids).has(id) or is_met(@entries, id, span) }
+  claim terminates
+
   if not @bounds.meets(span) { return }
   match @contents {
     :one(id) => ids.push(id)
@@ -72,6 +83,6 @@ fn Node.search(self, span: Span, edit ids: List<Size>) {
   }
 }
 
-pub spec fn Timeline.holds(self, entry: Entry) -> Bool {
-  @root is some(root) and root.entries.has(entry)
+spec fn is_met(entries: [Entry], id: Int, span: Span) -> Bool {
+  any entry in entries { entry.id == id and entry.span.meets(span) }
 }

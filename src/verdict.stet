@@ -55,20 +55,31 @@ fn restrictions(flock: Flock, history: History, batch: Batch) -> List<Reason> {
 
   here = Place.house(batch.house.key)
   current = history.treatments_during(batch.laying_days())
-  var reasons = List<Reason>()
-  for id in current {
-    treatment = flock.treatments[id]
-    days = treatment.period().overlap(batch.laying_days())
-    if history.first_restricted_day(here, days) is not none {
-      reasons.push(:restricted(flock.name, treatment))
-    }
-
-    // A restricted flock that the records have lost track of could be in any house.
-    if history.first_restricted_day(:anywhere, days) is some(day) {
-      reasons.push(:unaccounted_for(flock.name, treatment, day))
-    }
+  prove every id, treatment in flock.treatments {
+    current.has(id) or is_reported([], flock, treatment, batch)
   }
 
+  var reasons = List<Reason>()
+  for at, id in current {
+    invariant every done in current[..at] {
+      is_reported(reasons, flock, flock.treatments[done], batch)
+    }
+
+    invariant every reason in reasons { is_true_of(flock, reason, batch) }
+
+    treatment = flock.treatments[id]
+    days = treatment.period().overlap(batch.laying_days())
+    laid_here = history.first_restricted_day(here, days)
+    prove (laid_here is not none) == taints(flock, treatment, batch)
+    if laid_here is not none { reasons.push(:restricted(flock.name, treatment)) }
+
+    // A restricted flock that the records have lost track of could be in any house.
+    lost = history.first_restricted_day(:anywhere, days)
+    prove (lost is none) == is_tracked(flock, treatment, batch)
+    if lost is some(day) { reasons.push(:unaccounted_for(flock.name, treatment, day)) }
+  }
+
+  prove if reasons.first() is some(reason) { is_true_of(flock, reason, batch) }
   reasons
 }
 
