@@ -1,10 +1,8 @@
 # Notes
 
 ## Open questions about the spec
-1. May a vet's withdrawal days be *fewer* than the medicine's? The ticket takes the number as it's
-   written, but speaks only of a longer period, and doesn't lift rule 1. So rule 1 is kept: with 2
-   written for a 10-day Wormer, the 10 days count. If a vet really has shortened the period, that
-   costs good eggs. Believing it would let a 2 that's typed for 28 clear medicated ones.
+1. Is an impossible date in a heading, such as `2026-02-30`, a date? It's taken as one, so that a row
+   with a mistyped date can't run on unseen (rule 7). That also refuses `lot 1234-56-78`.
 
 ## Rules that must always hold
 1. No batch is cleared if a hen may have laid into it between her first dose and the end of that
@@ -42,7 +40,8 @@
     unaccounted for, no batch is cleared.
 18. No batch is cleared if a hen may have laid into it between her first dose and the end of the
     vet's days, whichever flock she's in by then. Those are the treatment's `withdrawal_days`,
-    counted from its last dose. A blank, or no such column, means the medicine's days.
+    counted from its last dose. A blank, or no such column, means the medicine's days. A vet's days
+    never shorten the medicine's period.
 19. The days written for one treatment never change another's final day.
 20. A row that has run on from the headings never lets a batch be cleared that it would have
     rejected.

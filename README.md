@@ -173,13 +173,15 @@ These hold for any input, on runs that end without a crash. They're about what t
 they start once each heading is matched to its column, which is only tested. So if the treatments'
 `withdrawal_days` heading isn't recognized, nothing here protects the vet's days.
 
-**Reading the files** (src/sheet.stet, src/records.stet, src/collections.stet, src/transfers.stet)
+**Reading the files** (src/sheet.stet, src/records.stet, src/clashes.stet, src/collections.stet,
+src/transfers.stet)
 - Each file is the one that its option names. Unless it's refused, it's valid CSV, and all its rows
   are read, in order, apart from blank ones.
 - Once the files are split into rows, they're accepted exactly when none is damaged and every row is
   valid. A bad name, date or number, dates that run backward, an unlisted medicine or house, a line
   break in a cell or two rows that disagree about a medicine or a batch always stops the check. So
-  does each of the mistakes in a transfer that are listed above.
+  do two stays that clash, and each of the mistakes in a transfer that are listed above.
+- No batch is cleared while the stays have any flock spend one night in two houses.
 - No batch is cleared while any stay or batch names a house that isn't listed.
 - Every treatment and stay reaches the one flock that has its name, with its own dates. No flock is
   read with any other. Each batch row becomes one batch, and a blank `laid_from` is the house's
@@ -206,7 +208,7 @@ they start once each heading is matched to its column, which is only tested. So 
 - A flock keeps its own treatments and stays. Each treatment that it carries is marked with the
   flock that was dosed, and the first transfer that can bring it.
 
-**Judging a batch** (src/verdict.stet)
+**Judging a batch** (src/verdict.stet, and the lookups by date behind src/index.stet)
 - A batch is cleared exactly when none of the reasons under "How days are counted" applies.
 - On each laying day of a cleared batch, some flock is on record in its house, and no restricted
   flock is.
@@ -228,17 +230,21 @@ they start once each heading is matched to its column, which is only tested. So 
 
 ## What's only tested
 - **Before the proofs begin:** the command line, which headings each file needs, matching headings
-  to columns (the vet's days' too) and refusing a line break in one, tidying a cell's spaces, which
-  spellings are the same name, line numbers, and that a sound file isn't called damaged. A row with
-  any ASCII letter, digit or punctuation is proved not to count as blank, and the rest of that rule
-  is tested.
+  to columns (the vet's days' too) whatever their invisible characters, and refusing one that's
+  repeated or has a date, a line break or a control character. So it's only tested that a row that
+  has run on from the headings is refused. So are tidying a cell's spaces, which spellings are the
+  same name, line numbers, and that a sound file isn't called damaged. A row with any ASCII letter,
+  digit or punctuation is proved not to count as blank, and the rest of that rule is tested.
 - **Today's date,** in time zones on both sides of UTC.
 - **The rest of a rejection's text:** its dates, which flock goes with which treatment, a carried
   treatment's ending, that each treatment is given once and in order, the reasons that name no
   treatment, and that it says nothing more. Tests compare the whole report with a simple model's, on
   generated farms with and without transfers, and on each way to move a treated flock.
 - **Standard error:** the warnings, and the wording of refusals. The warnings of early treatments
-  are compared with the model's too.
+  are compared with the model's too, as is the list of clashes, with its one line for each stay.
 - **That it finishes and doesn't crash,** on files with a damaged byte and at full size. A script
-  checks ten years of a 50-house farm, whose 168,000 batches take a few seconds and 65 MB.
-  Another checks 67,200 batches with 7,180 transfers, in about the same time.
+  checks ten years of a 50-house farm, whose 168,000 batches take under a second and 65 MB.
+  Another checks 67,200 batches with 7,180 transfers.
+- **That the time grows in step with the records and the report.** A script runs farms of eight
+  shapes at two sizes. Ten years of 50 houses with a busy hospital pen take about 2 s and 370 MB,
+  most of which is their 338 MB report.
