@@ -35,10 +35,14 @@ pub data Tables {
   transfers: Table,
 }
 
+// This lists every column that's read.
 fn tables_in(sheets: Sheets) -> Tables {
   Tables {
     medicines: sheets.medicines.table(["medicine", "withdrawal_days"]),
-    treatments: sheets.treatments.table(["flock", "medicine", "first_dose", "last_dose"]),
+    treatments: sheets.treatments.table(
+      ["flock", "medicine", "first_dose", "last_dose"],
+      optional: ["withdrawal_days"],
+    ),
     stays: sheets.stays.table(["flock", "house", "moved_in", "moved_out"]),
     batches: sheets.batches.table(["house", "collected", "laid_from"]),
     houses: sheets.houses.table(["house"]),
@@ -196,7 +200,7 @@ fn treatment_in(row: Row, medicines: Medicines) -> Treatment {
   (first_dose, last_dose) = day_range(row, "first_dose", "last_dose")
 
   // A vet can lengthen the medicine's period, but nothing cuts it short (NOTES.md, rule 1).
-  written_days = row.optional_day_count("withdrawal_days") else medicine_days
+  written_days = row.day_count_or_blank("withdrawal_days") else medicine_days
   withdrawal_days = max(written_days, medicine_days)
   Treatment { medicine: medicine.written, first_dose, last_dose, withdrawal_days, line: row.line }
 }

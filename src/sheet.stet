@@ -10,8 +10,11 @@ pub data Sheet { source: Text, text: Text }
 // What's wrong with one row.
 pub data BadRow { message: Text }
 
+// A file's headings, and the optional columns that it was asked for and doesn't have.
+type Layout { headings: List<Text>, left_out: List<Text> }
+
 // `cells` are as they were written, with one for each heading.
-pub type Row { pub readonly line: Int, headings: Frozen<List<Text>>, cells: List<Text> }
+pub type Row { pub readonly line: Int, layout: Frozen<Layout>, cells: List<Text> }
 
 // A file's rows that aren't blank. If it couldn't be read to its end, `damage` says why.
 pub type Table {
@@ -24,7 +27,8 @@ pub type Table {
 pub fn Table.empty() -> Table { Table { source: "" } }
 
 // Every one of `columns` has to be there, so that a misspelled heading can't pass for blank cells.
-pub fn Sheet.table(self, columns: [Text]) -> Table {
+// A file may leave out the `optional` ones, which is the same as leaving them blank.
+pub fn Sheet.table(self, columns: [Text], optional: [Text] = []) -> Table {
   // Unless damage is reported, the file is valid CSV. No row is skipped unless it's blank, and none
   // is changed, moved or made up.
   spec contents = csv.without_bom(@text, true)
@@ -42,7 +46,7 @@ pub fn Sheet.table(self, columns: [Text]) -> Table {
       return Table { ..table, damage: "{@source}, line {reader.line}: {mistake}" }
     }
 
-    headings = Frozen.of(reader.row.map(heading => column_name(heading)))
+    headings = reader.row.map(heading => column_name(heading))
     missing = columns.filter(column => not headings.has(column))
     if not missing.is_empty() {
       return Table {
@@ -50,6 +54,9 @@ pub fn Sheet.table(self, columns: [Text]) -> Table {
         damage: "{@source}: the first line lacks these headings: {missing.join(", ")}",
       }
     }
+
+    left_out = optional.filter(column => not headings.has(column))
+    layout = Frozen.of(Layout { headings, left_out })
 
     spec whole = csv.table_of(contents, ',')
     spec var seen = List<List<Text>>()
@@ -64,13 +71,13 @@ pub fn Sheet.table(self, columns: [Text]) -> Table {
       invariant if whole.size > 0 { csv.has_same_cells(seen, whole[1..1 + seen.size]) }
       invariant table.rows.map(row => row.cells) == seen.filter(cells => not is_blank(cells))
 
-      if reader.row.size != headings.size {
+      if reader.row.size != layout.headings.size {
         fail csv.ParseError { line: reader.line, kind: :wrong_cell_count }
       }
 
       spec seen += [reader.row]
       if not is_blank(reader.row) {
-        table.rows.push(Row { line: reader.line, headings, cells: reader.row })
+        table.rows.push(Row { line: reader.line, layout, cells: reader.row })
       }
     }
   } catch e {
@@ -172,8 +179,9 @@ fn has_control_char(text: Str) -> Bool { text.chars.any(char => char.is_unsafe_t
 fn Row.cell(self, column: Str) -> Text {
   claim result == @text(column)
 
-  at = @headings.find(column) else panic("only the columns that the table was asked for are read")
-  single_spaced(@cells[at])
+  if @layout.headings.find(column) is some(at) { return single_spaced(@cells[at]) }
+  if @layout.left_out.has(column) { return "" }
+  panic("only the columns that the table was asked for are read")
 }
 
 fn Row.filled_cell(self, column: Str) -> Text {
@@ -224,17 +232,16 @@ pub fn Row.day_count(self, column: Str) -> WithdrawalDays {
   fail BadRow { message: "{column} has to be a whole number of days, 0 or more, not \"{cell}\"" }
 }
 
-// The file needn't have this column. Leaving it out is the same as leaving it blank.
-pub fn Row.optional_day_count(self, column: Str) -> WithdrawalDays? {
+pub fn Row.day_count_or_blank(self, column: Str) -> WithdrawalDays? {
   claim succeeds == @has_count_or_blank(column)
   claim if succeeds { @count(column) == result }
 
-  if @headings.has(column) and not @cell(column).is_empty() { @day_count(column) } else { none }
+  if @cell(column).is_empty() { none } else { @day_count(column) }
 }
 
 // What a row says, for claims to use.
 pub spec fn Row.text(self, column: Str) -> Text {
-  at = @headings.find(column) else return ""
+  at = @layout.headings.find(column) else return ""
   cell = @cells.get(at) else return ""
   single_spaced(cell)
 }

@@ -1,6 +1,8 @@
 fn sheet(text: Str) -> Sheet { Sheet { source: "f.csv", text } }
 
-fn row(cell: Str) -> Row { Row { line: 2, headings: Frozen.of(["c"]), cells: [cell] } }
+fn row(cell: Str) -> Row {
+  Row { line: 2, layout: Frozen.of(Layout { headings: ["c"], left_out: [] }), cells: [cell] }
+}
 
 fn problems_in(text: Str) -> List<Text> {
   sheet(text).table(["house", "moved_in"]).each_row(row => {
@@ -31,6 +33,13 @@ test "every bad row is reported with its line" {
 test "a missing heading is reported, even in an empty file" {
   expect problems_in("house,moved\n") == ["f.csv: the first line lacks these headings: moved_in"]
   expect problems_in("") == ["f.csv: the first line lacks these headings: house, moved_in"]
+}
+
+test "an optional column is read if it's there, and is blank if it's left out" {
+  (text, days): (Str, Int?) =
+    each(("house,days\na,28\n", 28), ("house,days\na,\n", none), ("house,weeks\na,4\n", none))
+  table = sheet(text).table(["house"], optional: ["days"])
+  expect table.damage is none and table.rows[0].day_count_or_blank("days") == days
 }
 
 test "broken CSV is reported" {
@@ -159,7 +168,7 @@ test "a mistyped date is refused in a heading too, but other numbers aren't" {
 // The columns that a line of headings stands for, or none if it's refused.
 fn columns_of(line: Str) -> List<Text>? {
   table = sheet("{line}\n{"a,".repeat(line.count(","))}a\n").table([])
-  if table.damage is none { copy table.rows[0].headings[..] } else { none }
+  if table.damage is none { copy table.rows[0].layout.headings[..] } else { none }
 }
 
 test "no invisible character changes what the headings mean, wherever it is" {
