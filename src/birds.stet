@@ -2,7 +2,7 @@
 // end say where a hen can get to, and deliberately call none of the code that they check.
 import ./days { Span }
 import ./farm { Batch, Carried, Day, Flock, FlockId, Transfer, Treatment }
-import ./verdict { is_during, is_in_house, may_be_sold, is_restricted, start_of }
+import ./rules { has_stay_on, is_during, is_in_house, is_restricted, may_be_sold, start_of }
 
 // The transfers out of each flock, in order of their dates.
 type Departures { by_giver: Map<FlockId, List<Transfer>>, all: ProofOnly<List<Transfer>> }
@@ -307,8 +307,8 @@ pub proof fn no_hen_is_missed(
 
   hen_restricts_flock(followed[id].treatments, id, day, flocks, transfers, dosed, treatment)
   if followed[id].treatments.first_where(held => is_restricted(held, day)) is some(held) {
-    prove not verdict.taints(followed[id], held, batch)
-      and verdict.is_tracked(followed[id], held, batch)
+    prove not rules.taints(followed[id], held, batch)
+      and rules.is_tracked(followed[id], held, batch)
   }
 }
 
@@ -432,13 +432,11 @@ pub proof fn no_giver_is_let_off(
   treatment: Treatment,
 ) {
   require is_followed(followed, flocks, transfers)
-  require flocks.has(flock),
-    flock.treatments.has(treatment),
-    verdict.taints(flock, treatment, batch)
+  require flocks.has(flock), flock.treatments.has(treatment), rules.taints(flock, treatment, batch)
   claim not may_be_sold(followed, batch, today)
 
   if flocks.find_where(each => each == flock) is some(id) {
-    prove followed[id].treatments.has(treatment) and verdict.taints(followed[id], treatment, batch)
+    prove followed[id].treatments.has(treatment) and rules.taints(followed[id], treatment, batch)
   }
 }
 
@@ -456,10 +454,6 @@ pub spec fn are_sound(transfers: [Transfer], flocks: [Flock]) -> Bool {
         }
       }
   }
-}
-
-pub spec fn has_stay_on(flock: Flock, day: Int) -> Bool {
-  any stay in flock.stays { is_during(stay, day) }
 }
 
 pub spec fn has_nothing_after(flock: Flock, day: Int) -> Bool {

@@ -1,8 +1,8 @@
 // Arranges one flock's records by date, so that a question about some days needn't read the rest.
 import ./days { Days, Span, covers }
 import ./farm { Day, Flock, Stay, all_time, end_of_time }
+import ./rules { has_stay_in, is_lost, is_restricted }
 import ./timeline { Entry, Timeline }
-import ./verdict { is_during, is_lost, is_restricted }
 
 // A house goes by its name's key. A flock that its stays don't account for could be anywhere.
 pub type Place = house(key: Text) | anywhere
@@ -149,8 +149,4 @@ pub spec fn is_restricted_at(flock: Flock, place: Place, day: Int) -> Bool {
   }
 
   is_there and any treatment in flock.treatments { is_restricted(treatment, day) }
-}
-
-pub spec fn has_stay_in(stays: [Stay], house_key: Text, day: Int) -> Bool {
-  any stay in stays { stay.house.key == house_key and is_during(stay, day) }
 }

@@ -1,9 +1,9 @@
 // Finds the few flocks that can bear on a batch, so that its time doesn't grow with the records.
 import ./days { Days, Span }
 import ./farm { Batch, Day, Flock, FlockId }
-import ./history { History, Place, days_by_house, has_day, has_stay_in, is_restricted_at }
+import ./history { History, Place, days_by_house, has_day, is_restricted_at }
+import ./rules { has_stay_in, is_occupied, is_vacant }
 import ./timeline { Entry, Timeline }
-import ./verdict { is_occupied, is_vacant }
 
 pub type Index {
   pub readonly flocks: [Flock],

@@ -7,8 +7,8 @@ import ./birds
 import ./farm { Day }
 import ./records { BadRecords, Records, Sheets }
 import ./report
+import ./rules
 import ./sheet { Sheet }
-import ./verdict
 import ./warnings
 
 // Marks each egg batch cleared or rejected, by the flocks' medicine withdrawal periods.
@@ -126,7 +126,7 @@ fn run(options: Options) -> Outcome {
     any report.check_batches(flocks, batches, today) returned checked {
       io.printed() == checked.text.bytes
         and (result.exit_code == 0)
-          == every batch in batches { verdict.may_be_sold(flocks, batch, today) }
+          == every batch in batches { rules.may_be_sold(flocks, batch, today) }
     }
   }
 

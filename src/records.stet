@@ -4,9 +4,9 @@ import ./birds
 import ./clashes { Clashes, are_clashes_among, clash, clashes_among }
 import ./collections { Collections, latest_before }
 import ./farm { Batch, Day, Flock, FlockId, Name, Stay, Transfer, Treatment, WithdrawalDays }
+import ./rules
 import ./sheet { BadRow, Row, Sheet, Table, key_of }
 import ./transfers { fits, has_valid_cells, is_done_by, is_housed, read_transfers, receives }
-import ./verdict
 
 pub data Sheets {
   medicines: Sheet,
@@ -417,7 +417,7 @@ pub proof fn no_dosed_flock_is_missed(
     and moved_in <= day <= (stay.date("moved_out") else day)
   require may_hold_eggs_from(batch, day, tables.batches.rows)
 
-  claim not verdict.may_be_sold(flocks, known.batches[batch_at], today)
+  claim not rules.may_be_sold(flocks, known.batches[batch_at], today)
 
   laid = known.batches[batch_at]
   first_laying_day_is_early_enough(tables, batch, day)
@@ -427,7 +427,7 @@ pub proof fn no_dosed_flock_is_missed(
   prove every flock in known.flocks {
     every dosed in flock.treatments {
       if has_stay(flock, stay) and spells_treatment(treatment, dosed, tables) {
-        not verdict.may_be_sold(flocks, laid, today)
+        not rules.may_be_sold(flocks, laid, today)
       }
     }
   } by {
@@ -449,7 +449,7 @@ proof fn stay_row_houses_flock(flock: Flock, stay: Row, laid: Batch, day: Day) {
   require has_stay(flock, stay), stay.has_name("house"), laid.house.key == stay.key("house")
   require stay.date("moved_in") is some(moved_in)
     and moved_in <= day <= (stay.date("moved_out") else day)
-  claim verdict.is_in_house(flock, laid, day)
+  claim rules.is_in_house(flock, laid, day)
 }
 
 proof fn treatment_row_restricts(
@@ -465,7 +465,7 @@ proof fn treatment_row_restricts(
   require row.date("first_dose") is some(first_dose) and first_dose <= day
   require medicine.count("withdrawal_days") is some(days)
     and day <= (row.date("last_dose") else day) + days
-  claim verdict.is_restricted(treatment, day)
+  claim rules.is_restricted(treatment, day)
 
   any_listing_will_do(tables.medicines.rows, medicine)
 
@@ -499,12 +499,12 @@ pub proof fn no_vets_day_is_missed(
   require birds.leads_to(steps, id, day, known.transfers, dosed, treatment)
   require row.count("withdrawal_days") is some(days)
     and day <= (row.date("last_dose") else day) + days
-  require id < known.flocks.size, verdict.is_in_house(known.flocks[id], batch, day)
+  require id < known.flocks.size, rules.is_in_house(known.flocks[id], batch, day)
   require batch.laid_from <= day <= batch.collected
 
-  claim not verdict.may_be_sold(flocks, batch, today)
+  claim not rules.may_be_sold(flocks, batch, today)
 
-  if verdict.may_be_sold(flocks, batch, today) {
+  if rules.may_be_sold(flocks, batch, today) {
     birds.no_hen_is_missed(
       flocks, known.flocks, known.transfers, batch, today, dosed, treatment, id, day,
     )
@@ -544,11 +544,11 @@ pub proof fn no_other_batch_clears_eggs(
   require batch.spells("house", alone.house), batch.date("collected") == alone.collected
   require alone.laid_from == (batch.date("laid_from") else (alone.collected - 1))
 
-  claim if verdict.may_be_sold(flocks, known.batches[batch_at], today) {
-    verdict.may_be_sold(flocks, alone, today)
+  claim if rules.may_be_sold(flocks, known.batches[batch_at], today) {
+    rules.may_be_sold(flocks, alone, today)
   }
 
-  verdict.no_extra_day_clears_eggs(flocks, alone, known.batches[batch_at], today)
+  rules.no_extra_day_clears_eggs(flocks, alone, known.batches[batch_at], today)
 }
 
 // An egg lies in its house until the next collection, unless the manager says otherwise.

@@ -2,6 +2,7 @@
 import time
 import ./farm { Batch, Day, Flock, Treatment }
 import ./index { Index }
+import ./rules
 import ./verdict { Reason }
 
 // `entries` is the part of the text that's about each batch.
@@ -15,7 +16,7 @@ pub fn check_batches(flocks: [Flock], batches: [Batch], today: Day) -> Report {
   for at, batch in batches {
     invariant text == entries.flat_map(entry => entry.bytes)
     invariant are_entries_for(entries, flocks, batches[..at], today)
-    invariant rejected == batches[..at].count(done => not verdict.may_be_sold(flocks, done, today))
+    invariant rejected == batches[..at].count(done => not rules.may_be_sold(flocks, done, today))
 
     reasons = verdict.reasons_to_reject(index, batch, today)
     if not reasons.is_empty() { rejected += 1 }
@@ -90,14 +91,14 @@ fn date(day: Day) -> time.Date { time.Date.from_day_number(day) }
 // The text is one entry for each batch, in order, and then the totals.
 pub spec fn is_report_on(report: Report, flocks: [Flock], batches: [Batch], today: Day) -> Bool {
   are_entries_for(report.entries, flocks, batches, today)
-    and report.rejected == batches.count(batch => not verdict.may_be_sold(flocks, batch, today))
+    and report.rejected == batches.count(batch => not rules.may_be_sold(flocks, batch, today))
     and report.text
       == report.entries.flat_map(entry => entry.bytes) + totals(batches.size, report.rejected)
 }
 
 spec fn are_entries_for(entries: [Text], flocks: [Flock], batches: [Batch], today: Day) -> Bool {
   entries.size == batches.size and every at, batch in batches {
-    if verdict.may_be_sold(flocks, batch, today) {
+    if rules.may_be_sold(flocks, batch, today) {
       is_clearance(entries[at], batch)
     } else {
       is_rejection(entries[at], batch) and names_every_cause(entries[at], flocks, batch)
@@ -116,8 +117,7 @@ spec fn is_rejection(entry: [u8], batch: Batch) -> Bool {
 spec fn names_every_cause(entry: [u8], flocks: [Flock], batch: Batch) -> Bool {
   every flock in flocks {
     every treatment in flock.treatments {
-      if verdict.taints(flock, treatment, batch)
-          or not verdict.is_tracked(flock, treatment, batch) {
+      if rules.taints(flock, treatment, batch) or not rules.is_tracked(flock, treatment, batch) {
         names(entry, flock.name, treatment)
       }
     }

@@ -1,4 +1,4 @@
-import ./farm { Carried, Name, WithdrawalDays }
+import ./farm { Carried, Name, Stay, WithdrawalDays }
 
 const today = 100
 
