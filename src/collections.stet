@@ -30,7 +30,7 @@ pub fn Collections.previous(self, house: Name, collected: Day) -> Day? {
   claim result == latest_before(@rows, house.key, collected)
 
   prove if latest_before(@rows, house.key, collected) is some(latest) {
-    has_date(@dates, house.key, latest)
+    has_collection(@dates, house.key, latest)
   }
 
   days = try @dates.get(house.key)
@@ -73,7 +73,7 @@ spec fn was_collected(rows: [Row], house_key: Text, day: Int) -> Bool {
 spec fn lists_dates(dates: Dates, rows: [Row]) -> Bool {
   has_every_row = every row in rows {
     if row.has_name("house") and row.date("collected") is some(day) {
-      has_date(dates, row.key("house"), day)
+      has_collection(dates, row.key("house"), day)
     }
   }
 
@@ -82,6 +82,6 @@ spec fn lists_dates(dates: Dates, rows: [Row]) -> Bool {
   }
 }
 
-spec fn has_date(dates: Dates, house_key: Text, day: Int) -> Bool {
+spec fn has_collection(dates: Dates, house_key: Text, day: Int) -> Bool {
   dates.get(house_key) is some(days) and any listed in days { listed == day }
 }

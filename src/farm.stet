@@ -90,6 +90,6 @@ pub fn Flock.nights_housed(self) -> Days {
   Days.of(@stays.map(stay => stay.nights()))
 }
 
-pub spec fn Flock.ends_by(self, day: Int) -> Bool { @ended is some(ended) and ended <= day }
+pub spec fn Flock.has_ended_by(self, day: Int) -> Bool { @ended is some(ended) and ended <= day }
 
 pub fn Batch.laying_days(self) -> Span { Span { first: @laid_from, last: @collected } }

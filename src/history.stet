@@ -7,14 +7,14 @@ import ./timeline { Entry, Timeline }
 // A house goes by its name's key. A flock that its stays don't account for could be anywhere.
 pub type Place = house(key: Text) | anywhere
 
-// `restricted_at` has the days that the flock spent in each place while any treatment restricted
+// `days_by_place` has the days that the flock spent in each place while any treatment restricted
 // it.
 pub type History {
   pub readonly flock: ProofOnly<Flock>,
-  pub readonly restricted_at: Map<Place, Days>,
+  pub readonly days_by_place: Map<Place, Days>,
   treatments: Timeline,
 }
-  claim lists_restricted_days(@restricted_at, @flock)
+  claim lists_restricted_days(@days_by_place, @flock)
   claim @treatments.entries.size == @flock.treatments.size
     and every id, entry in @treatments.entries {
       entry.id == id and entry.span == @flock.treatments[id].period()
@@ -27,7 +27,7 @@ pub fn History.of(flock: Flock) -> History {
     List.filled_by(flock.treatments.size, id => Entry { span: flock.treatments[id].period(), id })
   History {
     flock: proof_only(flock),
-    restricted_at: restricted_days_by_place(flock),
+    days_by_place: restricted_days_by_place(flock),
     treatments: Timeline.of(entries),
   }
 }
@@ -101,9 +101,11 @@ pub fn days_by_house(stays: [Stay]) -> Map<Text, Days> {
 fn unaccounted_days(flock: Flock) -> Days {
   claim every day: Day { result.holds(day) == is_lost(flock, day) }
 
+  // A night goes by the day before it, so a night that's accounted for covers that day's evening.
   var evenings = flock.stays.map(stay => stay.nights())
   if flock.ended is some(day) { evenings.push(Span { first: day, last: end_of_time }) }
 
+  // It also covers the next day's morning. A day is accounted for only if both of its ends are.
   var mornings = evenings.map(span => Span { first: span.first + 1, last: span.last + 1 })
   if flock.formed is some(day) { mornings.push(Span { first: day, last: day }) }
 
@@ -129,15 +131,15 @@ pub fn History.first_restricted_day(self, place: Place, span: Span) -> Day? {
 
   claim terminates
 
-  Day(try @restricted_at.get(place)?.first_in(span))
+  Day(try @days_by_place.get(place)?.first_in(span))
 }
 
 pub spec fn has_day(days: Days?, day: Int) -> Bool { days is some(listed) and listed.holds(day) }
 
-pub spec fn lists_restricted_days(restricted_at: Map<Place, Days>, flock: Flock) -> Bool {
+pub spec fn lists_restricted_days(days_by_place: Map<Place, Days>, flock: Flock) -> Bool {
   every place: Place {
     every day: Day {
-      has_day(restricted_at.get(place), day) == is_restricted_at(flock, place, day)
+      has_day(days_by_place.get(place), day) == is_restricted_at(flock, place, day)
     }
   }
 }

@@ -8,12 +8,12 @@ import ./timeline { Entry, Timeline }
 pub type Index {
   pub readonly flocks: [Flock],
   pub readonly histories: List<History>,
-  restricted_at: Map<Place, Timeline>,  // The flocks that were in each place while restricted.
+  flocks_by_place: Map<Place, Timeline>,  // When each flock was there while restricted.
   occupied: Map<Text, Days>,  // The days that each house had any flock, by its name's key.
 }
   claim @histories.size == @flocks.size
     and every id, each in @histories { each.flock == @flocks[id] }
-  claim lists_histories(@restricted_at, @histories)
+  claim lists_histories(@flocks_by_place, @histories)
   claim lists_occupied_days(@occupied, @flocks)
 
 type Entries = Map<Place, List<Entry>>
@@ -22,9 +22,9 @@ pub fn Index.of(flocks: [Flock]) -> Index {
   claim identical(result.flocks, flocks)
 
   histories = flocks.map(flock => History.of(flock))
-  restricted_at = timelines_by_place(histories)
+  flocks_by_place = timelines_by_place(histories)
   occupied = days_by_house(flocks.flat_map(flock => flock.stays))
-  Index { flocks, histories, restricted_at, occupied }
+  Index { flocks, histories, flocks_by_place, occupied }
 }
 
 fn timelines_by_place(histories: [History]) -> Map<Place, Timeline> {
@@ -65,8 +65,8 @@ fn add_entries(edit entries: Entries, history: History, id: FlockId) {
     }
   }
 
-  for place, days in history.restricted_at {
-    invariant every done, own in history.restricted_at {
+  for place, days in history.days_by_place {
+    invariant every done, own in history.days_by_place {
       _rest.has(done) or (entries.get(done) is some(listed) and lists_days(listed, own, id))
     }
 
@@ -103,7 +103,7 @@ fn Index.restricted_flocks(self, place: Place, span: Span) -> List<FlockId> {
     }
   }
 
-  @restricted_at.get(place)?.during(span) else []
+  @flocks_by_place.get(place)?.during(span) else []
 }
 
 pub fn Index.first_empty_day(self, batch: Batch) -> Day? {
@@ -121,14 +121,14 @@ spec fn lists_histories(timelines: Map<Place, Timeline>, histories: [History]) -
   }
 
   has_only_flocks and every id, each in histories {
-    every place, days in each.restricted_at {
+    every place, days in each.days_by_place {
       timelines.get(place) is some(listed) and lists_days(listed.entries, days, id)
     }
   }
 }
 
 spec fn has_entries_for(entries: Entries, history: History, id: Int) -> Bool {
-  every place, days in history.restricted_at {
+  every place, days in history.days_by_place {
     entries.get(place) is some(listed) and lists_days(listed, days, id)
   }
 }

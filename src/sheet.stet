@@ -94,7 +94,7 @@ fn mistake_in_headings(headings: [Text]) -> Text? {
   }
 
   // A row that's appended to a file with no final newline would pass for more ignored headings.
-  if headings.first_where(heading => has_date(column_name(heading))) is some(heading) {
+  if headings.first_where(heading => contains_date(column_name(heading))) is some(heading) {
     return "the heading \"{heading}\" has a date in it. If a row has run on from the headings, "
       + "give it its own line"
   }
@@ -107,7 +107,7 @@ fn mistake_in_headings(headings: [Text]) -> Text? {
 fn column_name(heading: Str) -> Text { visible_text(heading).lower_ascii().replace(" ", "_") }
 
 // It needn't be a real date, since a row with a mistyped one mustn't be lost either.
-fn has_date(text: Str) -> Bool {
+fn contains_date(text: Str) -> Bool {
   text.bytes.map(byte => if byte.is_digit() { '0' } else { byte }).contains("0000-00-00")
 }
 

@@ -22,7 +22,7 @@ pub fn read_transfers(
   claim if result.is_empty() { are_sound(transfers, flocks.values()) }
 
   receipts = receipts_in(table.rows)
-  housed = days_housed(flocks)
+  housed = days_housed_by_flock(flocks)
   problems = table.each_row(row => {
     transfer = transfer_in(row, flocks, housed, receipts)
     prove fits(row, table.rows, flocks)
@@ -49,8 +49,8 @@ fn receipts_in(rows: [Row]) -> Receipts {
   receipts
 }
 
-// The days that each flock's stays cover.
-fn days_housed(flocks: Map<Text, Flock>) -> List<Days> {
+// The days that each flock's stays cover, by its position.
+fn days_housed_by_flock(flocks: Map<Text, Flock>) -> List<Days> {
   claim lists_days_housed(result, flocks)
 
   List.filled_by(flocks.size, id => flocks.value_at(id).days_housed())

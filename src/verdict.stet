@@ -102,7 +102,7 @@ pub proof fn no_medicine_is_sold(
   require batch.laid_from <= day <= batch.collected
   require start_of(treatment) <= day <= (treatment.last_dose else day) + treatment.withdrawal_days
 
-  claim if reasons_to_reject(index, batch, today).is_empty() and not flock.ends_by(day) {
+  claim if reasons_to_reject(index, batch, today).is_empty() and not flock.has_ended_by(day) {
     any stay in flock.stays { stay.moved_in <= day <= (stay.moved_out else day) }
   }
 
@@ -127,13 +127,13 @@ pub proof fn no_half_move_is_trusted(
   require batch.laid_from <= day <= batch.collected
   require start_of(treatment) <= day <= (treatment.last_dose else day) + treatment.withdrawal_days
 
-  claim if reasons_to_reject(index, batch, today).is_empty() and not flock.ends_by(day) {
+  claim if reasons_to_reject(index, batch, today).is_empty() and not flock.has_ended_by(day) {
     any stay in flock.stays { stay.moved_in <= day + 1 <= (stay.moved_out else (day + 1)) }
   }
 
   claim if reasons_to_reject(index, batch, today).is_empty() {
     flock.formed == day
-      or flock.ends_by(day - 1)
+      or flock.has_ended_by(day - 1)
       or any stay in flock.stays { stay.moved_in <= day - 1 <= (stay.moved_out else day) }
   }
 }
