@@ -5,7 +5,8 @@ import system
 import zone
 import ./birds
 import ./farm { Day }
-import ./records { BadRecords, Records, Sheets }
+import ./records { BadRecords, Records }
+import ./records/tables { Sheets }
 import ./report
 import ./rules
 import ./sheet { Sheet }

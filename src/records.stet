@@ -4,52 +4,18 @@ import ./birds
 import ./clashes { Clashes, are_clashes_among, clash, clashes_among }
 import ./collections { Collections, latest_before }
 import ./farm { Batch, Day, Flock, FlockId, Name, Stay, Transfer, Treatment, WithdrawalDays }
+import ./records/flocks { Flocks, flock_named }
+import ./records/tables { Sheets, Tables, tables_in }
 import ./rules
-import ./sheet { BadRow, Row, Sheet, Table, key_of }
+import ./sheet { BadRow, Row, Table, key_of }
 import ./transfers { fits, has_valid_cells, is_done_by, is_housed, read_transfers, receives }
-
-pub data Sheets {
-  medicines: Sheet,
-  treatments: Sheet,
-  stays: Sheet,
-  batches: Sheet,
-  houses: Sheet,
-  transfers: Sheet? = none,
-}
 
 // Each flock has only the treatments that were given to it. `birds.follow` adds the rest.
 pub data Records { flocks: List<Flock>, transfers: List<Transfer>, batches: List<Batch> }
 pub data BadRecords { problems: List<Text> }
 
-// These are looked up by a name's key.
 type Medicines = Map<Text, WithdrawalDays>
-type Flocks = Map<Text, Flock>
 type Houses = Set<Text>
-
-pub data Tables {
-  medicines: Table,
-  treatments: Table,
-  stays: Table,
-  batches: Table,
-  houses: Table,
-  transfers: Table,
-}
-
-// This lists every column that's read.
-fn tables_in(sheets: Sheets) -> Tables {
-  Tables {
-    medicines: sheets.medicines.table(["medicine", "withdrawal_days"]),
-    treatments: sheets.treatments.table(
-      ["flock", "medicine", "first_dose", "last_dose"],
-      optional: ["withdrawal_days"],
-    ),
-    stays: sheets.stays.table(["flock", "house", "moved_in", "moved_out"]),
-    batches: sheets.batches.table(["house", "collected", "laid_from"]),
-    houses: sheets.houses.table(["house"]),
-    transfers: sheets.transfers?.table(["from_flock", "to_flock", "date", "birds"])
-      else Table.empty(),
-  }
-}
 
 pub fn read_records(sheets: Sheets) -> Records {
   claim succeeds == are_valid(tables_in(sheets))
@@ -135,7 +101,6 @@ fn read_medicines(table: Table, edit medicines: Medicines) -> List<Text> {
   problems
 }
 
-// Like the other readers that take every table, it reads one. The rest are for its claims to name.
 fn read_treatments(tables: Tables, medicines: Medicines, edit flocks: Flocks) -> List<Text> {
   proved require lists_medicines(medicines, tables.medicines.rows), flocks.is_empty()
   claim result.is_empty()
@@ -187,7 +152,7 @@ fn treatment_in(row: Row, medicines: Medicines) -> Treatment {
   claim succeeds
     == (row.has_name("medicine")
       and medicines.has(row.key("medicine"))
-      and is_valid_range(row, "first_dose", "last_dose")
+      and row.has_day_range("first_dose", "last_dose")
       and row.has_count_or_blank("withdrawal_days"))
   claim if succeeds {
     medicines.get(row.key("medicine")) is some(listed)
@@ -197,7 +162,7 @@ fn treatment_in(row: Row, medicines: Medicines) -> Treatment {
   medicine = row.name("medicine")
   medicine_days = medicines.get(medicine.key)
     else fail BadRow { message: "{medicine.written} isn't in the medicines file" }
-  (first_dose, last_dose) = day_range(row, "first_dose", "last_dose")
+  (first_dose, last_dose) = row.day_range("first_dose", "last_dose")
 
   // A vet can lengthen the medicine's period, but nothing cuts it short (NOTES.md, rule 1).
   written_days = row.day_count_or_blank("withdrawal_days") else medicine_days
@@ -296,11 +261,11 @@ fn stay_in(row: Row, houses: Houses) -> Stay {
   claim succeeds
     == (row.has_name("house")
       and houses.has(row.key("house"))
-      and is_valid_range(row, "moved_in", "moved_out"))
+      and row.has_day_range("moved_in", "moved_out"))
   claim if succeeds { spells_stay(row, result) }
 
   house = house_in(row, houses)
-  (moved_in, moved_out) = day_range(row, "moved_in", "moved_out")
+  (moved_in, moved_out) = row.day_range("moved_in", "moved_out")
   Stay { house, moved_in, moved_out, line: row.line }
 }
 
@@ -364,26 +329,6 @@ fn batch_in(row: Row, houses: Houses, collections: Collections) -> Batch {
   if laid_from > collected { fail BadRow { message: "collected is before laid_from" } }
 
   Batch { house, laid_from, collected }
-}
-
-fn flock_named(edit flocks: Flocks, name: Name) -> edit Flock {
-  flocks.get_or_insert(name.key, Flock { name: name.written, stays: [], treatments: [] })
-}
-
-// The last day is none if it hasn't come yet.
-fn day_range(row: Row, first_column: Str, last_column: Str) -> (Day, Day?) {
-  claim succeeds == is_valid_range(row, first_column, last_column)
-  claim if succeeds {
-    row.date(first_column) == result.0 and row.date(last_column) == result.1
-  }
-
-  first = row.day(first_column)
-  last = row.day_or_blank(last_column)
-  if last is some(day) and day < first {
-    fail BadRow { message: "{last_column} is before {first_column}" }
-  }
-
-  (first, last)
 }
 
 // The harm that must never happen, in the files' own terms. Take any row from each file, such that
@@ -740,16 +685,10 @@ spec fn is_listed(rows: [Row], house_key: Text) -> Bool {
   any row in rows { row.key("house") == house_key }
 }
 
-spec fn is_valid_range(row: Row, first_column: Str, last_column: Str) -> Bool {
-  row.date(first_column) is some(first)
-    and row.has_date_or_blank(last_column)
-    and first <= (row.date(last_column) else first)
-}
-
 spec fn is_valid_treatment(row: Row, tables: Tables) -> Bool {
   row.has_name("flock")
     and row.has_name("medicine")
-    and is_valid_range(row, "first_dose", "last_dose")
+    and row.has_day_range("first_dose", "last_dose")
     and row.has_count_or_blank("withdrawal_days")
     and listed_days(tables.medicines.rows, row.key("medicine")) is not none
 }
@@ -819,7 +758,7 @@ spec fn is_valid_stay(row: Row, tables: Tables) -> Bool {
   row.has_name("flock")
     and row.has_name("house")
     and is_listed(tables.houses.rows, row.key("house"))
-    and is_valid_range(row, "moved_in", "moved_out")
+    and row.has_day_range("moved_in", "moved_out")
 }
 
 spec fn has_stay(flock: Flock, row: Row) -> Bool {

@@ -1,3 +1,5 @@
+import ./sheet { Sheet }
+
 // Day 0 is 1970-01-01.
 fn read_rows(
   medicines: Str = "Wormer,7\n",

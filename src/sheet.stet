@@ -223,6 +223,22 @@ pub fn Row.day_or_blank(self, column: Str) -> Day? {
   if @cell(column).is_empty() { none } else { @day(column) }
 }
 
+// The last day is none if it hasn't come yet.
+pub fn Row.day_range(self, first_column: Str, last_column: Str) -> (Day, Day?) {
+  claim succeeds == @has_day_range(first_column, last_column)
+  claim if succeeds {
+    @date(first_column) == result.0 and @date(last_column) == result.1
+  }
+
+  first = @day(first_column)
+  last = @day_or_blank(last_column)
+  if last is some(day) and day < first {
+    fail BadRow { message: "{last_column} is before {first_column}" }
+  }
+
+  (first, last)
+}
+
 pub fn Row.day_count(self, column: Str) -> WithdrawalDays {
   claim succeeds == (@count(column) is not none)
   claim if succeeds { @count(column) == result }
@@ -274,6 +290,12 @@ pub spec fn Row.date(self, column: Str) -> Int? {
 
 pub spec fn Row.has_date_or_blank(self, column: Str) -> Bool {
   @text(column) == "" or @date(column) is not none
+}
+
+pub spec fn Row.has_day_range(self, first_column: Str, last_column: Str) -> Bool {
+  @date(first_column) is some(first)
+    and @has_date_or_blank(last_column)
+    and first <= (@date(last_column) else first)
 }
 
 pub spec fn Row.count(self, column: Str) -> Int? {
