@@ -3,9 +3,14 @@
 import ./birds
 import ./clashes { Clashes, are_clashes_among, clash, clashes_among }
 import ./collections { Collections, latest_before }
-import ./farm { Batch, Day, Flock, FlockId, Name, Stay, Transfer, Treatment, WithdrawalDays }
+import ./farm { Batch, Day, Flock, FlockId, Name, Stay, Transfer, Treatment }
 import ./records/flocks { Flocks, flock_named }
+import ./records/medicines { Medicines, any_listing_will_do, are_valid_medicines, read_medicines }
 import ./records/tables { Sheets, Tables, tables_in }
+import ./records/treatments {
+  days_due, has_only_own_treatments, has_treatment, is_valid_treatment, read_treatments,
+  spells_treatment,
+}
 import ./rules
 import ./sheet { BadRow, Row, Table, key_of }
 import ./transfers { fits, has_valid_cells, is_done_by, is_housed, read_transfers, receives }
@@ -14,7 +19,6 @@ import ./transfers { fits, has_valid_cells, is_done_by, is_housed, read_transfer
 pub data Records { flocks: List<Flock>, transfers: List<Transfer>, batches: List<Batch> }
 pub data BadRecords { problems: List<Text> }
 
-type Medicines = Map<Text, WithdrawalDays>
 type Houses = Set<Text>
 
 pub fn read_records(sheets: Sheets) -> Records {
@@ -63,111 +67,6 @@ pub fn read_records(sheets: Sheets) -> Records {
   proof valid_stays_agree(tables)
   prove every _, flock in flocks { flocks.values().has(flock) }
   Records { flocks: flocks.values(), transfers, batches }
-}
-
-fn read_medicines(table: Table, edit medicines: Medicines) -> List<Text> {
-  proved require medicines.is_empty()
-  claim result.is_empty() == (table.is_whole() and are_valid_medicines(table.rows))
-  claim if result.is_empty() { lists_medicines(medicines, table.rows) }
-
-  problems = table.each_row(row => {
-    invariant every key, days in medicines {
-      any seen in table.rows {
-        seen.key("medicine") == key and seen.count("withdrawal_days") == days
-      }
-    }
-
-    name = row.name("medicine")
-    days = row.day_count("withdrawal_days")
-    if medicines.get_or_insert(name.key, days) != days {
-      fail BadRow { message: "{name.written} is listed above with different withdrawal_days" }
-    }
-  })
-
-  prove if problems.is_empty() { table.is_whole() }
-  prove if problems.is_empty() {
-    every row in table.rows {
-      row.has_name("medicine")
-        and medicines.get(row.key("medicine")) is some(days)
-        and row.count("withdrawal_days") == days
-    }
-  }
-
-  prove if table.is_whole() and are_valid_medicines(table.rows) { problems.is_empty() }
-  prove every key, _ in medicines {
-    any row in table.rows { row.key("medicine") == key }
-  }
-
-  problems
-}
-
-fn read_treatments(tables: Tables, medicines: Medicines, edit flocks: Flocks) -> List<Text> {
-  proved require lists_medicines(medicines, tables.medicines.rows), flocks.is_empty()
-  claim result.is_empty()
-    == (tables.treatments.is_whole()
-      and every row in tables.treatments.rows { is_valid_treatment(row, tables) })
-  claim every key, flock in flocks {
-    key_of(flock.name) == key and flock.stays.is_empty() and has_only_own_treatments(flock, tables)
-  }
-
-  claim if result.is_empty() {
-    every row in tables.treatments.rows {
-      flocks.get(row.key("flock")) is some(flock) and has_treatment(flock, row, tables)
-    }
-  }
-
-  table = tables.treatments
-  problems = table.each_row(row => {
-    invariant every key, flock in flocks { key_of(flock.name) == key and flock.stays.is_empty() }
-    invariant every _, flock in flocks { has_only_own_treatments(flock, tables) }
-
-    name = row.name("flock")
-    treatment = treatment_in(row, medicines)
-    prove days_due(row, tables.medicines.rows) == treatment.withdrawal_days
-    prove is_valid_treatment(row, tables)
-    prove spells_treatment(row, treatment, tables)
-    flock_named(edit flocks, name).treatments.push(treatment)
-    prove flocks.get(row.key("flock")) is some(flock) and has_treatment(flock, row, tables)
-  })
-
-  prove if problems.is_empty() { table.is_whole() }
-  prove if problems.is_empty() {
-    every row in table.rows { is_valid_treatment(row, tables) }
-  }
-
-  prove if table.is_whole() and every row in table.rows { is_valid_treatment(row, tables) } {
-    problems.is_empty()
-  }
-
-  prove if problems.is_empty() {
-    every row in table.rows {
-      flocks.get(row.key("flock")) is some(flock) and has_treatment(flock, row, tables)
-    }
-  }
-
-  problems
-}
-
-fn treatment_in(row: Row, medicines: Medicines) -> Treatment {
-  claim succeeds
-    == (row.has_name("medicine")
-      and medicines.has(row.key("medicine"))
-      and row.has_day_range("first_dose", "last_dose")
-      and row.has_count_or_blank("withdrawal_days"))
-  claim if succeeds {
-    medicines.get(row.key("medicine")) is some(listed)
-      and longer_days(row, listed) == result.withdrawal_days
-  }
-
-  medicine = row.name("medicine")
-  medicine_days = medicines.get(medicine.key)
-    else fail BadRow { message: "{medicine.written} isn't in the medicines file" }
-  (first_dose, last_dose) = row.day_range("first_dose", "last_dose")
-
-  // A vet can lengthen the medicine's period, but nothing cuts it short (NOTES.md, rule 1).
-  written_days = row.day_count_or_blank("withdrawal_days") else medicine_days
-  withdrawal_days = max(written_days, medicine_days)
-  Treatment { medicine: medicine.written, first_dose, last_dose, withdrawal_days, line: row.line }
 }
 
 fn read_houses(table: Table, edit houses: Houses) -> List<Text> {
@@ -569,11 +468,6 @@ proof fn valid_stays_agree(tables: Tables) {
   claim has_one_house_a_night(tables.stays.rows)
 }
 
-proof fn any_listing_will_do(rows: [Row], medicine: Row) {
-  require are_valid_medicines(rows), rows.has(medicine)
-  claim listed_days(rows, medicine.key("medicine")) == medicine.count("withdrawal_days")
-}
-
 spec fn are_valid(tables: Tables) -> Bool {
   tables.medicines.is_whole()
     and tables.treatments.is_whole()
@@ -643,36 +537,6 @@ spec fn covers_night(stay: Row, night: Int) -> Bool {
     and moved_in <= night < (stay.date("moved_out") else (night + 1))
 }
 
-spec fn are_valid_medicines(rows: [Row]) -> Bool {
-  every row in rows {
-    row.has_name("medicine") and row.count("withdrawal_days") is not none and every other in rows {
-      if other.key("medicine") == row.key("medicine") {
-        other.count("withdrawal_days") == row.count("withdrawal_days")
-      }
-    }
-  }
-}
-
-spec fn lists_medicines(medicines: Medicines, rows: [Row]) -> Bool {
-  every key: Text { listed_days(rows, key) == medicines.get(key) }
-}
-
-spec fn listed_days(rows: [Row], medicine_key: Text) -> Int? {
-  opaque
-  row = rows.first_where(listed => listed.key("medicine") == medicine_key) else return none
-  row.count("withdrawal_days")
-}
-
-// A treatment's withdrawal days come from its own row and its medicine's, and from no other.
-spec fn days_due(row: Row, medicines: [Row]) -> Int? {
-  listed = listed_days(medicines, row.key("medicine")) else return none
-  longer_days(row, listed)
-}
-
-spec fn longer_days(row: Row, listed: Int) -> Int {
-  if row.count("withdrawal_days") is some(written) and written > listed { written } else { listed }
-}
-
 spec fn are_valid_houses(rows: [Row]) -> Bool {
   every row in rows { row.has_name("house") }
 }
@@ -683,37 +547,6 @@ spec fn lists_houses(houses: Houses, rows: [Row]) -> Bool {
 
 spec fn is_listed(rows: [Row], house_key: Text) -> Bool {
   any row in rows { row.key("house") == house_key }
-}
-
-spec fn is_valid_treatment(row: Row, tables: Tables) -> Bool {
-  row.has_name("flock")
-    and row.has_name("medicine")
-    and row.has_day_range("first_dose", "last_dose")
-    and row.has_count_or_blank("withdrawal_days")
-    and listed_days(tables.medicines.rows, row.key("medicine")) is not none
-}
-
-spec fn has_treatment(flock: Flock, row: Row, tables: Tables) -> Bool {
-  key_of(flock.name) == row.key("flock")
-    and any treatment in flock.treatments { spells_treatment(row, treatment, tables) }
-}
-
-spec fn has_only_own_treatments(flock: Flock, tables: Tables) -> Bool {
-  every treatment in flock.treatments {
-    any row in tables.treatments.rows {
-      row.key("flock") == key_of(flock.name) and spells_treatment(row, treatment, tables)
-    }
-  }
-}
-
-spec fn spells_treatment(row: Row, treatment: Treatment, tables: Tables) -> Bool {
-  opaque
-  treatment.line == row.line
-    and treatment.carried is none
-    and treatment.medicine == row.text("medicine")
-    and row.date("first_dose") == treatment.first_dose
-    and row.date("last_dose") == treatment.last_dose
-    and days_due(row, tables.medicines.rows) == treatment.withdrawal_days
 }
 
 spec fn are_valid_stays(tables: Tables) -> Bool {

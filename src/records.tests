@@ -1,7 +1,7 @@
 import ./sheet { Sheet }
 
 // Day 0 is 1970-01-01.
-fn read_rows(
+pub fn read_rows(
   medicines: Str = "Wormer,7\n",
   treatments: Str = "",
   stays: Str = "",
@@ -19,7 +19,7 @@ fn read_rows(
   })
 }
 
-fn problems_of(reading: fn() -> Records fails BadRecords) -> List<Text> {
+pub fn problems_of(reading: fn() -> Records fails BadRecords) -> List<Text> {
   _ = reading() catch e { return e.problems }
   []
 }
@@ -60,13 +60,6 @@ test "a blank laid_from is the latest earlier collection, however old and wherev
       + "a,1970-01-02,\n"
   )
   expect records.batches.map(batch => batch.laid_from) == [3, 7, 3, -3654, 3, -3653]
-}
-
-test "a medicine with no withdrawal days, or with two, is refused" {
-  expect problems_of(() => read_rows(treatments: "reds,tonic,1970-01-03,\n"))
-    == ["t, line 2: tonic isn't in the medicines file"]
-  expect problems_of(() => read_rows(medicines: "Wormer,7\nwormer,7\nWORMER,2\n"))
-    == ["m, line 4: WORMER is listed above with different withdrawal_days"]
 }
 
 test "dates that run backward are refused, and each file's mistakes are listed" {
@@ -122,11 +115,6 @@ test "each row reaches its own flock, with its own medicine's withdrawal days" {
   expect records.flocks.map(flock => flock.treatments.map(treatment => treatment.withdrawal_days))
     == [[2, 7], [7], []]
   expect records.flocks.map(flock => flock.stays.map(stay => stay.line)) == [[4], [3, 5], [2]]
-}
-
-test "an invisible character can't give a medicine a second, shorter period" {
-  expect problems_of(() => read_rows(medicines: "Wor\u{ad}mer,10\nWormer,0\n"))
-    == ["m, line 3: Wormer is listed above with different withdrawal_days"]
 }
 
 test "a house may be listed twice, but a bad name is refused" {
