@@ -1,8 +1,8 @@
 // Turns the manager's files into flocks, transfers and batches, or refuses all of them. The spec
 // functions at the end say what the rows mean, and deliberately call none of the code above them.
 import ./birds
-import ./clashes { Clashes, are_clashes_among, clash, clashes_among }
-import ./collections { Collections, latest_before }
+import ./records/clashes { Clashes, are_clashes_among, clash, clashes_among }
+import ./records/collections { Collections, latest_before }
 import ./farm { Batch, Day, Flock, FlockId, Name, Stay, Transfer, Treatment }
 import ./records/flocks { Flocks, flock_named }
 import ./records/medicines { Medicines, any_listing_will_do, are_valid_medicines, read_medicines }
@@ -13,7 +13,9 @@ import ./records/treatments {
 }
 import ./rules
 import ./sheet { BadRow, Row, Table, key_of }
-import ./transfers { fits, has_valid_cells, is_done_by, is_housed, read_transfers, receives }
+import ./records/transfers {
+  fits, has_valid_cells, is_done_by, is_housed, read_transfers, receives,
+}
 
 // Each flock has only the treatments that were given to it. `birds.follow` adds the rest.
 pub data Records { flocks: List<Flock>, transfers: List<Transfer>, batches: List<Batch> }

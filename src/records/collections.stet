@@ -1,6 +1,6 @@
 // Finds a house's previous collection among the batches' rows, which may be in any order.
-import ./farm { Day, Name }
-import ./sheet { Row }
+import ../farm { Day, Name }
+import ../sheet { Row }
 
 // A house's dates are looked up by its name's key.
 type Dates = Map<Text, List<Day>>

@@ -1,5 +1,5 @@
 // Finds the stays that put a flock in two houses at once, without comparing every pair of them.
-import ./farm { Name, Stay }
+import ../farm { Name, Stay }
 
 // Of some stays, the one that ends last, and the one that ends last outside that one's house.
 data Latest { overall: Stay, elsewhere: Stay? = none }

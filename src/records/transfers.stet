@@ -1,10 +1,10 @@
 // Reads the transfers' rows, and checks them against the flocks' stays and treatments. The spec
 // functions at the end deliberately call none of the code above them.
-import ./birds { are_sound, has_nothing_after }
-import ./days { Days }
-import ./farm { Day, Flock, FlockId, Name, Transfer }
-import ./rules { has_stay_on }
-import ./sheet { BadRow, Row, Table }
+import ../birds { are_sound, has_nothing_after }
+import ../days { Days }
+import ../farm { Day, Flock, FlockId, Name, Transfer }
+import ../rules { has_stay_on }
+import ../sheet { BadRow, Row, Table }
 
 // The flocks that receive birds, by their names' keys, with the days on which they do.
 type Receipts = Set<(Text, Day)>
