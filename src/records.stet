@@ -1,27 +1,26 @@
 // Turns the manager's files into flocks, transfers and batches, or refuses all of them. The spec
 // functions at the end say what the rows mean, and deliberately call none of the code above them.
 import ./birds
+import ./farm { Batch, Day, Flock, FlockId, Stay, Transfer, Treatment }
+import ./records/batches { are_valid_batches, first_laying_day, lists_batches, read_batches }
 import ./records/clashes { Clashes, are_clashes_among, clash, clashes_among }
-import ./records/collections { Collections, latest_before }
-import ./farm { Batch, Day, Flock, FlockId, Name, Stay, Transfer, Treatment }
 import ./records/flocks { Flocks, flock_named }
+import ./records/houses { Houses, are_valid_houses, house_in, is_listed, lists_houses, read_houses }
 import ./records/medicines { Medicines, any_listing_will_do, are_valid_medicines, read_medicines }
 import ./records/tables { Sheets, Tables, tables_in }
+import ./records/transfers {
+  fits, has_valid_cells, is_done_by, is_housed, read_transfers, receives,
+}
 import ./records/treatments {
   days_due, has_only_own_treatments, has_treatment, is_valid_treatment, read_treatments,
   spells_treatment,
 }
 import ./rules
-import ./sheet { BadRow, Row, Table, key_of }
-import ./records/transfers {
-  fits, has_valid_cells, is_done_by, is_housed, read_transfers, receives,
-}
+import ./sheet { BadRow, Row, key_of }
 
 // Each flock has only the treatments that were given to it. `birds.follow` adds the rest.
 pub data Records { flocks: List<Flock>, transfers: List<Transfer>, batches: List<Batch> }
 pub data BadRecords { problems: List<Text> }
-
-type Houses = Set<Text>
 
 pub fn read_records(sheets: Sheets) -> Records {
   claim succeeds == are_valid(tables_in(sheets))
@@ -69,26 +68,6 @@ pub fn read_records(sheets: Sheets) -> Records {
   proof valid_stays_agree(tables)
   prove every _, flock in flocks { flocks.values().has(flock) }
   Records { flocks: flocks.values(), transfers, batches }
-}
-
-fn read_houses(table: Table, edit houses: Houses) -> List<Text> {
-  proved require houses.is_empty()
-  claim result.is_empty() == (table.is_whole() and are_valid_houses(table.rows))
-  claim if result.is_empty() { lists_houses(houses, table.rows) }
-
-  table.each_row(row => { houses.add(row.name("house").key) })
-}
-
-fn house_in(row: Row, houses: Houses) -> Name {
-  claim succeeds == (row.has_name("house") and houses.has(row.key("house")))
-  claim if succeeds { row.spells("house", result) }
-
-  house = row.name("house")
-  if not houses.has(house.key) {
-    fail BadRow { message: "{house.written} isn't in the houses file" }
-  }
-
-  house
 }
 
 // A bad row is left out, for `check_stays` to refuse.
@@ -168,68 +147,6 @@ fn stay_in(row: Row, houses: Houses) -> Stay {
   house = house_in(row, houses)
   (moved_in, moved_out) = row.day_range("moved_in", "moved_out")
   Stay { house, moved_in, moved_out, line: row.line }
-}
-
-fn read_batches(tables: Tables, houses: Houses, edit batches: List<Batch>) -> List<Text> {
-  proved require lists_houses(houses, tables.houses.rows), batches.is_empty()
-  claim result.is_empty() == (tables.batches.is_whole() and are_valid_batches(tables))
-  claim if result.is_empty() { lists_batches(batches, tables.batches.rows) }
-
-  table = tables.batches
-  collections = Collections.of(table.rows)
-  var laid_from_by_label = Map<(Text, Day), Day>()
-  problems = table.each_row(row => {
-    invariant every label, laid_from in laid_from_by_label {
-      any seen in table.rows {
-        seen.key("house") == label.0
-          and seen.date("collected") == label.1
-          and first_laying_day(seen, table.rows) == laid_from
-      }
-    }
-
-    batch = batch_in(row, houses, collections)
-
-    // Batches with one label can't be told apart, so they mustn't get different verdicts.
-    label = (copy batch.house.key, batch.collected)
-    if laid_from_by_label.get_or_insert(label, batch.laid_from) != batch.laid_from {
-      fail BadRow { message: "this house and date are listed above with a different laid_from" }
-    }
-
-    batches.push(batch)
-  })
-
-  prove if problems.is_empty() { table.is_whole() }
-  prove if problems.is_empty() {
-    every row in table.rows {
-      is_valid_batch(row) and is_listed(tables.houses.rows, row.key("house"))
-    }
-  }
-
-  prove if problems.is_empty() {
-    every batch in batches {
-      laid_from_by_label.get((batch.house.key, batch.collected)) == batch.laid_from
-    }
-  }
-
-  prove if problems.is_empty() { lists_batches(batches, table.rows) }
-  problems
-}
-
-fn batch_in(row: Row, houses: Houses, collections: Collections) -> Batch {
-  claim succeeds == (is_valid_batch(row) and houses.has(row.key("house")))
-  claim if succeeds { spells_batch(row, result, collections.rows) }
-
-  house = house_in(row, houses)
-  collected = row.day("collected")
-
-  // Hens go on laying after a day's collection, so the house's next batch holds those eggs.
-  laid_from = row.day_or_blank("laid_from")
-    else collections.previous(house, collected)
-    else Day.of(collected - 1)
-    else fail BadRow { message: "collected has no day before it" }
-  if laid_from > collected { fail BadRow { message: "collected is before laid_from" } }
-
-  Batch { house, laid_from, collected }
 }
 
 // The harm that must never happen, in the files' own terms. Take any row from each file, such that
@@ -539,18 +456,6 @@ spec fn covers_night(stay: Row, night: Int) -> Bool {
     and moved_in <= night < (stay.date("moved_out") else (night + 1))
 }
 
-spec fn are_valid_houses(rows: [Row]) -> Bool {
-  every row in rows { row.has_name("house") }
-}
-
-spec fn lists_houses(houses: Houses, rows: [Row]) -> Bool {
-  every key: Text { houses.has(key) == is_listed(rows, key) }
-}
-
-spec fn is_listed(rows: [Row], house_key: Text) -> Bool {
-  any row in rows { row.key("house") == house_key }
-}
-
 spec fn are_valid_stays(tables: Tables) -> Bool {
   every row in tables.stays.rows { is_valid_stay(row, tables) and not is_in_clash(row, tables) }
 }
@@ -687,43 +592,4 @@ spec fn are_filed(flocks: Flocks, tables: Tables) -> Bool {
   has_nothing_else and has_every_treatment and every row in tables.stays.rows {
     flocks.get(row.key("flock")) is some(flock) and has_stay(flock, row)
   }
-}
-
-spec fn are_valid_batches(tables: Tables) -> Bool {
-  rows = tables.batches.rows
-  every row in rows {
-    is_valid_batch(row)
-      and is_listed(tables.houses.rows, row.key("house"))
-      and every other in rows {
-        if other.key("house") == row.key("house")
-            and other.date("collected") == row.date("collected") {
-          first_laying_day(other, rows) == first_laying_day(row, rows)
-        }
-      }
-  }
-}
-
-const earliest_day = -719_528  // This is 0000-01-01.
-
-spec fn is_valid_batch(row: Row) -> Bool {
-  opaque
-  row.has_name("house")
-    and row.has_date_or_blank("laid_from")
-    and row.date("collected") is some(collected)
-    and earliest_day <= (row.date("laid_from") else (collected - 1)) <= collected
-}
-
-spec fn first_laying_day(row: Row, rows: [Row]) -> Int {
-  collected = row.date("collected") else 0
-  row.date("laid_from") else latest_before(rows, row.key("house"), collected) else (collected - 1)
-}
-
-spec fn lists_batches(batches: [Batch], rows: [Row]) -> Bool {
-  batches.size == rows.size and every at, row in rows { spells_batch(row, batches[at], rows) }
-}
-
-spec fn spells_batch(row: Row, batch: Batch, rows: [Row]) -> Bool {
-  row.spells("house", batch.house)
-    and row.date("collected") == batch.collected
-    and first_laying_day(row, rows) == batch.laid_from
 }

@@ -29,7 +29,7 @@ test "a flock's treatments and stays come together, however its name is capitali
     treatments: "Reds,WORMER,1970-01-03,1970-01-05\nreds,wormer,1970-01-09,\n",
     stays: "REDS,North,1970-01-01,1970-01-04\n",
   )
-  north = Name { written: "North", key: "north" }
+  north = farm.Name { written: "North", key: "north" }
   expect records.flocks == [
     Flock {
       name: "Reds",
@@ -48,20 +48,6 @@ test "a flock's treatments and stays come together, however its name is capitali
   ]
 }
 
-test "a house's first batch was laid from the day before, unless its row says otherwise" {
-  records = read_rows(batches: "a,1970-01-10,\nb,1970-01-10,1970-01-07\nc,1970-01-10,1970-01-10\n")
-  expect records.batches.map(batch => (batch.laid_from, batch.collected))
-    == [(8, 9), (6, 9), (9, 9)]
-}
-
-test "a blank laid_from is the latest earlier collection, however old and wherever its row is" {
-  records = read_rows(
-    batches: "a,1970-01-10,\nb,1970-01-09,\nA,1970-01-10,\na,1960-01-01,\na,1970-01-04,1970-01-04\n"
-      + "a,1970-01-02,\n"
-  )
-  expect records.batches.map(batch => batch.laid_from) == [3, 7, 3, -3654, 3, -3653]
-}
-
 test "dates that run backward are refused, and each file's mistakes are listed" {
   expect problems_of(
     () => read_rows(
@@ -78,32 +64,6 @@ test "dates that run backward are refused, and each file's mistakes are listed" 
     ]
 }
 
-test "a label may be repeated, but only for the same laying days" {
-  expect read_rows(batches: "a,1970-01-10,\nA,1970-01-10,1970-01-09\n").batches.size == 2
-  expect problems_of(() => read_rows(batches: "a,1970-01-10,\nA,1970-01-10,1970-01-05\n"))
-    == ["b, line 3: this house and date are listed above with a different laid_from"]
-}
-
-test "a written laid_from agrees with a blank one only if it's the previous collection" {
-  day = each(1..=9)
-  (first, second) = each(("", "1970-01-0{day}"), ("1970-01-0{day}", ""))
-  problems = problems_of(
-    () => read_rows(batches: "a,1970-01-10,{first}\nA,1970-01-10,{second}\na,1970-01-05,\n")
-  )
-  if day == 5 {
-    expect problems.is_empty()
-  } else {
-    expect problems
-      == ["b, line 3: this house and date are listed above with a different laid_from"]
-  }
-}
-
-test "a collection with a bad laid_from doesn't make the rows after it disagree" {
-  expect problems_of(
-    () => read_rows(batches: "a,1970-01-05,?\na,1970-01-10,\na,1970-01-10,1970-01-05\n")
-  ) == ["b, line 2: laid_from has to be a real date as YYYY-MM-DD, not \"?\""]
-}
-
 test "each row reaches its own flock, with its own medicine's withdrawal days" {
   records = read_rows(
     medicines: "Wormer,7\nTonic,2\n",
@@ -115,32 +75,6 @@ test "each row reaches its own flock, with its own medicine's withdrawal days" {
   expect records.flocks.map(flock => flock.treatments.map(treatment => treatment.withdrawal_days))
     == [[2, 7], [7], []]
   expect records.flocks.map(flock => flock.stays.map(stay => stay.line)) == [[4], [3, 5], [2]]
-}
-
-test "a house may be listed twice, but a bad name is refused" {
-  expect problems_of(() => read_rows(houses: "North\n\n \nNORTH\nNorth\n")).is_empty()
-  expect problems_of(() => read_rows(houses: "North\n\u{200b}\nSouth\u{1b}\n"))
-    == ["h, line 3: house is blank", "h, line 4: house has a control character in it"]
-}
-
-test "every stay and batch in an unlisted house is refused, in its own spelling" {
-  expect problems_of(
-    () => read_rows(
-      stays: "reds,NORTH,1970-01-01,\nreds,Off Farm,1970-01-01,\nwhites,off farm,1970-01-01,\n",
-      batches: "Barn-2,1970-01-10,\nbarn 2,1970-01-10,\n",
-      houses: "North\nBarn 2\n",
-    )
-  )
-    == [
-      "s, line 3: Off Farm isn't in the houses file",
-      "s, line 4: off farm isn't in the houses file",
-      "b, line 2: Barn-2 isn't in the houses file",
-    ]
-}
-
-test "an empty list of houses allows none" {
-  expect problems_of(() => read_rows(batches: "a,1970-01-10,\n", houses: ""))
-    == ["b, line 2: a isn't in the houses file"]
 }
 
 test "a house that can't be read is reported once, and hides no bad treatment" {
