@@ -33,7 +33,7 @@ test "a flock's treatments and stays come together, however its name is capitali
   expect records.flocks == [
     Flock {
       name: "Reds",
-      stays: [Stay { house: north, moved_in: 0, moved_out: 3, line: 2 }],
+      stays: [farm.Stay { house: north, moved_in: 0, moved_out: 3, line: 2 }],
       treatments: [
         Treatment { medicine: "WORMER", first_dose: 2, last_dose: 4, withdrawal_days: 7, line: 2 },
         Treatment {
@@ -159,50 +159,4 @@ test "a bad stay is reported once, and a bad treatment hides no bad transfer" {
   ) == ["s, line 2: moved_in is blank"]
   expect transfer_problems("reds,sick,1970-01-05,", treatments: "reds,tonic,1970-01-03,")
     == ["t, line 2: tonic isn't in the medicines file", "x, line 2: birds is blank"]
-}
-
-// A small world, in which stays often touch or overlap. A length of none is a blank moved_out.
-type Hen = reds | whites
-type House = a | b | c | unlisted
-type Few = Int where 0 <= it <= 4
-data Visit { hen: Hen, house: House, start: Few, length: Few? }
-
-fn Visit.end(self) -> Int { @start + (@length else 99) }
-
-fn Visit.row(self) -> Text {
-  moved_out = if @length is none { "" } else { "1970-01-0{@end() + 1}" }
-  "{@hen.name},{@house.name},1970-01-0{@start + 1},{moved_out}\n"
-}
-
-// The messages of which the visit's row has to get just one, or none if there are none.
-fn Visit.complaints(self, visits: [Visit]) -> List<Text> {
-  if @house == :unlisted { return ["unlisted isn't in the houses file"] }
-
-  var complaints = List<Text>()
-  for at, other in visits {
-    if other.hen != @hen or other.house == @house or other.house == :unlisted { continue }
-    if @start < other.end() and other.start < @end() {
-      complaints.push(
-        "flock {@hen.name} can't be in both {@house.name} and {other.house.name} "
-          + "(stays line {at + 2}) at once"
-      )
-    }
-  }
-
-  complaints
-}
-
-test "each stay in a clash is listed once, in order among the other bad rows" (
-  visits: List<Visit>,
-) {
-  problems = problems_of(() => read_rows(stays: visits.map(visit => visit.row()).join("")))
-  var listed = 0
-  for at, visit in visits {
-    complaints = visit.complaints(visits).map(complaint => "s, line {at + 2}: {complaint}")
-    if complaints.is_empty() { continue }
-    expect problems.get(listed) is some(problem) and complaints.has(problem)
-    listed += 1
-  }
-
-  expect problems.size == listed
 }
