@@ -12,11 +12,11 @@ import ./records/stays {
 }
 import ./records/tables { Sheets, Tables, tables_in }
 import ./records/transfers {
-  fits, has_valid_cells, is_done_by, is_housed, read_transfers, receives,
+  are_valid_transfers, flocks_stand_for_rows, lists_transfers, read_transfers,
 }
 import ./records/treatments {
-  days_due, has_only_own_treatments, has_treatment, is_valid_treatment, read_treatments,
-  spells_treatment,
+  are_treatments_filed, days_due, has_only_own_treatments, has_treatment, is_valid_treatment,
+  read_treatments, spells_treatment,
 }
 import ./rules
 import ./sheet { Row, key_of }
@@ -57,7 +57,7 @@ pub fn read_records(sheets: Sheets) -> Records {
 
   // And so would a stay, for each transfer on one of its days.
   if stay_problems.is_empty() {
-    prove if problems.is_empty() { are_filed(flocks, tables) }
+    prove if problems.is_empty() { are_treatments_filed(flocks, tables) }
     proof if problems.is_empty() { flocks_stand_for_rows(flocks, tables) }
     problems += read_transfers(tables.transfers, flocks, edit transfers)
   }
@@ -264,29 +264,6 @@ proof fn first_laying_day_is_early_enough(tables: Tables, batch: Row, day: Day) 
   prove every row in tables.batches.rows { row.has_name("house") }
 }
 
-// A transfer fits the flocks just when it fits the rows that they were read from.
-proof fn flocks_stand_for_rows(flocks: Flocks, tables: Tables) {
-  require are_filed(flocks, tables)
-  claim are_valid_transfers(tables)
-    == (tables.transfers.is_whole()
-      and every row in tables.transfers.rows { fits(row, tables.transfers.rows, flocks) })
-
-  prove every row in tables.transfers.rows {
-    fits(row, tables.transfers.rows, flocks) == is_valid_transfer(row, tables)
-  } by {
-    if row.date("date") is some(date) {
-      flock_stands_for_rows(flocks, tables, row.key("from_flock"), date)
-      flock_stands_for_rows(flocks, tables, row.key("to_flock"), date)
-    }
-  }
-}
-
-proof fn flock_stands_for_rows(flocks: Flocks, tables: Tables, key: Text, day: Int) {
-  require are_filed(flocks, tables)
-  claim is_housed(flocks, key, day) == has_stay_row(tables.stays.rows, key, day)
-  claim is_done_by(flocks, key, day) == has_no_row_after(tables, key, day)
-}
-
 spec fn are_valid(tables: Tables) -> Bool {
   tables.medicines.is_whole()
     and tables.treatments.is_whole()
@@ -333,75 +310,4 @@ spec fn has_only_listed_houses(records: Records, rows: [Row]) -> Bool {
     and every flock in records.flocks {
       every stay in flock.stays { is_listed(rows, stay.house.key) }
     }
-}
-
-spec fn are_valid_transfers(tables: Tables) -> Bool {
-  tables.transfers.is_whole()
-    and every row in tables.transfers.rows { is_valid_transfer(row, tables) }
-}
-
-spec fn is_valid_transfer(row: Row, tables: Tables) -> Bool {
-  giver = row.key("from_flock")
-  has_valid_cells(row)
-    and row.date("date") is some(date)
-    and has_stay_row(tables.stays.rows, giver, date)
-    and has_stay_row(tables.stays.rows, row.key("to_flock"), date)
-    and if row.key("birds") == "all" {
-      has_no_row_after(tables, giver, date) and not receives(tables.transfers.rows, giver, date)
-    }
-}
-
-spec fn has_stay_row(rows: [Row], flock_key: Text, day: Int) -> Bool {
-  any row in rows {
-    row.key("flock") == flock_key
-      and row.date("moved_in") is some(moved_in)
-      and moved_in <= day <= (row.date("moved_out") else day)
-  }
-}
-
-spec fn has_no_row_after(tables: Tables, flock_key: Text, day: Int) -> Bool {
-  has_no_later_stay = every row in tables.stays.rows {
-    if row.key("flock") == flock_key {
-      row.date("moved_out") is some(moved_out) and moved_out <= day
-    }
-  }
-
-  has_no_later_stay and every row in tables.treatments.rows {
-    if row.key("flock") == flock_key {
-      row.date("first_dose") is some(first_dose) and first_dose <= day
-    }
-  }
-}
-
-spec fn lists_transfers(transfers: [Transfer], flocks: [Flock], rows: [Row]) -> Bool {
-  opaque
-  transfers.size == rows.size
-    and every at, row in rows { spells_transfer(row, transfers[at], flocks) }
-}
-
-spec fn spells_transfer(row: Row, transfer: Transfer, flocks: [Flock]) -> Bool {
-  transfer.giver < flocks.size
-    and transfer.receiver < flocks.size
-    and key_of(flocks[transfer.giver].name) == row.key("from_flock")
-    and key_of(flocks[transfer.receiver].name) == row.key("to_flock")
-    and row.date("date") == transfer.date
-    and transfer.is_all == (row.key("birds") == "all")
-    and transfer.line == row.line
-}
-
-// Every treatment and stay is under its flock's key, and nothing else is.
-spec fn are_filed(flocks: Flocks, tables: Tables) -> Bool {
-  has_nothing_else = every key, flock in flocks {
-    key_of(flock.name) == key
-      and has_only_own_treatments(flock, tables)
-      and has_only_own_stays(flock, tables)
-  }
-
-  has_every_treatment = every row in tables.treatments.rows {
-    flocks.get(row.key("flock")) is some(flock) and has_treatment(flock, row, tables)
-  }
-
-  has_nothing_else and has_every_treatment and every row in tables.stays.rows {
-    flocks.get(row.key("flock")) is some(flock) and has_stay(flock, row)
-  }
 }

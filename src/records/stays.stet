@@ -164,6 +164,7 @@ spec fn lists_clashes(clashes: [Clashes], flocks: Flocks) -> Bool {
     and every id, found in clashes { are_clashes_among(found, flocks.value_at(id).stays) }
 }
 
+// Every valid stay is under its flock's key, and no other is.
 pub spec fn are_stays_filed(flocks: Flocks, tables: Tables) -> Bool {
   has_nothing_else = every key, flock in flocks {
     key_of(flock.name) == key and has_only_own_stays(flock, tables)

@@ -15,11 +15,7 @@ pub fn read_treatments(tables: Tables, medicines: Medicines, edit flocks: Flocks
     key_of(flock.name) == key and flock.stays.is_empty() and has_only_own_treatments(flock, tables)
   }
 
-  claim if result.is_empty() {
-    every row in tables.treatments.rows {
-      flocks.get(row.key("flock")) is some(flock) and has_treatment(flock, row, tables)
-    }
-  }
+  claim if result.is_empty() { are_treatments_filed(flocks, tables) }
 
   table = tables.treatments
   problems = table.each_row(row => {
@@ -81,6 +77,17 @@ pub spec fn is_valid_treatment(row: Row, tables: Tables) -> Bool {
     and row.has_day_range("first_dose", "last_dose")
     and row.has_count_or_blank("withdrawal_days")
     and listed_days(tables.medicines.rows, row.key("medicine")) is not none
+}
+
+// Every treatment is under its flock's key, and no other is.
+pub spec fn are_treatments_filed(flocks: Flocks, tables: Tables) -> Bool {
+  has_nothing_else = every key, flock in flocks {
+    key_of(flock.name) == key and has_only_own_treatments(flock, tables)
+  }
+
+  has_nothing_else and every row in tables.treatments.rows {
+    flocks.get(row.key("flock")) is some(flock) and has_treatment(flock, row, tables)
+  }
 }
 
 pub spec fn has_treatment(flock: Flock, row: Row, tables: Tables) -> Bool {
