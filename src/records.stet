@@ -7,7 +7,7 @@ import ./records/flocks { Flocks }
 import ./records/houses { Houses, are_valid_houses, is_listed, read_houses }
 import ./records/medicines { Medicines, are_valid_medicines, read_medicines }
 import ./records/stays {
-  are_valid_stays, check_stays, has_one_house_a_night, has_only_own_stays, has_stay, read_stays,
+  are_valid_stays, has_one_house_a_night, has_only_own_stays, has_stay, read_stays,
   valid_stays_agree,
 }
 import ./records/tables { Sheets, Tables, tables_in }
@@ -48,8 +48,7 @@ pub fn read_records(sheets: Sheets) -> Records {
   house_problems = read_houses(tables.houses, edit houses)
   if not house_problems.is_empty() { fail BadRecords { problems: problems + house_problems } }
 
-  read_stays(tables, houses, edit flocks)
-  stay_problems = check_stays(tables, houses, flocks)
+  stay_problems = read_stays(tables, houses, edit flocks)
   problems += stay_problems
   problems += read_batches(tables, houses, edit batches)
 

@@ -113,14 +113,19 @@ fn contains_date(text: Str) -> Bool {
 
 // Calls `handle` with each row, and returns a message for each mistake in the file.
 pub fn Table.each_row(self, handle: fn(Row) fails BadRow) -> List<Text> {
+  @each_position(at => handle(@rows[at]))
+}
+
+// The same, with the row's position in `rows`.
+pub fn Table.each_position(self, handle: fn(Size) fails BadRow) -> List<Text> {
   var problems = List<Text>()
-  for row in @rows {
+  for at, row in @rows {
     if has_line_break(row.cells) {
       problems.push("{@source}, line {row.line}: {line_break_message}")
       continue
     }
 
-    handle(row) catch e { problems.push("{@source}, line {row.line}: {e.message}") }
+    handle(at) catch e { problems.push("{@source}, line {row.line}: {e.message}") }
   }
 
   if @damage is some(damage) { problems.push(damage) }

@@ -45,3 +45,10 @@ test "each stay in a clash is listed once, in order among the other bad rows" (
 
   expect problems.size == listed
 }
+
+test "a stay that's refused for a line break is still in a clash, under each row's own spelling" {
+  expect problems_of(() => read_rows(stays: "reds,\"a\n\",1970-01-01,\nREDS,b,1970-01-01,\n")) == [
+    "s, line 2: a quoted cell runs on to the next line",
+    "s, line 4: flock REDS can't be in both b and a (stays line 2) at once",
+  ]
+}
