@@ -1,14 +1,9 @@
-import ./farm { Day, Name, Stay }
+import ./builders { flock, stay, wormer }
 
-// It restricts its flock for ten days after the first.
-fn dose(first_dose: Day, line: Int = 2) -> Treatment {
-  Treatment { medicine: "wormer", first_dose, last_dose: first_dose, withdrawal_days: 10, line }
-}
-
-// Flock 0 is dosed on day 5.
+// Flock 0 is restricted from day 5 through day 15.
 fn flocks_of(count: Size) -> List<Flock> {
-  var flocks = List.filled_by(count, id => Flock { name: "{id}", stays: [], treatments: [] })
-  flocks[0].treatments.push(dose(5))
+  var flocks = List.filled_by(count, id => flock("{id}", []))
+  flocks[0].treatments.push(wormer(5, 5, 10))
   flocks
 }
 
@@ -22,8 +17,8 @@ fn transfers_of(rows: [(FlockId, FlockId, Day)]) -> List<Transfer> {
 
 // Says how each of four flocks came by flock 0's treatment.
 fn spread(rows: [(FlockId, FlockId, Day)]) -> List<Text> {
-  follow(flocks_of(4), transfers_of(rows)).map(flock => {
-    flock.treatments
+  follow(flocks_of(4), transfers_of(rows)).map(each => {
+    each.treatments
       .map(treatment => {
         carried = treatment.carried else return "own"
         "day {carried.arrived} line {carried.line}"
@@ -64,21 +59,16 @@ test "flocks that swap birds don't make a treatment up" {
 
 test "a flock's treatments are in order of their lines, and name the flock that was dosed" {
   var flocks = flocks_of(3)
-  flocks[0].treatments.push(dose(5, line: 5))
-  flocks[1].treatments.push(dose(5, line: 4))
-  flocks[2].treatments.push(dose(9, line: 3))
+  flocks[0].treatments.push(wormer(5, 5, 10, line: 5))
+  flocks[1].treatments.push(wormer(5, 5, 10, line: 4))
+  flocks[2].treatments.push(wormer(9, 9, 10, line: 3))
   followed = follow(flocks, transfers_of([(0, 1, 6), (1, 2, 7)]))
   expect followed[2].treatments.map(each => (each.line, each.carried?.given_to else "own"))
     == [(2, "0"), (3, "own"), (4, "1"), (5, "0")]
 }
 
 fn housed(stays: [(Day, Day?)]) -> Flock {
-  house = Name { written: "North", key: "north" }
-  Flock {
-    name: "reds",
-    stays: stays.map(((moved_in, moved_out)) => Stay { house, moved_in, moved_out, line: 2 }),
-    treatments: [],
-  }
+  flock("reds", stays.map(((moved_in, moved_out)) => stay("North", moved_in, moved_out)))
 }
 
 test "a giver ends only if it gives all of its birds" {
@@ -102,17 +92,21 @@ test "a flock is formed on its first stay's first day, by a giver that was house
 
 test "no transfer forms a flock that has an earlier dose of its own, even one that has worn off" {
   first_dose: Day = each(-99, 5, 6, 7)
-  receiver = Flock { ..housed([(6, none)]), treatments: [dose(8), dose(first_dose, line: 3)] }
+  receiver = Flock {
+    ..housed([(6, none)]),
+    treatments: [wormer(8, 8, 10), wormer(first_dose, first_dose, 10, line: 3)],
+  }
+
   expect day_formed(housed([(0, none)]), receiver) == if first_dose < 6 { none } else { 6 }
 }
 
 test "an earlier dose that a flock only carries doesn't stop it from being formed" {
-  giver = Flock { ..housed([(0, none)]), treatments: [dose(2)] }
+  giver = Flock { ..housed([(0, none)]), treatments: [wormer(2, 2, 10)] }
   expect day_formed(giver, housed([(6, none)])) == 6
 }
 
 test "a long chain is followed promptly, even if it's listed backward" {
   count = 50_000
   rows = List.filled_by(count - 1, n => (FlockId(count - n - 2), FlockId(count - n - 1), Day(6)))
-  expect follow(flocks_of(count), transfers_of(rows)).all(flock => flock.treatments.size == 1)
+  expect follow(flocks_of(count), transfers_of(rows)).all(each => each.treatments.size == 1)
 }

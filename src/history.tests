@@ -1,20 +1,8 @@
-import ./farm { Name, Treatment }
-
-fn stay(house: Str, moved_in: Day, moved_out: Day?) -> Stay {
-  Stay { house: Name { written: house, key: house }, moved_in, moved_out, line: 0 }
-}
-
-// It restricts its flock for four days after the first.
-fn dose(first_dose: Day) -> Treatment {
-  Treatment { medicine: "wormer", first_dose, last_dose: first_dose, withdrawal_days: 4, line: 0 }
-}
+import ./builders { flock, stay, wormer }
 
 fn reds() -> History {
-  History.of(Flock {
-    name: "reds",
-    stays: [stay("a", 22, none), stay("b", 5, 21), stay("a", 0, 5)],
-    treatments: [dose(20), dose(3)],
-  })
+  stays: List<Stay> = [stay("a", 22), stay("b", 5, 21), stay("a", 0, 5)]
+  History.of(flock("reds", stays, [wormer(20, 20, 4), wormer(3, 3, 4)]))
 }
 
 test "only the days on which the flock was restricted count, wherever it was" {

@@ -1,19 +1,11 @@
-import ./farm { Carried, Name, Stay }
+import ./builders { flock, named, stay, wormer }
+import ./farm { Carried, Stay }
 
-// Day 0 is 1970-01-01.
-fn named(name: Str) -> Name { Name { written: name, key: name } }
-
-fn wormer() -> Treatment {
-  Treatment { medicine: "Wormer", first_dose: 2, last_dose: 3, withdrawal_days: 5, line: 4 }
-}
+const treatment = wormer(2, 3, 5, line: 4)
 
 test "each batch gets a line, in order, and each reason gets one below it" {
-  stays = [
-    Stay { house: named("North"), moved_in: 0, moved_out: 12, line: 2 },
-    Stay { house: named("South"), moved_in: 12, moved_out: 14, line: 3 },
-    Stay { house: named("North"), moved_in: 14, moved_out: none, line: 4 },
-  ]
-  flocks = [Flock { name: "Reds", stays: copy stays[..], treatments: [wormer()] }]
+  stays: List<Stay> = [stay("North", 0, 12), stay("South", 12, 14), stay("North", 14)]
+  flocks = [flock("Reds", stays, [treatment])]
   batches = [
     Batch { house: named("North"), laid_from: 9, collected: 10 },
     Batch { house: named("North"), laid_from: 8, collected: 9 },
@@ -38,18 +30,18 @@ test "each batch gets a line, in order, and each reason gets one below it" {
 expect check_batches([], [], 0).text == "0 batches: 0 cleared, 0 rejected\n"
 expect check_batches([], [], 0).rejected == 0
 
-expect explain(:unaccounted_for("Reds", wormer(), 4))
+expect explain(:unaccounted_for("Reds", treatment, 4))
   == "flock Reds could have been in any house on 1970-01-05, since its stays don't account for it, "
     + "while restricted by Wormer (treatments line 4) from 1970-01-03 through 1970-01-09"
 
 test "a carried treatment runs from the day it arrived, and says where it came from" {
-  carried = Treatment { ..wormer(), carried: Carried { given_to: "Reds", arrived: 5, line: 7 } }
+  carried = Treatment { ..treatment, carried: Carried { given_to: "Reds", arrived: 5, line: 7 } }
   expect explain(:restricted("Sick", carried))
     == "flock Sick was in this house while restricted by Wormer (treatments line 4) from "
       + "1970-01-06 through 1970-01-09, given to flock Reds and carried by transfers line 7"
 }
 
-expect period_end(Treatment { ..wormer(), last_dose: none }) == "with no last dose yet"
+expect period_end(Treatment { ..treatment, last_dose: none }) == "with no last dose yet"
 
-expect period_end(Treatment { ..wormer(), withdrawal_days: Int.max_value() })
+expect period_end(Treatment { ..treatment, withdrawal_days: Int.max_value() })
   == "until after the year 9999"

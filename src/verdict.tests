@@ -1,20 +1,7 @@
-import ./farm { Carried, Name, Stay, WithdrawalDays }
+import ./builders { flock, named, stay, wormer }
+import ./farm { Carried, Stay }
 
 const today = 100
-
-fn named(name: Str) -> Name { Name { written: name, key: name } }
-
-fn stay(house: Str, moved_in: Day, moved_out: Day? = none) -> Stay {
-  Stay { house: named(house), moved_in, moved_out, line: 0 }
-}
-
-fn dosed(first_dose: Day, last_dose: Day?, withdrawal_days: WithdrawalDays) -> Treatment {
-  Treatment { medicine: "wormer", first_dose, last_dose, withdrawal_days, line: 0 }
-}
-
-fn flock(name: Str, take stays: List<Stay>, take treatments: List<Treatment> = []) -> Flock {
-  Flock { name, stays, treatments }
-}
 
 // Judges a batch whose eggs were all laid on one day.
 fn reasons_on(flocks: [Flock], house: Str, day: Day) -> List<Reason> {
@@ -36,21 +23,21 @@ fn calendar(flocks: [Flock], house: Str) -> Text {
 }
 
 test "eggs are rejected from the first dose through the final withdrawal day" {
-  expect calendar([flock("reds", [stay("a", 0)], [dosed(3, 5, 4)])], "a") == "...xxxxxxx.........."
+  expect calendar([flock("reds", [stay("a", 0)], [wormer(3, 5, 4)])], "a") == "...xxxxxxx.........."
 }
 
 test "a medicine with no withdrawal days still restricts the days of its doses" {
-  expect calendar([flock("reds", [stay("a", 0)], [dosed(3, 4, 0)])], "a") == "...xx..............."
+  expect calendar([flock("reds", [stay("a", 0)], [wormer(3, 4, 0)])], "a") == "...xx..............."
 }
 
 test "an unfinished course or an enormous period never runs out" {
-  treatment = each(dosed(3, none, 0), dosed(3, 3, Int.max_value()))
+  treatment = each(wormer(3, none, 0), wormer(3, 3, Int.max_value()))
   expect calendar([flock("reds", [stay("a", 0)], [treatment])], "a") == "...xxxxxxxxxxxxxxxxx"
 }
 
 test "a later treatment that ends sooner doesn't shorten an earlier one" {
-  long = dosed(2, 3, 12)
-  short = dosed(6, 6, 2)
+  long = wormer(2, 3, 12)
+  short = wormer(6, 6, 2)
   flocks = [
     flock("reds", [stay("a", 0)], if each(true, false) { [long, short] } else { [short, long] }),
   ]
@@ -61,20 +48,20 @@ test "a later treatment that ends sooner doesn't shorten an earlier one" {
 
 test "the restriction moves with the birds, and spoils a shared house" {
   flocks = [
-    flock("reds", [stay("a", 0, 6), stay("b", 6)], [dosed(3, 4, 8)]),
+    flock("reds", [stay("a", 0, 6), stay("b", 6)], [wormer(3, 4, 8)]),
     flock("whites", [stay("a", 0)]),
     flock("browns", [stay("b", 0)]),
   ]
   expect calendar(flocks, "a") == "...xxxx............."
   expect calendar(flocks, "b") == "......xxxxxxx......."
-  expect reasons_on(flocks, "b", 6) == [Reason.restricted("reds", dosed(3, 4, 8))]
+  expect reasons_on(flocks, "b", 6) == [Reason.restricted("reds", wormer(3, 4, 8))]
 }
 
 test "a restriction in the middle of a batch's laying days rejects it" {
-  flocks = [flock("reds", [stay("a", 0)], [dosed(5, 5, 1)])]
+  flocks = [flock("reds", [stay("a", 0)], [wormer(5, 5, 1)])]
   batch = Batch { house: named("a"), laid_from: 2, collected: 9 }
   expect reasons_to_reject(Index.of(flocks), batch, today)
-    == [Reason.restricted("reds", dosed(5, 5, 1))]
+    == [Reason.restricted("reds", wormer(5, 5, 1))]
 }
 
 test "eggs from a house with no flock on record are rejected" {
@@ -87,7 +74,7 @@ test "eggs from a house with no flock on record are rejected" {
   expect reasons_to_reject(Index.of(flocks), batch, today) == [Reason.no_flock(6)]
 }
 
-test "two moves in a day, or a stay that's written twice, contradict nothing" {
+test "a flock is in every house of a day's moves, and a stay that's written twice is harmless" {
   flocks = [flock("reds", [stay("a", 0, 5), stay("b", 5, 5), stay("a", 5), stay("a", 5)])]
   expect calendar(flocks, "a") == "...................."
   expect calendar(flocks, "b") == "xxxxx.xxxxxxxxxxxxxx"
@@ -102,7 +89,7 @@ test "a batch isn't cleared before it's collected" {
 // Draws house b's calendar. Its own birds are untreated, and the reds are restricted on days 3
 // to 14.
 fn neighbors_calendar(take stays: List<Stay>) -> Text {
-  calendar([flock("reds", stays, [dosed(3, 4, 10)]), flock("whites", [stay("b", 0)])], "b")
+  calendar([flock("reds", stays, [wormer(3, 4, 10)]), flock("whites", [stay("b", 0)])], "b")
 }
 
 test "a restricted flock that the records lose track of could be in any house" {
@@ -130,14 +117,14 @@ test "a restricted flock that's accounted for doesn't affect other houses" {
 
 test "a restricted flock that moves out one day and in the next could spend the night anywhere" {
   flocks = [
-    flock("reds", [stay("a", 0, 6), stay(each("a", "c"), 7)], [dosed(3, 4, 10)]),
+    flock("reds", [stay("a", 0, 6), stay(each("a", "c"), 7)], [wormer(3, 4, 10)]),
     flock("whites", [stay("a", 0)]),
     flock("browns", [stay("b", 0)]),
     flock("greys", [stay("c", 0)]),
   ]
   day = each(6, 7)
   expect reasons_on(flocks, each("a", "b", "c"), day)
-    .has(Reason.unaccounted_for("reds", dosed(3, 4, 10), day))
+    .has(Reason.unaccounted_for("reds", wormer(3, 4, 10), day))
 }
 
 test "a flock that's dosed on the day of its first stay could have come from any house" {
@@ -147,7 +134,7 @@ test "a flock that's dosed on the day of its first stay could have come from any
 
 test "a carried treatment counts like the flock's own, from the day that it arrived" {
   carried = Treatment {
-    ..dosed(3, 4, 10),
+    ..wormer(3, 4, 10),
     carried: Carried { given_to: "reds", arrived: 6, line: 0 },
   }
 
@@ -157,7 +144,7 @@ test "a carried treatment counts like the flock's own, from the day that it arri
 }
 
 test "an ended flock needs no stay for the night after its last day, but does for the one before" {
-  reds = Flock { ..flock("reds", [stay("a", 0, 6)], [dosed(3, 4, 10)]), ended: 6 }
+  reds = Flock { ..flock("reds", [stay("a", 0, 6)], [wormer(3, 4, 10)]), ended: 6 }
   whites = flock("whites", [stay("b", 0)])
   expect calendar([reds, whites], "b") == "...................."
   expect calendar([Flock { ..reds, stays: [stay("a", 0, 5), stay("a", 6, 6)] }, whites], "b")
@@ -165,10 +152,10 @@ test "an ended flock needs no stay for the night after its last day, but does fo
 }
 
 test "a flock that's formed from another is excused only the night before" {
-  sick = Flock { ..flock("sick", [stay("a", 6)], [dosed(6, 6, 8)]), formed: 6 }
+  sick = Flock { ..flock("sick", [stay("a", 6)], [wormer(6, 6, 8)]), formed: 6 }
   whites = flock("whites", [stay("b", 0)])
   expect calendar([sick, whites], "b") == "...................."
-  expect calendar([Flock { ..sick, treatments: [dosed(4, 6, 8)] }, whites], "b")
+  expect calendar([Flock { ..sick, treatments: [wormer(4, 6, 8)] }, whites], "b")
     == "....xx.............."
   expect calendar([Flock { ..sick, stays: [stay("a", 6, 6), stay("a", 7)] }, whites], "b")
     == "......xx............"
@@ -178,7 +165,7 @@ test "a flock that's formed from another is excused only the night before" {
 const far_future = 2_900_000  // This is in the year 9909.
 
 test "a batch with a mistyped year is rejected promptly" {
-  flocks = List.filled(5000, flock("reds", [stay("a", 0)], [dosed(3, 4, 10)]))
+  flocks = List.filled(5000, flock("reds", [stay("a", 0)], [wormer(3, 4, 10)]))
   index = Index.of(flocks)
   for laid_from in 20..120 {
     batch = Batch { house: named("a"), laid_from, collected: far_future }
@@ -188,7 +175,7 @@ test "a batch with a mistyped year is rejected promptly" {
 
 test "the time that a batch takes doesn't depend on how many days anything spans" {
   first = each(0, -700_000)
-  treatment = each(dosed(1, 2, 10), dosed(1, none, 0), dosed(1, 2, far_future))
+  treatment = each(wormer(1, 2, 10), wormer(1, none, 0), wormer(1, 2, far_future))
   moved_out: Day? = each(none, far_future + 1)
   flocks = List.filled(1000, flock("reds", [stay("b", first, moved_out)], [treatment]))
     + [flock("whites", [stay("a", first, moved_out)])]

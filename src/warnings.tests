@@ -1,18 +1,8 @@
-import ./farm { Name, Stay, Treatment }
+import ./builders { flock, stay, wormer }
 
 // They're dosed on day 10, and each of their stays ends on the day that it begins.
 fn reds_moved_in_on(days: [Day]) -> List<Flock> {
-  house = Name { written: "North", key: "north" }
-  stays = days.map(moved_in => Stay { house, moved_in, moved_out: moved_in, line: 3 })
-  treatment = Treatment {
-    medicine: "m",
-    first_dose: 10,
-    last_dose: 10,
-    withdrawal_days: 5,
-    line: 4,
-  }
-
-  [Flock { name: "Reds", stays, treatments: [treatment] }]
+  [flock("Reds", days.map(day => stay("North", day, day)), [wormer(10, 10, 5, line: 4)])]
 }
 
 test "a first dose after today is pointed out" {
