@@ -4,8 +4,56 @@ import server/scenarios {
   CommandResult, move_clock, read_file_bytes, run_command, start_command, write_file,
 }
 
-const command = "--medicines m --treatments t --stays s --batches b --houses h"
-const nothing_checked = "eggcheck: nothing was checked, so no batch is cleared\n"
+pub const command = "--medicines m --treatments t --stays s --batches b --houses h"
+pub const nothing_checked = "eggcheck: nothing was checked, so no batch is cleared\n"
+
+// The rows of a farm's files. Unless a test says otherwise, the Reds live in North, and their eggs
+// are restricted from 2026-03-02 through 2026-03-14.
+pub data Files {
+  medicines: Text = "Wormer,10\nTonic,2\n",
+  treatments: Text = "Reds,Wormer,2026-03-02,2026-03-04\n",
+  stays: Text = "Reds,North,2026-01-05,\nWhites,East,2026-01-05,\n",
+  batches: Text,
+  houses: Text = "North\nSouth\nEast\nPen\n",
+  transfers: Text? = none,
+  headings: Headings = Headings {},
+}
+
+// Each has its own newline, so that a test can leave it out.
+pub data Headings {
+  medicines: Text = "medicine,withdrawal_days\n",
+  treatments: Text = "flock,medicine,first_dose,last_dose\n",
+  stays: Text = "flock,house,moved_in,moved_out\n",
+  batches: Text = "house,collected,laid_from\n",
+  houses: Text = "house\n",
+  transfers: Text = "from_flock,to_flock,date,birds\n",
+}
+
+pub const vets_headings = Headings {
+  treatments: "flock,medicine,first_dose,last_dose,withdrawal_days\n",
+}
+
+// Runs a scene on a machine that has the files, under the names in `command`. Any transfers are in
+// x.
+pub fn with_files(files: Files, scene: fn(), time_zone: Str = "UTC") {
+  scenarios.run(main, autostart: false, settings: ["TZ={time_zone}"], () => {
+    write_file("m", files.headings.medicines + files.medicines)
+    write_file("t", files.headings.treatments + files.treatments)
+    write_file("s", files.headings.stays + files.stays)
+    write_file("b", files.headings.batches + files.batches)
+    write_file("h", files.headings.houses + files.houses)
+    if files.transfers is some(rows) { write_file("x", files.headings.transfers + rows) }
+    scene()
+  })
+}
+
+// Runs the command once, with --transfers if there's such a file.
+pub fn run_on(files: Files, time_zone: Str = "UTC") -> CommandResult {
+  arguments = if files.transfers is none { "{command}" } else { "{command} --transfers x" }
+  var result: CommandResult? = none
+  with_files(files, () => { result = run_command(arguments) }, time_zone)
+  result else panic("the scene always runs")
+}
 
 // Runs a scene on a farm with these rows in its files.
 fn with_farm(
@@ -161,462 +209,6 @@ test "the warnings are still given if the report is cut short" with scenarios {
     expect process.wait_for_exit(1m) == 3
     expect process.stderr().contains("warning: treatments line 2: first_dose is after today")
   })
-}
-
-// A small world, in which flocks, houses and dates often coincide. Days are in March 2020.
-type Hen = reds | whites | browns
-type House = north | south
-type March = Int where 2 <= it <= 12
-type Few = Int where 0 <= it <= 4
-type VetDays = Int where 0 <= it <= 9
-
-table Drug   | withdrawal_days: Int {
-  tonic      | 0
-  wormer     | 2
-  antibiotic | 6
-}
-
-// A length of none is a blank last day.
-data Course { hen: Hen, drug: Drug, start: March, length: Few?, vet_days: VetDays? = none }
-data Visit { hen: Hen, house: House, start: March, length: Few? }
-data Handover { from: Hen, to: Hen, day: March, is_all: Bool }
-data Farm { courses: List<Course>, visits: List<Visit>, handovers: List<Handover> = [] }
-
-fn march(day: Int) -> Text { "2020-03-{day.zero_pad(2)}" }
-
-fn date_cells(start: Int, length: Few?) -> Text {
-  if length is some(days) { "{march(start)},{march(start + days)}" } else { "{march(start)}," }
-}
-
-fn Visit.end(self) -> Int { @start + (@length else 99) }
-
-// The model, written from README.md's rules. It asks where each flock is on one day.
-fn is_good_day(farm: Farm, house: House, day: Int) -> Bool {
-  here = farm.visits.filter(visit => visit.house == house and visit.start <= day <= visit.end())
-  if here.is_empty() { return false }
-
-  for course in farm.courses {
-    if day < course.start or day > course.final_day() { continue }
-    for hen in holders(farm, course, day) {
-      if here.any(visit => visit.hen == hen) or is_unaccounted_for(farm, hen, day) { return false }
-    }
-  }
-
-  true
-}
-
-// The flocks that have the course by the end of a day. Each day's transfers are made over and over,
-// since they have no order.
-fn holders(farm: Farm, course: Course, last_day: Int) -> List<Hen> {
-  var hens: List<Hen> = [course.hen]
-  for day in course.start..=last_day {
-    for _ in Hen.all {
-      for each in farm.handovers {
-        if each.day == day and hens.has(each.from) { hens.push_unique(each.to) }
-      }
-    }
-  }
-
-  hens
-}
-
-// The day from which a flock has the course, and how its reasons end.
-fn holding(farm: Farm, course: Course, hen: Hen) -> (Int, Text)? {
-  if hen == course.hen { return (course.start, "") }
-
-  for day in course.start..=12 {
-    hens = holders(farm, course, day)
-    at = farm.handovers.find_where(
-      each => each.day == day and each.to == hen and hens.has(each.from)
-    ) else continue
-    return (day, ", given to flock {course.hen.name} and carried by transfers line {at + 2}")
-  }
-
-  none
-}
-
-fn Visit.covers(self, day: Int) -> Bool { @start <= day <= @end() }
-
-// Both the medicine's period and the vet's have to be over.
-fn Course.final_day(self) -> Int {
-  last_dose = @start + (@length else 99)
-  medicine_ends = last_dose + @drug.withdrawal_days
-  if @vet_days is some(days) { max(medicine_ends, last_dose + days) } else { medicine_ends }
-}
-
-// A flock goes by its first spelling, and the stays file is in capitals.
-fn flock_name(courses: [Course], hen: Hen) -> Text {
-  if courses.any(course => course.hen == hen) { copy hen.name } else { hen.name.upper_ascii() }
-}
-
-fn is_housed_overnight(farm: Farm, hen: Hen, night: Int) -> Bool {
-  farm.visits.any(visit => visit.hen == hen and visit.start <= night < visit.end())
-}
-
-fn is_gap(farm: Farm, hen: Hen, night: Int) -> Bool {
-  has_ended = farm.handovers.any(each => each.from == hen and each.is_all and each.day <= night)
-  has_begun = farm.visits.any(visit => visit.hen == hen and visit.start <= night)
-  is_with_giver = farm.handovers.any(
-    each => each.to == hen and each.day == night + 1 and is_housed_overnight(farm, each.from, night)
-  )
-  was_dosed = farm.courses.any(course => course.hen == hen and course.start <= night)
-  is_excused = has_ended or (is_with_giver and not has_begun and not was_dosed)
-  not (is_housed_overnight(farm, hen, night) or is_excused)
-}
-
-fn is_unaccounted_for(farm: Farm, hen: Hen, day: Int) -> Bool {
-  is_gap(farm, hen, day - 1) or is_gap(farm, hen, day)
-}
-
-fn is_refused(farm: Farm, handover: Handover) -> Bool {
-  Handover { from, to, day, is_all } = handover
-  are_housed =
-    [from, to].all(hen => farm.visits.any(visit => visit.hen == hen and visit.covers(day)))
-  goes_on = farm.visits.any(visit => visit.hen == from and visit.end() > day)
-    or farm.courses.any(course => course.hen == from and course.start > day)
-    or farm.handovers.any(other => other.to == from and other.day == day)
-  from == to or not are_housed or (is_all and goes_on)
-}
-
-// The model's reasons that name one flock's treatments. The first row of a file is on line 2.
-fn treatment_reasons(farm: Farm, hen: Hen, house: House, days: [Int]) -> List<Text> {
-  var reasons = List<Text>()
-  for at, course in farm.courses {
-    (since, origin) = holding(farm, course, hen) else continue
-    flock = "flock {flock_name(farm.courses, hen)}"
-    end = if course.length is none {
-      "with no last dose yet"
-    } else {
-      "through {march(course.final_day())}"
-    }
-
-    cause = "restricted by {course.drug.name} (treatments line {at + 2}) from {march(since)} {end}{origin}"
-    restricted_days = days.filter(day => since <= day <= course.final_day())
-
-    here = farm.visits.filter(visit => visit.hen == hen and visit.house == house)
-    if restricted_days.any(day => here.any(visit => visit.covers(day))) {
-      reasons.push("{flock} was in this house while {cause}")
-    }
-
-    if restricted_days.first_where(day => is_unaccounted_for(farm, hen, day)) is some(day) {
-      reasons.push(
-        "{flock} could have been in any house on {march(day)}, "
-          + "since its stays don't account for it, while {cause}"
-      )
-    }
-  }
-
-  reasons
-}
-
-// The model's reasons that only concern who lived in the house.
-fn stay_reasons(visits: [Visit], house: House, days: [Int]) -> List<Text> {
-  residents = visits.filter(visit => visit.house == house)
-  day = days.first_where(each => not residents.any(visit => visit.covers(each))) else return []
-  ["no flock is recorded in this house on {march(day)}"]
-}
-
-// A line at the report's margin, and the reasons below it. They're sorted, since no rule orders
-// them.
-data Entry { heading: Text, reasons: List<Text> = [] }
-
-fn models_entry(farm: Farm, house: House, laid_from: Int, collected: Int) -> Entry {
-  days = List.filled_by(collected - laid_from + 1, n => laid_from + n)
-  reasons = Hen.all.flat_map(hen => treatment_reasons(farm, hen, house, days))
-    + stay_reasons(farm.visits, house, days)
-  label = "{march(collected)}  {house.name}"
-  if reasons.is_empty() { return Entry { heading: "cleared   {label}" } }
-
-  laid = if days.size == 1 { march(collected) } else { "{march(laid_from)} to {march(collected)}" }
-  Entry { heading: "REJECTED  {label} (laid {laid})", reasons: reasons.sorted() }
-}
-
-fn entries_in(report: Str) -> List<Entry> {
-  var entries = List<Entry>()
-  for line in report.lines() {
-    if line.strip_prefix("    ") is some(reason) {
-      entries[entries.size - 1].reasons.push(reason)
-    } else {
-      entries.push(Entry { heading: line })
-    }
-  }
-
-  for edit entry in entries { entry.reasons.sort() }
-  entries
-}
-
-// The model's warnings, sorted. None of its doses is after today.
-fn models_warnings(courses: [Course], visits: [Visit]) -> List<Text> {
-  var warnings = List<Text>()
-  for at, course in courses {
-    if visits.any(visit => visit.hen == course.hen and visit.start <= course.start) { continue }
-    warnings.push(
-      "eggcheck: warning: treatments line {at + 2}: flock {course.hen.name} has no stay that "
-        + "begins on or before first_dose. Check the date and the flock"
-    )
-  }
-
-  warnings.sorted()
-}
-
-// A row of the batches file. If `days_uncollected` is none, its laid_from is blank.
-type LateMarch = Int where 5 <= it <= 24
-data Pickup { house: House, day: LateMarch, days_uncollected: Few? }
-
-fn daily_pickups(days_uncollected: Few?) -> List<Pickup> {
-  var pickups = List<Pickup>()
-  for house in House.all {
-    for day in 5..=24 { pickups.push(Pickup { house, day, days_uncollected }) }
-  }
-
-  pickups
-}
-
-fn Pickup.laid_from(self, pickups: [Pickup]) -> Int {
-  if @days_uncollected is some(days) { return @day - days }
-  for day in reverse 0..@day {
-    if pickups.any(other => other.house == @house and other.day == day) { return day }
-  }
-
-  @day - 1
-}
-
-// It has the withdrawal_days column only if some course needs it.
-fn treatments_file(courses: [Course]) -> Text {
-  has_column = courses.any(course => course.vet_days is not none)
-  var file: Text = if has_column { vet_headings } else { "flock,medicine,first_dose,last_dose\n" }
-  for course in courses {
-    file += "{course.hen.name},{course.drug.name},{date_cells(course.start, course.length)}"
-    if has_column { file += "," }
-    if course.vet_days is some(days) { file += "{days}" }
-    file += "\n"
-  }
-
-  file
-}
-
-// Runs the command on the farm's rows, with --transfers only if it has some.
-fn run_on(farm: Farm, batches: Str, check: fn(CommandResult)) {
-  with_farm(
-    Drug.all.map(drug => "{drug.name},{drug.withdrawal_days}\n").join(""),
-    "",
-    farm.visits
-      .map(v => "{v.hen.name.upper_ascii()},{v.house.name},{date_cells(v.start, v.length)}\n")
-      .join(""),
-    batches,
-    () => {
-      write_file("t", treatments_file(farm.courses))
-      rows = farm.handovers.map(
-        h => "{h.from.name},{h.to.name},{march(h.day)},{if h.is_all { "all" } else { "some" }}\n"
-      )
-      write_file("x", transfer_headings + rows.join(""))
-      check(run_command(if rows.is_empty() { command } else { "{command} --transfers x" }))
-    },
-  )
-}
-
-fn Farm.is_in_clash(self, visit: Visit) -> Bool {
-  elsewhere = @visits.filter(other => other.hen == visit.hen and other.house != visit.house)
-  elsewhere.any(other => visit.start < other.end() and other.start < visit.end())
-}
-
-// Expects any clashing stays to be refused. Most drawn farms have some, so it returns the farm with
-// each flock's clashes moved into one house, to be tried further.
-fn refused_and_mended(drawn: Farm) -> Farm {
-  clashing = drawn.visits.count(visit => drawn.is_in_clash(visit))
-  if clashing > 0 {
-    run_on(drawn, "north,{march(9)},\n", result => {
-      expect result.exit_code == 2 and result.stdout == ""
-      expect result.stderr.trim_suffix(nothing_checked).lines().size == clashing
-      for at, visit in drawn.visits {
-        expect result.stderr.contains("eggcheck: s, line {at + 2}: ") == drawn.is_in_clash(visit)
-      }
-    })
-  }
-
-  var farm = drawn
-  loop {
-    at = farm.visits.find_where(
-      visit => visit.house != visit.hen.home() and farm.is_in_clash(visit)
-    ) else return farm
-    farm.visits[at].house = farm.visits[at].hen.home()
-  }
-}
-
-fn Hen.home(self) -> House {
-  if self == :whites { :south } else { :north }
-}
-
-// Compares the command's whole report and its warnings.
-fn expect_models_report(drawn: Farm, pickups: [Pickup]) {
-  farm = refused_and_mended(drawn)
-  var batches = "", expected = List<Text>(), entries = List<Entry>()
-  for pickup in pickups {
-    Pickup { house, day, days_uncollected } = pickup
-    laid_from = pickup.laid_from(pickups)
-    batches += "{house.name},{march(day)},{if days_uncollected is none { "" } else { march(laid_from) }}\n"
-    var is_good = true
-    for laid in laid_from..=day {
-      if not is_good_day(farm, house, laid) { is_good = false }
-    }
-
-    if is_good { expected.push("cleared   {march(day)}  {house.name}") }
-    entries.push(models_entry(farm, house, laid_from, day))
-  }
-
-  total = if pickups.size == 1 { "1 batch" } else { "{pickups.size} batches" }
-  rejected = pickups.size - expected.size
-  entries.push(Entry { heading: "{total}: {expected.size} cleared, {rejected} rejected" })
-
-  run_on(farm, batches, result => {
-    lines = result.stdout.lines()
-    expect lines.filter(line => line.starts_with("cleared")).join("\n") == expected.join("\n")
-    expect lines.count(line => line.starts_with("REJECTED")) == rejected
-    expect result.exit_code == if rejected == 0 { 0 } else { 1 }
-    expect entries_in(result.stdout) == entries
-    expect result.stderr.lines().map(line => copy line).sorted()
-      == models_warnings(farm.courses, farm.visits)
-  })
-}
-
-test "every house's every day matches a simple model" (
-  courses: List<Course>,
-  visits: List<Visit>,
-  days_uncollected: Few?,
-) with scenarios {
-  expect_models_report(Farm { courses, visits }, daily_pickups(days_uncollected))
-}
-
-test "collections on any days, in any order, match the model" (
-  course: Course,
-  moves: List<Visit>,
-  drawn: List<Pickup>,
-) with scenarios {
-  // Both houses begin with a flock, so that some batches are cleared.
-  visits = moves + [
-    Visit { hen: :reds, house: :north, start: 2, length: none },
-    Visit { hen: :whites, house: :south, start: 2, length: none },
-  ]
-
-  // A row that disagrees with an earlier one for its batch is refused, so records.tests tries
-  // those.
-  var pickups = List<Pickup>()
-  for pickup in drawn {
-    repeats = pickups.filter(other => other.house == pickup.house and other.day == pickup.day)
-    if repeats.all(other => other.laid_from(drawn) == pickup.laid_from(drawn)) {
-      pickups.push(pickup)
-    }
-  }
-
-  expect_models_report(Farm { courses: [course], visits }, pickups)
-}
-
-// Random farms are so crowded that one reason to reject tends to hide another.
-test "each way to move one treated flock matches the model" with scenarios {
-  course = Course { hen: :reds, drug: :wormer, start: each(4, 7, 9), length: 1 }
-  visits = [
-    Visit { hen: :whites, house: :south, start: 2, length: none },
-    Visit { hen: :reds, house: :north, start: each(2, 7), length: each(0, 4) },
-    Visit {
-      hen: :reds,
-      house: each(House.all),
-      start: each(6, 7, 8, 9, 11),
-      length: each(1, none),
-    },
-  ]
-  expect_models_report(Farm { courses: [course], visits }, daily_pickups(none))
-}
-
-// Drawn transfers are seldom sound, so this gives each one's flocks the stays that it needs.
-fn Farm.make_room_for(edit self, handover: Handover, house: House) {
-  day = handover.day
-  for hen in [handover.from, handover.to] {
-    if not @visits.any(visit => visit.hen == hen and visit.covers(day)) {
-      @visits.push(Visit { hen, house, start: day, length: none })
-    }
-  }
-
-  if handover.is_all {
-    @visits.retain(visit => visit.hen != handover.from or visit.start <= day)
-    for edit visit in @visits {
-      if visit.hen != handover.from or visit.end() <= day { continue }
-      visit.start = max(visit.start, day - 4)  // No closed visit is longer than that.
-      visit.length = day - visit.start
-    }
-  }
-
-  @handovers.push(handover)
-}
-
-fn farm_with(courses: [Course], visits: [Visit], handovers: [(Handover, House)]) -> Farm {
-  var farm = Farm { courses, visits }
-  for (handover, house) in handovers { farm.make_room_for(handover, house) }
-  farm
-}
-
-test "farms with transfers match the model" (
-  courses: List<Course>,
-  visits: List<Visit>,
-  handovers: List<(Handover, House)>,
-) with scenarios {
-  farm = farm_with(courses, visits, handovers)
-  sound = farm.handovers.filter(handover => not is_refused(farm, handover))
-  expect_models_report(Farm { ..farm, handovers: sound }, daily_pickups(0))
-}
-
-test "the transfers that the model refuses are refused, and no others" (
-  drawn: Farm,
-  handovers: List<(Handover, House)>,
-) with scenarios {
-  var farm = refused_and_mended(farm_with(drawn.courses, drawn.visits, handovers))
-  farm.handovers += drawn.handovers
-  run_on(farm, "", result => {
-    for at, handover in farm.handovers {
-      expect result.stderr.contains("eggcheck: x, line {at + 2}: ") == is_refused(farm, handover)
-    }
-
-    expect result.exit_code
-      == if farm.handovers.any(each => is_refused(farm, each)) { 2 } else { 0 }
-  })
-}
-
-test "each way to pass hens through a new flock matches the model" with scenarios {
-  courses = [
-    Course { hen: each(:reds, :browns), drug: :antibiotic, start: each(5, 6, 7), length: 0 },
-  ]
-  visits = [
-    Visit { hen: :reds, house: :north, start: each(2, 6), length: none },
-    Visit { hen: :whites, house: :south, start: 2, length: none },
-  ]
-  farm = farm_with(courses, visits, [
-    (Handover { from: :reds, to: :browns, day: 6, is_all: false }, House.north),
-    (
-      Handover {
-        from: :browns,
-        to: each(:reds, :whites),
-        day: each(7, 9),
-        is_all: each(true, false),
-      },
-      House.north,
-    ),
-  ])
-  expect_models_report(farm, daily_pickups(0))
-}
-
-test "each way to pass on a vet's days beside a plain course matches the model" with scenarios {
-  courses = [
-    Course { hen: :reds, drug: :wormer, start: 4, length: 1, vet_days: each(0, 3, 5, 9) },
-    Course { hen: each(:reds, :whites), drug: :wormer, start: 4, length: 1 },
-  ]
-  visits = [
-    Visit { hen: :reds, house: :north, start: 2, length: none },
-    Visit { hen: :whites, house: :south, start: 2, length: none },
-  ]
-  farm = farm_with(courses, visits, [
-    (Handover { from: :reds, to: :browns, day: each(7, 8, 9), is_all: false }, House.north),
-    (Handover { from: :browns, to: :whites, day: each(10, 11), is_all: true }, House.south),
-  ])
-  expect_models_report(farm, daily_pickups(0))
 }
 
 // Whatever happens to one byte of a file, the answer is a whole report or a refusal.
@@ -1192,14 +784,14 @@ const one_row_files: List<(Text, Text, Text)> = [
 ]
 
 // Moves the first `count` cells of a line to its end.
-fn rotated(line: Str, count: Few) -> Text {
+fn rotated(line: Str, count: Size) -> Text {
   cells = line.split(',').list()
   List.filled_by(cells.size, at => cells[(at + count) % cells.size]).join(",")
 }
 
 test "no row that has run on from the headings is lost, in any file or layout" with scenarios {
   (path, headings, row) = one_row_files[each(0..one_row_files.size)]
-  turns: Few = each(0..headings.count(",") + 1)
+  turns: Size = each(0..headings.count(",") + 1)
   (extra_heading, extra_cell) = each(("", ""), (",notes", ",lame"), (",", ","))
   line = "{rotated(row, turns)}{extra_cell}\n"
   with_treatments_file(vet_headings + double_dose, "North,2026-03-20,\n", () => {
