@@ -33,6 +33,10 @@ pub const vets_headings = Headings {
   treatments: "flock,medicine,first_dose,last_dose,withdrawal_days\n",
 }
 
+// The reason that's given for those days.
+pub const reds_were_here = "    flock Reds was in this house while restricted by Wormer "
+  + "(treatments line 2) from 2026-03-02 through 2026-03-14\n"
+
 // Runs a scene on a machine that has the files, under the names in `command`. Any transfers are in
 // x.
 pub fn with_files(files: Files, scene: fn(), time_zone: Str = "UTC") {
@@ -207,121 +211,6 @@ test "damaged files don't crash the command" (file: u8, position: u16, new_byte:
     } else {
       expect result.stdout.ends_with(" rejected\n")
       expect result.exit_code == if result.stdout.contains("REJECTED") { 1 } else { 0 }
-    }
-  })
-}
-
-test "an invisible character in a house's name doesn't clear its eggs" with scenarios {
-  with_farm(
-    "Wormer,2\n",
-    "Reds,Wormer,2020-03-02,2020-03-03\n",
-    "Reds,North\u{200b},2020-01-01,\nWhites,North,2020-01-01,\n",
-    "North,2020-03-04,\n",
-    () => {
-      result = run_command(command)
-      expect result.stdout.starts_with("REJECTED  2020-03-04  North")
-      expect result.exit_code == 1 and result.stderr == ""
-    },
-  )
-}
-
-// The reds' eggs are restricted from March 2 through March 14.
-fn with_wormed_reds(stays: Str, batches: Str, scene: fn()) {
-  with_farm("Wormer,10\n", "Reds,Wormer,2026-03-02,2026-03-04\n", stays, batches, scene)
-}
-
-const reds_were_here = "    flock Reds was in this house while restricted by Wormer "
-  + "(treatments line 2) from 2026-03-02 through 2026-03-14\n"
-
-test "a misspelled house in a stay doesn't clear the real one's eggs" with scenarios {
-  stays = "Reds,Nroth,2026-01-05,\nWhites,North,2026-01-05,\n"
-  with_wormed_reds(stays, "North,2026-03-10,\n", () => {
-    expect run_command(command) == CommandResult {
-      exit_code: 2,
-      stderr: "eggcheck: s, line 2: Nroth isn't in the houses file\n{nothing_checked}",
-    }
-  })
-}
-
-test "a house is still misspelled if a stay and a batch agree on it" with scenarios {
-  stays = "Reds,Nroth,2026-01-05,\nWhites,North,2026-01-05,\n"
-  with_wormed_reds(stays, "North,2026-03-10,\nNroth,2026-02-01,\n", () => {
-    expect run_command(command) == CommandResult {
-      exit_code: 2,
-      stderr: "eggcheck: s, line 2: Nroth isn't in the houses file\n"
-        + "eggcheck: b, line 3: Nroth isn't in the houses file\n{nothing_checked}",
-    }
-  })
-}
-
-test "a misspelled house in a batch stops the check" with scenarios {
-  stays = "Reds,North,2026-01-05,\nWhites,South,2026-01-05,\n"
-  with_wormed_reds(stays, "North,2026-02-01,\nSuoth,2026-02-01,\n", () => {
-    expect run_command(command) == CommandResult {
-      exit_code: 2,
-      stderr: "eggcheck: b, line 3: Suoth isn't in the houses file\n{nothing_checked}",
-    }
-  })
-}
-
-test "the houses are matched like other names, and needn't have birds or batches" with scenarios {
-  with_wormed_reds(
-    "Reds,North,2026-01-05,2026-03-06\nReds,off farm,2026-03-06,\nWhites,North,2026-01-05,\n",
-    "North,2026-03-06,\nNorth,2026-03-07,\nNorth,2026-03-08,\n",
-    () => {
-      write_file("h", "house\nNORTH\nOff  Farm\nnorth\nSouth\n")
-      result = run_command(command)
-      expect result.exit_code == 1 and result.stderr == ""
-      expect result.stdout
-        == "REJECTED  2026-03-06  North (laid 2026-03-05 to 2026-03-06)\n{reds_were_here}"
-          + "REJECTED  2026-03-07  North (laid 2026-03-06 to 2026-03-07)\n{reds_were_here}"
-          + "cleared   2026-03-08  North\n3 batches: 1 cleared, 2 rejected\n"
-    },
-  )
-}
-
-test "eggs from a skipped collection are counted in the house's next batch" with scenarios {
-  with_wormed_reds(
-    "Reds,North,2026-01-05,\nWhites,South,2026-01-05,\n",
-    "North,2026-03-17,\nNorth,2026-03-16,\nSouth,2026-03-15,\nnorth,2026-03-13,\n",
-    () => {
-      expect run_command(command) == CommandResult {
-        exit_code: 1,
-        stdout: "cleared   2026-03-17  North\n"
-          + "REJECTED  2026-03-16  North (laid 2026-03-13 to 2026-03-16)\n{reds_were_here}"
-          + "cleared   2026-03-15  South\n"
-          + "REJECTED  2026-03-13  north (laid 2026-03-12 to 2026-03-13)\n{reds_were_here}"
-          + "4 batches: 2 cleared, 2 rejected\n",
-      }
-    },
-  )
-}
-
-test "a blank laid_from reaches back over an empty house, and a written one is believed"
-    with scenarios {
-  with_wormed_reds(
-    "Reds,North,2026-01-05,\nWhites,South,2026-01-05,2026-03-01\nBrowns,South,2026-03-10,\n",
-    "North,2026-03-01,\nNorth,2026-03-16,2026-03-15\nSouth,2026-03-01,\nSouth,2026-03-12,\n",
-    () => {
-      expect run_command(command) == CommandResult {
-        exit_code: 1,
-        stdout: "cleared   2026-03-01  North\ncleared   2026-03-16  North\n"
-          + "cleared   2026-03-01  South\n"
-          + "REJECTED  2026-03-12  South (laid 2026-03-01 to 2026-03-12)\n"
-          + "    no flock is recorded in this house on 2026-03-02\n"
-          + "4 batches: 3 cleared, 1 rejected\n",
-      }
-    },
-  )
-}
-
-test "two rows for one batch have to agree once their blanks are worked out" with scenarios {
-  batches = "North,2026-03-13,\nNorth,2026-03-16,\nNorth,2026-03-16,2026-03-15\n"
-  with_wormed_reds("Reds,North,2026-01-05,\n", batches, () => {
-    expect run_command(command) == CommandResult {
-      exit_code: 2,
-      stderr: "eggcheck: b, line 4: this house and date are listed above with a different "
-        + "laid_from\n{nothing_checked}",
     }
   })
 }
@@ -556,76 +445,4 @@ test "a direction mark in a heading stops the check" with scenarios {
       }
     },
   )
-}
-
-// `here` and `there` are each a stay's house and line.
-fn clash_message(flock: Str, here: (Str, Int), there: (Str, Int)) -> Text {
-  "eggcheck: s, line {here.1}: flock {flock} can't be in both {here.0} and {there.0} "
-    + "(stays line {there.1}) at once"
-}
-
-test "an open stay can't hide that a flock left another house for who knows where" with scenarios {
-  stays = "Reds,North,2026-01-05,\nReds,Pen,2026-03-06,2026-03-07\nWhites,South,2026-01-05,\n"
-  with_wormed_reds(stays, "South,2026-03-10,\n", () => {
-    write_file("h", "house\nNorth\nSouth\nPen\n")
-    expect run_command(command) == CommandResult {
-      exit_code: 2,
-      stderr: "{clash_message("Reds", ("North", 2), ("Pen", 3))}\n"
-        + "{clash_message("Reds", ("Pen", 3), ("North", 2))}\n{nothing_checked}",
-    }
-  })
-}
-
-test "a clash stops the check even if it touches no treatment and no batch" with scenarios {
-  stays = "Reds,North,2026-01-05,\nWhites,South,2026-01-05,\nWhites,Pen,2026-02-01,2026-02-01\n"
-  with_wormed_reds(stays, "North,2026-03-20,\n", () => {
-    write_file("h", "house\nNorth\nSouth\nPen\n")
-    expect run_command(command) == CommandResult {
-      exit_code: 2,
-      stderr: "{clash_message("Whites", ("South", 3), ("Pen", 4))}\n"
-        + "{clash_message("Whites", ("Pen", 4), ("South", 3))}\n{nothing_checked}",
-    }
-  })
-}
-
-test "a same-day visit and overlapping stays in one house aren't clashes" with scenarios {
-  stays = "Reds,North,2026-01-05,2026-03-06\nReds,Pen,2026-03-06,2026-03-06\n"
-    + "Reds,North,2026-03-06,\nReds,North,2026-02-01,2026-02-10\nWhites,South,2026-01-05,\n"
-    + "Browns,Pen,2026-01-05,\n"
-  with_wormed_reds(stays, "", () => {
-    write_file("t", "{vet_headings}Reds,Wormer,2026-03-02,2026-03-04,2\n")
-    write_file("h", "house\nNorth\nSouth\nPen\n")
-    write_file(
-      "b",
-      "house,collected,laid_from,eggs 2026\nPen,2026-03-05,,40\nPen,2026-03-06,,41\n"
-        + "South,2026-03-10,,300\nNorth,2026-03-15,,280\nNorth,2026-03-16,,290\n",
-    )
-    expect run_command(command) == CommandResult {
-      exit_code: 1,
-      stdout: "cleared   2026-03-05  Pen\n"
-        + "REJECTED  2026-03-06  Pen (laid 2026-03-05 to 2026-03-06)\n{reds_were_here}"
-        + "cleared   2026-03-10  South\n"
-        + "REJECTED  2026-03-15  North (laid 2026-03-14 to 2026-03-15)\n{reds_were_here}"
-        + "cleared   2026-03-16  North\n5 batches: 3 cleared, 2 rejected\n",
-    }
-  })
-}
-
-test "stays that were never closed get one line each, in order" with scenarios {
-  // Four flocks go round four houses, a week in each, for two years.
-  rows = List.filled_by(4 * 104, at => {
-    "F{at % 4},H{(at + at / 4) % 4},{time.Date.from_day_number(17_000 + at / 4 * 7)},\n"
-  })
-
-  with_farm("", "", rows.join(""), "H0,2016-09-01,\n", () => {
-    write_file("h", "house\nH0\nH1\nH2\nH3\n")
-    result = run_command(command)
-    expect result.exit_code == 2 and result.stdout == ""
-
-    lines = result.stderr.trim_suffix(nothing_checked).lines()
-    expect lines.size == rows.size
-    for at, line in lines {
-      expect line.starts_with("eggcheck: s, line {at + 2}: flock F{at % 4} can't be in both ")
-    }
-  })
 }
