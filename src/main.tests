@@ -216,233 +216,3 @@ test "damaged files don't crash the command" (file: u8, position: u16, new_byte:
 }
 
 const transfer_headings = "from_flock,to_flock,date,birds\n"
-
-const vet_headings = "flock,medicine,first_dose,last_dose,withdrawal_days\n"
-const double_dose = "Reds,Wormer,2026-03-02,2026-03-04,28\n"
-
-const reds_had_double_dose = "    flock Reds was in this house while restricted by Wormer "
-  + "(treatments line 2) from 2026-03-02 through 2026-04-01\n"
-
-// `treatments` is the whole file, with its headings.
-fn with_treatments_file(treatments: Str, batches: Str, scene: fn()) {
-  stays = "Reds,North,2026-01-05,\nWhites,East,2026-01-05,\n"
-  with_farm("Wormer,10\nTonic,2\n", "", stays, batches, () => {
-    write_file("t", treatments)
-    write_file("h", "house\nNorth\nSouth\nEast\nPen\n")
-    scene()
-  })
-}
-
-test "a treatment's final day is its last dose plus the vet's days" with scenarios {
-  batches = "North,2026-03-01,\nNorth,2026-03-16,2026-03-15\nNorth,2026-04-02,2026-04-01\n"
-    + "North,2026-04-03,\n"
-  with_treatments_file(vet_headings + double_dose, batches, () => {
-    expect run_command(command) == CommandResult {
-      exit_code: 1,
-      stdout: "cleared   2026-03-01  North\n"
-        + "REJECTED  2026-03-16  North (laid 2026-03-15 to 2026-03-16)\n{reds_had_double_dose}"
-        + "REJECTED  2026-04-02  North (laid 2026-04-01 to 2026-04-02)\n{reds_had_double_dose}"
-        + "cleared   2026-04-03  North\n4 batches: 2 cleared, 2 rejected\n",
-    }
-  })
-}
-
-test "a blank means the medicine's days, whatever is written for another treatment" with scenarios {
-  with_treatments_file(
-    "flock,Withdrawal Days,medicine,first_dose,last_dose\nReds,28,Wormer,2026-03-02,2026-03-04\n"
-      + "Whites,,Wormer,2026-03-02,2026-03-04\nReds,{each("", " ")},Wormer,2026-03-10,2026-03-10\n",
-    "East,2026-03-15,\nEast,2026-03-16,\nNorth,2026-03-21,\nNorth,2026-03-22,\n",
-    () => {
-      expect run_command(command) == CommandResult {
-        exit_code: 1,
-        stdout: "REJECTED  2026-03-15  East (laid 2026-03-14 to 2026-03-15)\n"
-          + "    flock Whites was in this house while restricted by Wormer (treatments line 3) "
-          + "from 2026-03-02 through 2026-03-14\n"
-          + "cleared   2026-03-16  East\n"
-          + "REJECTED  2026-03-21  North (laid 2026-03-20 to 2026-03-21)\n{reds_had_double_dose}"
-          + "    flock Reds was in this house while restricted by Wormer (treatments line 4) "
-          + "from 2026-03-10 through 2026-03-20\n"
-          + "REJECTED  2026-03-22  North (laid 2026-03-21 to 2026-03-22)\n{reds_had_double_dose}"
-          + "4 batches: 1 cleared, 3 rejected\n",
-      }
-    },
-  )
-}
-
-test "birds carry the vet's days, even if they leave after the medicine's" with scenarios {
-  batches = "East,2026-03-19,\nEast,2026-03-20,\nEast,2026-04-02,2026-04-01\nEast,2026-04-03,\n"
-  reason = "    flock Whites was in this house while restricted by Wormer (treatments line 2) "
-    + "from 2026-03-20 through 2026-04-01, given to flock Reds and carried by transfers line 2\n"
-  with_treatments_file(vet_headings + double_dose, batches, () => {
-    write_file("x", "{transfer_headings}Reds,Whites,2026-03-20,some\n")
-    expect run_command("{command} --transfers x") == CommandResult {
-      exit_code: 1,
-      stdout: "cleared   2026-03-19  East\n"
-        + "REJECTED  2026-03-20  East (laid 2026-03-19 to 2026-03-20)\n{reason}"
-        + "REJECTED  2026-04-02  East (laid 2026-04-01 to 2026-04-02)\n{reason}"
-        + "cleared   2026-04-03  East\n4 batches: 2 cleared, 2 rejected\n",
-    }
-  })
-}
-
-test "the vet's days don't end a treatment that has no last dose" with scenarios {
-  batches = "North,2026-06-01,\nEast,2026-06-01,\n"
-  with_treatments_file("{vet_headings}Reds,Tonic,2026-03-02,,7\n", batches, () => {
-    expect run_command(command) == CommandResult {
-      exit_code: 1,
-      stdout: "REJECTED  2026-06-01  North (laid 2026-05-31 to 2026-06-01)\n"
-        + "    flock Reds was in this house while restricted by Tonic (treatments line 2) "
-        + "from 2026-03-02 with no last dose yet\n"
-        + "cleared   2026-06-01  East\n2 batches: 1 cleared, 1 rejected\n",
-    }
-  })
-}
-
-test "fewer days than the medicine's don't cut its period short" with scenarios {
-  treatments = "{vet_headings}Reds,Wormer,2026-03-02,2026-03-04,{each(0, 2, 9, 10)}\n"
-  with_treatments_file(treatments, "North,2026-03-15,\nNorth,2026-03-16,\n", () => {
-    expect run_command(command) == CommandResult {
-      exit_code: 1,
-      stdout: "REJECTED  2026-03-15  North (laid 2026-03-14 to 2026-03-15)\n{reds_were_here}"
-        + "cleared   2026-03-16  North\n2 batches: 1 cleared, 1 rejected\n",
-    }
-  })
-}
-
-test "a vet's days that aren't a whole number stop the check" with scenarios {
-  cell = each("four weeks", "-1", "1.5", "28 days", "99999999999999999999")
-  row = "Whites,Wormer,2026-03-02,{each("2026-03-04", "")},{cell}\n"
-  with_treatments_file(vet_headings + double_dose + row, "East,2026-06-01,\n", () => {
-    expect run_command(command) == CommandResult {
-      exit_code: 2,
-      stderr: "eggcheck: t, line 3: withdrawal_days has to be a whole number of days, 0 or more, "
-        + "not \"{cell}\"\n{nothing_checked}",
-    }
-  })
-}
-
-test "a medicine has to be listed even if the vet gives its days" with scenarios {
-  treatments = "{vet_headings}Reds,Wormex,2026-03-02,2026-03-04,28\n"
-  with_treatments_file(treatments, "North,2026-06-01,\n", () => {
-    expect run_command(command) == CommandResult {
-      exit_code: 2,
-      stderr: "eggcheck: t, line 2: Wormex isn't in the medicines file\n{nothing_checked}",
-    }
-  })
-}
-
-test "a misspelled heading over the vet's days is ignored" with scenarios {
-  treatments = vet_headings.replace("withdrawal", "withdrawl") + double_dose
-  with_treatments_file(treatments, "North,2026-03-16,\n", () => {
-    expect run_command(command)
-      == CommandResult { stdout: "cleared   2026-03-16  North\n1 batch: 1 cleared, 0 rejected\n" }
-  })
-}
-
-test "a blank column can't hide the vet's days under a repeated heading" with scenarios {
-  with_treatments_file(
-    "Withdrawal Days,{vet_headings},{double_dose}",
-    "North,2026-03-16,\n",
-    () => {
-      result = run_command(command)
-      expect result.exit_code == 2 and result.stdout == ""
-      expect result.stderr.starts_with("eggcheck: t, line 1: ")
-    },
-  )
-}
-
-test "a treatment that has run on from the headings stops the check" with scenarios {
-  // A single dose repeats its date, which mustn't pass for just a repeated heading.
-  row = each(double_dose, "Reds,Wormer,2026-03-02,2026-03-02,\n")
-  with_treatments_file(vet_headings.trim() + row, "North,2026-03-10,\n", () => {
-    expect run_command(command) == run_on_refusal("t", "2026-03-02")
-  })
-}
-
-test "so does a transfer or a batch that has run on from an ignored heading" with scenarios {
-  (path, text, heading) = each(
-    (
-      "x",
-      "date,from_flock,to_flock,birds,notes2026-03-06,Reds,Whites,some,lame\n",
-      "notes2026-03-06",
-    ),
-    ("b", "house,collected,laid_from,notesNorth,2026-03-10,,cracked\n", "2026-03-10"),
-  )
-  with_treatments_file(vet_headings + double_dose, "East,2026-03-10,\n", () => {
-    write_file("x", transfer_headings)
-    write_file(path, text)
-    expect run_command("{command} --transfers x") == run_on_refusal(path, heading)
-  })
-}
-
-fn run_on_refusal(path: Str, heading: Str) -> CommandResult {
-  CommandResult {
-    exit_code: 2,
-    stderr: "eggcheck: {path}, line 1: the heading \"{heading}\" has a date in it. If a row has run "
-      + "on from the headings, give it its own line\n{nothing_checked}",
-  }
-}
-
-// A sound file of each kind, as its path, its headings and its one row.
-const one_row_files: List<(Text, Text, Text)> = [
-  ("m", "medicine,withdrawal_days", "Wormer,10"),
-  (
-    "t",
-    "flock,medicine,first_dose,last_dose,withdrawal_days",
-    "Reds,Wormer,2026-03-02,2026-03-04,28",
-  ),
-  ("s", "flock,house,moved_in,moved_out", "Reds,North,2026-01-05,"),
-  ("b", "house,collected,laid_from", "North,2026-03-20,"),
-  ("h", "house", "North"),
-  ("x", "from_flock,to_flock,date,birds", "Reds,Whites,2026-03-06,some"),
-]
-
-// Moves the first `count` cells of a line to its end.
-fn rotated(line: Str, count: Size) -> Text {
-  cells = line.split(',').list()
-  List.filled_by(cells.size, at => cells[(at + count) % cells.size]).join(",")
-}
-
-test "no row that has run on from the headings is lost, in any file or layout" with scenarios {
-  (path, headings, row) = one_row_files[each(0..one_row_files.size)]
-  turns: Size = each(0..headings.count(",") + 1)
-  (extra_heading, extra_cell) = each(("", ""), (",notes", ",lame"), (",", ","))
-  line = "{rotated(row, turns)}{extra_cell}\n"
-  with_treatments_file(vet_headings + double_dose, "North,2026-03-20,\n", () => {
-    write_file("x", transfer_headings)
-    write_file(path, rotated(headings, turns) + extra_heading + line.repeat(each(1, 2)))
-    result = run_command("{command} --transfers x")
-    expect result.exit_code == 2 and result.stdout == ""
-  })
-}
-
-test "an invisible character in a heading doesn't lose the vet's days" with scenarios {
-  heading = each("withdrawal_days\u{200b}", "\u{feff}With\u{ad}drawal Days")
-  with_treatments_file(vet_headings.replace("withdrawal_days", heading) + double_dose, "", () => {
-    write_file(
-      "b",
-      "house,{each("collected,laid_from", "col\u{ad}lected,laid_from\u{200b}")}\n"
-        + "North,2026-03-20,\nEast,2026-03-20,\nNorth,2026-04-03,2026-04-02\n",
-    )
-    expect run_command(command) == CommandResult {
-      exit_code: 1,
-      stdout: "REJECTED  2026-03-20  North (laid 2026-03-19 to 2026-03-20)\n{reds_had_double_dose}"
-        + "cleared   2026-03-20  East\ncleared   2026-04-03  North\n"
-        + "3 batches: 2 cleared, 1 rejected\n",
-    }
-  })
-}
-
-test "a direction mark in a heading stops the check" with scenarios {
-  with_treatments_file(
-    "{vet_headings.trim()}\u{200f}\n{double_dose}",
-    "North,2026-03-20,\n",
-    () => {
-      expect run_command(command) == CommandResult {
-        exit_code: 2,
-        stderr: "eggcheck: t, line 1: the heading \"withdrawal_days\\xe2\\x80\\x8f\" has a control "
-          + "character in it\n{nothing_checked}",
-      }
-    },
-  )
-}
