@@ -68,6 +68,17 @@ test "a treatment that has run on from the headings stops the check" with scenar
   expect run_on(files) == refusal_of_date("t", "2026-03-02")
 }
 
+test "a row that has run on from the headings stops the check even if its date is impossible"
+    with scenarios {
+  files = Files {
+    treatments: "Reds,Wormer,2026-02-30,,28\n",
+    batches: "East,2026-03-10,\n",
+    headings: Headings { treatments: vets_headings.treatments.trim() },
+  }
+
+  expect run_on(files) == refusal_of_date("t", "2026-02-30")
+}
+
 test "a transfer that has run on from an ignored heading stops the check" with scenarios {
   files = Files {
     transfers: "2026-03-06,Reds,Whites,some,lame\n",

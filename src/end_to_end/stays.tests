@@ -3,6 +3,25 @@ import time
 import server/scenarios { CommandResult }
 import ../main { Files, Headings, nothing_checked, reds_were_here, run_on, vets_headings }
 
+test "a night between two stays rejects other houses' eggs from both of its days" with scenarios {
+  files = Files {
+    stays: "Reds,North,2026-01-05,2026-03-06\nReds,Pen,2026-03-07,\nWhites,South,2026-01-05,\n",
+    batches: "South,2026-03-05,\nSouth,2026-03-07,\nSouth,2026-03-08,\nSouth,2026-03-09,\n",
+  }
+
+  cause = "since its stays don't account for it, while restricted by Wormer (treatments line 2) "
+    + "from 2026-03-02 through 2026-03-14\n"
+  expect run_on(files) == CommandResult {
+    exit_code: 1,
+    stdout: "cleared   2026-03-05  South\n"
+      + "REJECTED  2026-03-07  South (laid 2026-03-05 to 2026-03-07)\n"
+      + "    flock Reds could have been in any house on 2026-03-06, {cause}"
+      + "REJECTED  2026-03-08  South (laid 2026-03-07 to 2026-03-08)\n"
+      + "    flock Reds could have been in any house on 2026-03-07, {cause}"
+      + "cleared   2026-03-09  South\n4 batches: 2 cleared, 2 rejected\n",
+  }
+}
+
 // `here` and `there` are each a stay's house and line.
 fn clash_message(flock: Str, here: (Str, Int), there: (Str, Int)) -> Text {
   "eggcheck: s, line {here.1}: flock {flock} can't be in both {here.0} and {there.0} "

@@ -7,6 +7,52 @@ pub const double_dose = "Reds,Wormer,2026-03-02,2026-03-04,28\n"
 pub const reds_had_double_dose = "    flock Reds was in this house while restricted by Wormer "
   + "(treatments line 2) from 2026-03-02 through 2026-04-01\n"
 
+test "a medicine with 0 days restricts its dose's day, and ends no other period" with scenarios {
+  files = Files {
+    medicines: "Wormer,10\nTonic,0\n",
+    treatments: "Reds,Wormer,2026-03-02,2026-03-04\nReds,Tonic,2026-03-06,2026-03-06\n"
+      + "Whites,Tonic,2026-03-06,2026-03-06\n",
+    stays: "Reds,North,2026-01-05,\nWhites,South,2026-01-05,\n",
+    batches: "North,2026-03-06,2026-03-06\nNorth,2026-03-07,2026-03-07\n"
+      + "South,2026-03-06,2026-03-06\nSouth,2026-03-07,2026-03-07\n",
+  }
+
+  expect run_on(files) == CommandResult {
+    exit_code: 1,
+    stdout: "REJECTED  2026-03-06  North (laid 2026-03-06)\n{reds_were_here}"
+      + "    flock Reds was in this house while restricted by Tonic (treatments line 3) "
+      + "from 2026-03-06 through 2026-03-06\n"
+      + "REJECTED  2026-03-07  North (laid 2026-03-07)\n{reds_were_here}"
+      + "REJECTED  2026-03-06  South (laid 2026-03-06)\n"
+      + "    flock Whites was in this house while restricted by Tonic (treatments line 4) "
+      + "from 2026-03-06 through 2026-03-06\n"
+      + "cleared   2026-03-07  South\n4 batches: 1 cleared, 3 rejected\n",
+  }
+}
+
+test "a period that outlasts the calendar is among a future batch's reasons" with scenarios {
+  files = Files { medicines: "Wormer,9999999\n", batches: "North,9026-03-10,\nPen,9026-03-10,\n" }
+  expect run_on(files) == CommandResult {
+    exit_code: 1,
+    stdout: "REJECTED  9026-03-10  North (laid 9026-03-09 to 9026-03-10)\n"
+      + "    flock Reds was in this house while restricted by Wormer (treatments line 2) "
+      + "from 2026-03-02 until after the year 9999\n"
+      + "    the collection date is after today\n"
+      + "REJECTED  9026-03-10  Pen (laid 9026-03-09 to 9026-03-10)\n"
+      + "    no flock is recorded in this house on 9026-03-09\n"
+      + "    the collection date is after today\n2 batches: 0 cleared, 2 rejected\n",
+  }
+}
+
+test "a medicine that's listed again with other days stops the check" with scenarios {
+  files = Files { medicines: "Wormer,10\nwormer,10\nWORMER,7\n", batches: "East,2026-03-10,\n" }
+  expect run_on(files) == CommandResult {
+    exit_code: 2,
+    stderr: "eggcheck: m, line 4: WORMER is listed above with different withdrawal_days\n"
+      + nothing_checked,
+  }
+}
+
 test "a treatment's final day is its last dose plus the vet's days" with scenarios {
   batches = "North,2026-03-01,\nNorth,2026-03-16,2026-03-15\nNorth,2026-04-02,2026-04-01\n"
     + "North,2026-04-03,\n"

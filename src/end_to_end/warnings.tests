@@ -3,9 +3,9 @@ import server/scenarios { CommandResult, start_command }
 import ../main { Files, command, run_on, with_files }
 
 test "a warning goes to standard error, and changes no verdict" with scenarios {
-  files = Files { treatments: "Reds,Wormer,9020-03-02,\n", batches: "North,2026-03-03,\n" }
-  expect run_on(files) == CommandResult {
-    stdout: "cleared   2026-03-03  North\n1 batch: 1 cleared, 0 rejected\n",
+  treatments = each("Reds,Wormer,9020-03-02,\n", "Reds,Wormer,9026-03-02,9026-03-04\n")
+  expect run_on(Files { treatments, batches: "North,2026-03-10,\n" }) == CommandResult {
+    stdout: "cleared   2026-03-10  North\n1 batch: 1 cleared, 0 rejected\n",
     stderr: "eggcheck: warning: treatments line 2: first_dose is after today. Check the date\n",
   }
 }
