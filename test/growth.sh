@@ -1,39 +1,31 @@
 #!/bin/sh
 # Checks that ten times the days take about ten times as long, on farms of several shapes.
-set -e
-set -u
+. "$(dirname "$0")/farm.sh"
 
 # Writes a farm with $1 houses and $2 days of daily batches, whose flocks behave as the words in $3
 # say. Unless they say otherwise, each house has one flock, which stays there and isn't treated.
-write_farm() {
-  awk -v houses="$1" -v days="$2" -v shape="$3" '
+write_shape() {
+  write_farm '
   function stay(flock, house, first, last) {
-    print flock, house, date[first], (last < days ? date[last] : "") > "s.csv"
+    add_stay(flock, house, date[first], last < days ? date[last] : "")
   }
-  function course(flock, day, vet_days) {
-    print flock, "Wormer", date[day], date[day + 2], vet_days > "t.csv"
-  }
-  function transfer(from, to, day, birds) { print from, to, date[day], birds > "x.csv" }
+  function course(flock, day, vet_days) { add_treatment(flock, date[day], date[day + 2], vet_days) }
+  function transfer(from, to, day, birds) { add_transfer(from, to, date[day], birds) }
   BEGIN {
-    OFS = ","
     split("31 28 31 30 31 30 31 31 30 31 30 31", month_days, " ")
     for (year = 1901; count < days + 30; year++) for (month = 1; month <= 12; month++)
       for (day = 1; day <= month_days[month] + (month == 2 && year % 4 == 0); day++)
-        date[count++] = sprintf("%d-%02d-%02d", year, month, day)
+        date[count++] = ymd(year, month, day)
 
-    print "medicine,withdrawal_days\nWormer,10" > "m.csv"
-    print "flock,medicine,first_dose,last_dose,withdrawal_days" > "t.csv"
-    print "flock,house,moved_in,moved_out" > "s.csv"
-    print "from_flock,to_flock,date,birds" > "x.csv"
-    print "house,collected,laid_from" > "b.csv"
-    print "house\nPen" > "h.csv"
+    begin_files(10, 1)
+    add_house("Pen")
 
     step = shape ~ /daily/ ? 1 : shape ~ /weekly/ ? 7 : days
     for (house = 0; house < houses; house++) {
-      print "H" house > "h.csv"
-      for (day = 1; day <= days; day++) print "H" house, date[day], "" > "b.csv"
+      add_house("H" house)
+      for (day = 1; day <= days; day++) add_batch("H" house, date[day])
       flock = "F" house
-      if (shape ~ /endless course/) print flock, "Wormer", date[1], "", "" > "t.csv"
+      if (shape ~ /endless course/) add_treatment(flock, date[1], "", "")
       for (day = 0; day < days; day += step) {
         if (shape ~ /renames/ && day > 0) {
           transfer(flock, "F" house "-" day, day, "all")
@@ -62,33 +54,28 @@ write_farm() {
       course("S" day, day, "")
       transfer("S" day, "F" day % houses, day + 7, "all")
     }
-  }'
+  }' -v houses="$1" -v days="$2" -v shape="$3"
 }
 
 # Runs the program with at most $1 seconds of processor time, which other load hardly affects. It
 # saves the last line that's printed, the exit code and the time that was used.
 run_within() (
   ulimit -t "$1"
-  {
-    code=0
-    "$PROGRAM" --medicines m.csv --treatments t.csv --stays s.csv --batches b.csv --houses h.csv \
-      --transfers x.csv 2>&1 || code=$?
-    echo "$code" > code
-  } | tail -n 1 > last
+  run_farm --transfers x.csv | tail -n 1 > out
   times > used
 )
 
 # Takes a shape, houses, days, and the exit code and last line to expect. The farm gets 25 times as
 # long as a tenth of its days took, where a cost that grew with their square would need 100.
 check() {
-  write_farm "$2" $(($3 / 10)) "$1"
+  write_shape "$2" $(($3 / 10)) "$1"
   run_within 60
   limit=$(awk -F '[ms ]+' 'NR == 2 { print int(25 * ($1 * 60 + $2 + $3 * 60 + $4)) + 2 }' used)
 
-  write_farm "$2" "$3" "$1"
+  write_shape "$2" "$3" "$1"
   run_within "$limit"
-  if [ "$(cat code)" != "$4" ] || [ "$(cat last)" != "$5" ]; then
-    echo "$1: given $limit s for $3 days, it exited with $(cat code) after: $(cat last)"
+  if ! expect_end "$4" "$5"; then
+    echo "that was '$1', given $limit s for $3 days"
     failed=1
   fi
 }
