@@ -1,11 +1,13 @@
 # eggcheck
 
-Checks egg batches against flock medication records, and rejects any that may have been laid during
-a withdrawal period. The restriction follows the birds as they move between houses, and as flocks
-are split, merged or renamed.
+After a hen is given medicine, her eggs can't be sold until its withdrawal period is over. eggcheck
+is a command for a farm's manager. It reads the farm's records, marks each batch of eggs cleared or
+rejected, and names the flocks and treatments behind each rejection. The restriction follows the
+birds as they move between houses, and as flocks are split, merged or renamed.
 
 ## Running it
-Build it with `stet build`, and give it the five record files:
+Run `stet build` in this folder, and give the command the five record files. In this example, the
+Reds are wormed in North, and move to South before their eggs can be sold again.
 
 ```sh
 tmp/main --medicines example/medicines.csv --treatments example/treatments.csv \
@@ -29,8 +31,9 @@ cleared   2026-03-16  South
 7 batches: 4 cleared, 3 rejected
 ```
 
-It exits with 0 if every batch is cleared, 1 if any is rejected, 2 if nothing could be checked, and
-3 if the report couldn't be written. It changes no files.
+Each batch row gets a verdict, in the file's order. The command exits with 0 if every batch is
+cleared, 1 if any is rejected, 2 if nothing could be checked, and 3 if the report couldn't be
+written. It changes no files.
 
 If birds have passed from one flock to another, also give it `--transfers`, as shown below.
 
@@ -57,11 +60,13 @@ medicine's days. So does a number below the medicine's, since its period is neve
 
 Dates are YYYY-MM-DD. Rows and columns may be in any order, and other columns are ignored. Capitals
 and extra spaces don't matter in names or headings, and nor do invisible characters, such as a
-zero-width space. If a row is wrong, or names a medicine or a house that isn't listed, the command
-says where and clears nothing.
+zero-width space. But capitals do matter for the Turkish dotless i, so `Kırmızı` isn't `KIRMIZI`. If
+a row is wrong, or names a medicine or a house that isn't listed, the command says where and clears
+nothing.
 
-A file is refused if any heading, even an ignored one, has digits in the form YYYY-MM-DD. That's how
-a row looks when it has run on from the headings, for want of a newline.
+A file is refused if any heading, even an ignored one, has digits in the form YYYY-MM-DD, whether or
+not they're a real date. That's how a row looks when it has run on from the headings, for want of a
+newline.
 
 Stays that put one flock in two houses at once are refused too, even if it was never treated. Two
 stays clash if their houses differ and each begins before the other ends, and a blank `moved_out`
@@ -82,7 +87,8 @@ eggcheck: stays.csv, line 3: flock Reds can't be in both Pen and North (stays li
 - **Final days.** A flock is restricted from its first dose through its last dose plus the
   withdrawal days, which are the medicine's, or the vet's if those are more. A last dose on March 4
   with 10 days restricts it through March 14, so with daily collections the first batch that can be
-  cleared is March 16's. With no last dose, it stays restricted. Each treatment counts alone.
+  cleared is March 16's. With 0 days, the days of the doses are still restricted. With no last dose,
+  the flock stays restricted. Each treatment counts alone.
 - **Moving days.** A flock is in both houses on the day that it moves. Write that one date in both
   rows, as the old stay's `moved_out` and the new one's `moved_in`.
 
@@ -95,7 +101,8 @@ A batch is rejected if, on any of its laying days:
   can also account for a night, as described below.
 - no flock is recorded in its house.
 
-It's also rejected if its collection date is after today. Every other batch is cleared.
+It's also rejected if its collection date is after today. Every other batch is cleared, so
+sharing a house doesn't restrict the other flocks once the treated one has gone.
 
 The verdicts are only as good as the records, so the command warns on standard error of three
 possible typos: a first dose after today, a transfer after today, and a treatment whose flock has no
@@ -156,95 +163,122 @@ go. Under the receiver, it might not count against the house that they left.
   Repeated rows are harmless, and several rows may end one flock on one day.
 
 ## What it can't see
-Each of these slips can still clear medicated eggs, with no warning:
-- **A wrong house that's on the list,** such as a stay in South for a flock that lives in North.
-- **A wrong date within a flock's recorded life,** such as a dose that's typed a month early.
-- **A misspelled `withdrawal_days` heading in the treatments.** The vet's days under it aren't read.
-- **A written `laid_from` that's too late.** It's believed, even if the previous batch is earlier.
-- **A same-day visit that's left out.** If a flock goes to another house and is back that night, its
-  stays have no gap to show it.
-- **A missing or misdated transfer.** Birds that join a flock without a row, or on another day than
-  the row says, may bring it a treatment that the records don't.
-- **A dose under the receiver that was given before the birds left.** It only gets a warning if it
+Each of these slips can still clear medicated eggs, with no warning.
+
+**In the treatments**
+- A treatment is under the wrong flock, or a vet's days are typed too low.
+- A date is wrong but within the flock's recorded life, such as a dose that's typed a month early.
+- A dose that was given before the birds left is under the receiver. It only gets a warning if it
   comes before all of the receiver's stays.
+- The `withdrawal_days` heading is misspelled, so the vet's days under it aren't read. A character
+  that only looks blank, such as U+2800 or U+FFF9, counts as a misspelling.
+
+**In the stays and the transfers**
+- A house is wrong but on the list, such as a stay in South for a flock that lives in North.
+- A move is dated after today, or on some other wrong day.
+- A same-day visit is left out. If a flock goes to another house and is back that night, its stays
+  have no gap to show it.
+- A transfer is missing, misdated or written backward, or `--transfers` is forgotten. Birds may then
+  bring a flock a treatment that the records don't.
+
+**In the batches**
+- The file starts partway, so a house's first batch reaches back only a day. **If you check a week
+  at a time, write the `laid_from` of each house's first batch.**
+- A written `laid_from` is too late. It's believed, even if the previous batch is earlier.
+
+**In any file**
+- The file is cut short, or one file is given as another, such as the stays for `--houses`.
+- A row has run on from the headings with no date in the form YYYY-MM-DD, such as
+  `Reds,Wormer,02/03/2026,04/03/2026,28`. That row is lost.
 
 ## What's proved
-These hold for any input, on runs that end without a crash. They're about what the records say, and
-they start once each heading is matched to its column, which is only tested. So if the treatments'
-`withdrawal_days` heading isn't recognized, nothing here protects the vet's days.
+`stet prove` shows that these hold for any input, on runs that end without a crash. They're about
+what the records say, and they start once each heading is matched to its column, which is only
+tested. So if the treatments' `withdrawal_days` heading isn't recognized, nothing here protects the
+vet's days.
 
-**Reading the files** (src/sheet.stet, src/records.stet, src/clashes.stet, src/collections.stet,
-src/transfers.stet)
-- Each file is the one that its option names. Unless it's refused, it's valid CSV, and all its rows
-  are read, in order, apart from blank ones.
-- Once the files are split into rows, they're accepted exactly when none is damaged and every row is
-  valid. A bad name, date or number, dates that run backward, an unlisted medicine or house, a line
-  break in a cell or two rows that disagree about a medicine or a batch always stops the check. So
-  do two stays that clash, and each of the mistakes in a transfer that are listed above.
-- No batch is cleared while the stays have any flock spend one night in two houses.
-- No batch is cleared while any stay or batch names a house that isn't listed.
-- Every treatment and stay reaches the one flock that has its name, with its own dates. No flock is
-  read with any other. Each batch row becomes one batch, and a blank `laid_from` is the house's
-  latest earlier collection, or the day before if there's none. Each transfer row becomes one
-  transfer, between the two flocks that it names.
-- A treatment's withdrawal days are its medicine's, or those in its own row if they're more, in
-  every flock that has it. So the days written for one never change another's final day.
-- If the rows put a flock in a batch's house on a laying day when it was restricted, that batch
-  isn't cleared, whatever the other rows say. With a blank `laid_from`, that covers every day from
-  the house's previous listed collection through its own.
-- Reaching back to the previous collection never clears a batch that would be rejected on its
-  collection day and the day before alone.
+**Medicated eggs aren't cleared.** A batch is never cleared if, on one of its laying days:
+- A restricted hen can have been in its house, whatever the other rows say. She's followed from the
+  flock that was dosed, along any transfers in order of their dates, through the treatment's final
+  day. That covers all of a vet's days.
+- A flock that can have a restricted hen is unaccounted for. Ending her flock doesn't hide her,
+  since she's followed into each flock that it gave `all` to.
+- A flock begins its first stay, in any house, while its own dose from an earlier day still
+  restricts it. No transfer excuses that.
+- No flock is on record in its house.
 
-**Following the birds** (src/birds.stet)
-- No batch is cleared if a restricted hen can have been in its house on a laying day. She's followed
-  from the flock that her treatment is listed under, along any chain of transfers in order of their
-  dates, through the treatment's final day. That covers all of a vet's days.
-- No batch is cleared if, on a laying day, a flock that can have a restricted hen is unaccounted
-  for. Ending her flock doesn't hide her: she's followed into each flock that it gave `all` to.
-- If a flock is dosed before the day that its first stay begins, and that dose still restricts it on
-  that day, no batch with that laying day is cleared in any house, whatever the transfers say.
+**A missing row doesn't easily hide them.**
+- Half of a move isn't enough. A flock that's restricted on a cleared batch's laying day is on
+  record the day before, that day and the next, unless a transfer formed it that day or had ended it
+  by then.
+- Leaving out a stay of one night or more never clears eggs that a restricted flock laid there. That
+  holds if no other row puts the flock somewhere during the stay, and the stay isn't before a
+  transfer formed the flock or after one ended it.
+
+**Good eggs aren't rejected.**
+- A batch is cleared exactly when none of the reasons under "How days are counted" applies.
 - A treatment restricts only the flock that was dosed, and those that a dosed hen can have reached
   by then.
-- A flock keeps its own treatments and stays. Each treatment that it carries is marked with the
-  flock that was dosed, and the first transfer that can bring it.
 
-**Judging a batch** (src/verdict.stet, and the lookups by date behind src/index.stet)
-- A batch is cleared exactly when none of the reasons under "How days are counted" applies.
-- On each laying day of a cleared batch, some flock is on record in its house, and no restricted
-  flock is.
-- Each flock that was restricted on such a day is also on record somewhere the day before, that day
-  and the next, unless a transfer formed it that day or had ended it by then.
-- Leaving out a stay of one night or more never clears eggs that the flock laid there while it was
-  restricted, as long as no other row puts it somewhere during that stay, and the stay isn't before
-  a transfer formed the flock or after one ended it.
-- Each treatment behind a rejection is among its reasons, with its flock, and every reason is true.
+**The days are counted as described.**
+- A treatment's withdrawal days are its medicine's, or its own row's if those are more, in every
+  flock that has it. So the days written for one never change another's final day.
+- A blank `laid_from` is the house's latest earlier collection, or the day before if there's none.
+  Reaching back never clears a batch that its collection day and the day before would reject.
 
-**The report and the exit code** (src/report.stet, src/main.stet)
+**No row is lost, and a bad one stops the check.**
+- Each file is the one that its option names. Unless it's refused, it's valid CSV, and all its rows
+  are read, in order, apart from blank ones.
+- Every treatment, stay and transfer reaches just the flocks that it names, with its own dates, and
+  no flock has any that the rows don't give it. A flock keeps its own treatments and stays, whatever
+  birds it gives away. Each batch row becomes one batch.
+- Once they're split into rows, the files are accepted exactly when none is damaged and no row has
+  one of these mistakes:
+  - a bad name, date or number, dates that run backward, or a line break in a cell
+  - a medicine or a house that isn't listed
+  - a disagreement with another row about a medicine or a batch
+  - a clash with another stay, so no flock spends one night in two houses
+  - a mistake in a transfer, as listed above
+
+**The report and the exit code are true.**
 - The report has one entry for each batch, in order and with its date and house, and then the right
-  totals. An entry begins with `cleared` exactly when there's no reason to reject the batch, and
-  otherwise with `REJECTED`.
-- A rejection's text names each restricted flock and each treatment behind it.
-- Once the command line is accepted, that report is all that goes to standard output. The exit code
+  totals. An entry begins with `cleared` if the batch is, and otherwise with `REJECTED`.
+- A rejection's text names each restricted flock and each treatment behind it. Every reason that's
+  found is true, and a carried treatment is traced to the flock that was dosed and the first
+  transfer that can bring it. How those are worded is only tested.
+- Once the command line is accepted, the report is all that goes to standard output. The exit code
   is 0 exactly when all of it was printed and every batch is cleared, and 1 when all of it was
   printed and some batch isn't. If a file or a row is refused, there's no report and the code is 2.
 
 ## What's only tested
-- **Before the proofs begin:** the command line, which headings each file needs, matching headings
-  to columns (the vet's days' too) whatever their invisible characters, and refusing one that's
-  repeated or has a date, a line break or a control character. So it's only tested that a row that
-  has run on from the headings is refused. So are tidying a cell's spaces, which spellings are the
-  same name, line numbers, and that a sound file isn't called damaged. A row with any ASCII letter,
-  digit or punctuation is proved not to count as blank, and the rest of that rule is tested.
-- **Today's date,** in time zones on both sides of UTC.
-- **The rest of a rejection's text:** its dates, which flock goes with which treatment, a carried
-  treatment's ending, that each treatment is given once and in order, the reasons that name no
-  treatment, and that it says nothing more. Tests compare the whole report with a simple model's, on
-  generated farms with and without transfers, and on each way to move a treated flock.
-- **Standard error:** the warnings, and the wording of refusals. The warnings of early treatments
-  are compared with the model's too, as is the list of clashes, with its one line for each stay.
-- **That it finishes and doesn't crash,** on files with a damaged byte and at full size. A script
-  checks ten years of a 50-house farm, whose 168,000 batches take under a second and 65 MB.
-  Another checks 67,200 batches with 7,180 transfers.
-- **That the time grows in step with the records and the report.** A script runs farms of eight
-  shapes at two sizes. Ten years of 50 houses with a busy hospital pen take about 2 s and 370 MB,
-  most of which is their 338 MB report.
+`stet test --scripts` tries these on chosen and generated cases.
+- **The command line** is only tested, and so is today's date, in time zones on both sides of UTC.
+- **Headings** are only tested. That covers which ones each file needs, and matching them to columns
+  whatever their invisible characters. It also covers refusing one that's repeated or has a date, a
+  line break or a control character, and so refusing a row that has run on from the headings.
+- **Cells** are only tested for how their spaces are tidied and which spellings are the same name.
+  So are line numbers, that a sound file isn't called damaged, and which rows are blank, though one
+  with any ASCII letter, digit or punctuation is proved not to be.
+- **The rest of a rejection's text** is compared with a simple model's, on generated farms with and
+  without transfers. That covers its dates, which flock goes with which treatment, a carried
+  treatment's ending, the reasons that name no treatment, and that nothing is repeated or added.
+  Other tests check the reasons' order.
+- **Warnings and the wording of refusals** are only tested. The warnings of early treatments and the
+  list of clashes are compared with the model's too.
+- **Finishing without a crash** is tested on files with a damaged byte, and at full size. Ten years
+  of a 50-house farm, with 168,000 batches, take under a second and about 65 MB. Another farm has
+  67,200 batches and 7,180 transfers.
+- **The time grows in step with the records and the report,** on farms of eight shapes at two sizes.
+  Ten years of 50 houses with a busy hospital pen take about 2 s and 370 MB, most of which is their
+  338 MB report.
+
+## Where the code is
+| Path | What's there |
+|-|-|
+| src/main.stet | The command, which calls the rest |
+| src/records.stet, src/records/ | A reader for each file, and in harms.stet the proofs from rows to verdicts |
+| src/birds.stet | Following treatments from flock to flock |
+| src/rules.stet, src/verdict.stet | The rules as the claims state them, and the code that judges a batch |
+| src/report.stet | The report's wording |
+| src/end_to_end/ | Tests of the whole command, by subject, and the model |
+| test/ | Scripts that run the built program |
