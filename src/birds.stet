@@ -236,10 +236,6 @@ fn pass_on(
   leaving = departures.during(giver, treatment.period())
   for at, transfer in leaving {
     invariant are_brought(arrivals, departures.all, dosed, treatment)
-    invariant every id: FlockId {
-      if (old reached).has(id) { reached.has(id) }
-    }
-
     invariant every done in leaving[..at] {
       reached.has(giver) or is_settled(done, arrivals, dosed, treatment)
     }

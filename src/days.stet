@@ -24,7 +24,6 @@ pub fn Days.of(spans: [Span]) -> Days {
   sorted = spans.sorted_by(span => span.first)
   var merged = List<Span>()
   for at, span in sorted {
-    invariant are_apart(merged)
     invariant every day: Int { covers(merged, day) == covers(sorted[..at], day) }
     invariant every done in merged {
       every later in sorted[at..] { done.first <= later.first }

@@ -30,7 +30,6 @@ pub fn reasons_to_reject(index: Index, batch: Batch, today: Day) -> List<Reason>
 
   var reasons = List<Reason>()
   for at, id in suspects {
-    invariant every done in suspects[..at] { done < flocks.size }
     invariant reasons.is_empty()
       == every done in suspects[..at] { is_harmless(flocks[done], batch) }
     invariant every done in suspects[..at] {
@@ -58,6 +57,8 @@ fn restrictions(flock: Flock, history: History, batch: Batch) -> List<Reason> {
 
   here = Place.house(batch.house.key)
   current = history.treatments_during(batch.laying_days())
+
+  // The flock's other treatments need no reason.
   prove every id, treatment in flock.treatments {
     current.has(id) or is_reported([], flock, treatment, batch)
   }
@@ -67,8 +68,6 @@ fn restrictions(flock: Flock, history: History, batch: Batch) -> List<Reason> {
     invariant every done in current[..at] {
       is_reported(reasons, flock, flock.treatments[done], batch)
     }
-
-    invariant every reason in reasons { is_true_of(flock, reason, batch) }
 
     treatment = flock.treatments[id]
     days = treatment.period().overlap(batch.laying_days())

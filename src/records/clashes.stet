@@ -16,6 +16,8 @@ pub fn clashes_among(stays: [Stay]) -> Clashes {
   var clashes: Clashes = Map()
   for at, stay in stays {
     invariant every found, other in clashes { stays.has(other) and clash(found, other) }
+
+    // No clash of the stays so far has been missed.
     invariant every done in stays[..at] {
       every other in stays {
         if clash(done, other) { clashes.has(done) }
@@ -24,6 +26,8 @@ pub fn clashes_among(stays: [Stay]) -> Clashes {
 
     // Of the stays elsewhere that begin before this one ends, only the last to end need be tried.
     begun = by_start.partition_point(other => other.moved_in < stay.end())
+
+    // A stay that begins any later can't clash with this one.
     prove every other in stays {
       if clash(stay, other) { by_start[..begun].has(other) }
     }
@@ -32,8 +36,6 @@ pub fn clashes_among(stays: [Stay]) -> Clashes {
     if begun > 0
         and latest[begun - 1].outside(stay.house) is some(other)
         and stay.moved_in < other.end() {
-      prove by_start[..begun].has(other)
-      prove stays.has(other) and clash(stay, other)
       clashes[stay] = other
     }
   }

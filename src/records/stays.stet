@@ -79,7 +79,6 @@ fn mistakes_in(readings: [Reading], tables: Tables, flocks: Flocks) -> List<BadR
 
   spec rows = tables.stays.rows
   clashes = List.filled_by(flocks.size, id => clashes_among(flocks.value_at(id).stays))
-  prove lists_clashes(clashes, flocks)
 
   var mistakes = List<BadRow?>()
   for at, reading in readings {
